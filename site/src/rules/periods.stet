@@ -1,0 +1,74 @@
+// The periods that a driver remembers, and what they add up to for each minute of the week.
+import json { Json }
+import ./week { Span, Status, week_minutes }
+
+pub data Period is Json { status: Status, span: Span, note: Text = "" }
+
+// Whether any of the periods gives this minute this status.
+pub spec fn says(periods: [Period], minute: Int, status: Status) -> Bool {
+  any period in periods { period.status == status and period.span.has(minute) }
+}
+
+// Whether the periods give this minute this status, and no other.
+pub spec fn says_only(periods: [Period], minute: Int, status: Status) -> Bool {
+  every other: Status { says(periods, minute, other) == (other == status) }
+}
+
+// The statuses that have been entered for one minute. With none it's a gap, and with several it's
+// a clash.
+pub data Cover { rest: Bool = false, driving: Bool = false, work: Bool = false }
+
+pub fn Cover.has(self, status: Status) -> Bool {
+  match status {
+    :rest => @rest
+    :driving => @driving
+    :work => @work
+  }
+}
+
+fn Cover.plus(self, status: Status) -> Cover {
+  match status {
+    :rest => Cover { ..self, rest: true }
+    :driving => Cover { ..self, driving: true }
+    :work => Cover { ..self, work: true }
+  }
+}
+
+// The minute's status, if it has exactly one.
+pub fn Cover.status(self) -> Status? {
+  match (@rest, @driving, @work) {
+    (true, false, false) => :rest
+    (false, true, false) => :driving
+    (false, false, true) => :work
+    else => none
+  }
+}
+
+// What has been entered for each minute of the week. The order of the periods makes no difference.
+pub fn cover_week(periods: [Period]) -> List<Cover> {
+  claim result.size == week_minutes
+  claim every minute in 0..week_minutes {
+    every status: Status { result[minute].has(status) == says(periods, minute, status) }
+  }
+
+  var covers = List.filled(week_minutes, Cover {})
+  for period in periods {
+    for minute in period.span.from..period.span.until {
+      covers[minute] = covers[minute].plus(period.status)
+    }
+  }
+
+  covers
+}
+
+// The status of each minute of the week, which is none in a gap or a clash.
+pub fn timeline(periods: [Period]) -> List<Status?> {
+  claim result.size == week_minutes
+  claim every minute in 0..week_minutes {
+    every status: Status {
+      (result[minute] == status) == says_only(periods, minute, status)
+    }
+  }
+
+  cover_week(periods).map(cover => cover.status())
+}
