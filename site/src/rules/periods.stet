@@ -72,3 +72,54 @@ pub fn timeline(periods: [Period]) -> List<Status?> {
 
   cover_week(periods).map(cover => cover.status())
 }
+
+// The parts of a period that come before and after a span.
+fn Period.outside(self, span: Span) -> List<Period> {
+  claim every minute in 0..week_minutes {
+    every status: Status {
+      says(result, minute, status)
+        == (status == @status and @span.has(minute) and not span.has(minute))
+    }
+  }
+
+  var parts = List<Period>()
+  if @span.from < span.from {
+    parts.push(Period { ..self, span: Span { ..@span, until: min(@span.until, span.from) } })
+  }
+
+  if @span.until > span.until {
+    parts.push(Period { ..self, span: Span { ..@span, from: max(@span.from, span.until) } })
+  }
+
+  parts
+}
+
+// Puts a period in place of whatever had been entered for its time, as a correction does.
+pub fn overwrite(periods: [Period], correction: Period) -> List<Period> {
+  claim every minute in 0..week_minutes {
+    every status: Status {
+      says(result, minute, status)
+        == if correction.span.has(minute) {
+          status == correction.status
+        } else {
+          says(periods, minute, status)
+        }
+    }
+  }
+
+  var kept = periods.flat_map(period => period.outside(correction.span))
+  kept.push(correction)
+  kept
+}
+
+// Settles a clash by taking its time away from the periods that have any other status.
+pub fn keep_only(periods: [Period], kept: Status, span: Span) -> List<Period> {
+  claim every minute in 0..week_minutes {
+    every status: Status {
+      says(result, minute, status)
+        == (says(periods, minute, status) and (status == kept or not span.has(minute)))
+    }
+  }
+
+  periods.flat_map(period => if period.status == kept { [period] } else { period.outside(span) })
+}
