@@ -1,0 +1,49 @@
+// Timed receipts, and whether they bear out what the driver remembers.
+import json { Json }
+import ./week { Minute, Status, week_minutes }
+
+pub table Source | label: Str     | shows: Status {
+  toll           | "Toll"         | :driving
+  dock           | "Loading dock" | :work
+}
+
+Source is Json
+
+// A stamp can be wrong too, so a driver may explain a receipt and leave the log as it is.
+pub data Receipt is Json {
+  source: Source,
+  minute: Minute,
+  place: Text = "",
+  explanation: Text = "",
+}
+
+// How many minutes a stamp may be off by.
+pub type Leeway = Int where 0 <= it <= 60, "must be from 0 to 60 minutes"
+
+// A receipt that falls in a gap or a clash is unchecked, since there's no status to compare it
+// with.
+pub type Verdict = agrees | unchecked | contradicts(logged: Status)
+
+// Whether the week has the status that the receipt shows, within the leeway of its stamp.
+pub spec fn is_borne_out(receipt: Receipt, statuses: [Status?], leeway: Leeway) -> Bool {
+  any minute in 0..week_minutes {
+    (minute - receipt.minute).abs() <= leeway and statuses[minute] == receipt.source.shows
+  }
+}
+
+pub fn Receipt.check(self, statuses: [Status?], leeway: Leeway) -> Verdict {
+  require statuses.size == week_minutes
+  claim (result == :agrees) == is_borne_out(self, statuses, leeway)
+  claim if result == :unchecked { statuses[@minute] is none }
+  claim if result is :contradicts(logged) {
+    statuses[@minute] == logged and logged != @source.shows
+  }
+
+  for minute in max(0, @minute - leeway)..min(week_minutes, @minute + leeway + 1) {
+    if statuses[minute] == @source.shows { return :agrees }
+  }
+
+  :contradicts(statuses[@minute] else return :unchecked)
+}
+
+pub fn Receipt.is_explained(self) -> Bool { not @explanation.is_blank() }
