@@ -1,0 +1,69 @@
+// When driving may resume, and for how long, if the driver rests until then.
+import ./clocks { Reading, overrun_minutes, readings }
+import ./week { Status }
+
+// How much more rest a clock needs before it allows another minute.
+pub fn rest_needed(reading: Reading) -> Int {
+  if reading.used < reading.rule.limit { 0 } else { reading.rule.reset - reading.rested }
+}
+
+// How many minutes a clock allows after `wait` more minutes of rest.
+fn allowed_after(reading: Reading, wait: Int) -> Int {
+  if wait >= reading.rule.reset - reading.rested { return reading.rule.limit }
+  max(0, reading.rule.limit - reading.used)
+}
+
+// After `wait` minutes of rest, the driver may drive for `driving` minutes without stopping.
+pub data Resume { wait: Int, driving: Int }
+
+pub fn resume(closing: [Reading]) -> Resume {
+  require not closing.is_empty()
+  claim every reading in closing { result.wait >= rest_needed(reading) }
+  claim any reading in closing { result.wait == rest_needed(reading) }
+  claim every reading in closing { result.driving <= allowed_after(reading, result.wait) }
+  claim any reading in closing { result.driving == allowed_after(reading, result.wait) }
+  claim result.wait >= 0 and result.driving >= 1
+
+  wait = closing.map(rest_needed).max() else panic("there are no clocks")
+  driving = closing.map(reading => allowed_after(reading, wait)).min()
+  Resume { wait, driving: driving else panic("there are no clocks") }
+}
+
+// Whether the driver rests for `wait` minutes, and then drives to the end of these minutes.
+spec fn rests_then_drives(later: [Status?], wait: Int) -> Bool {
+  0 <= wait < later.size and every minute in 0..later.size {
+    later[minute] == if minute < wait { Status.rest } else { Status.driving }
+  }
+}
+
+// A driver who does as the page says overruns no clock.
+pub proof fn resuming_is_safe(closing: [Reading], later: [Status?], which: Int, minute: Int) {
+  require 0 <= which < closing.size and 0 <= minute < later.size
+  require rests_then_drives(later, resume(closing).wait)
+  require later.size <= resume(closing).wait + resume(closing).driving
+  claim not overrun_minutes(closing[which], later)[minute]
+
+  used_later(closing[which], later, resume(closing).wait, minute)
+}
+
+// Nor is anyone kept waiting for nothing. The wait is what one of the clocks needs, and driving
+// any sooner than that overruns that clock at once.
+pub proof fn no_sooner_is_safe(reading: Reading, later: [Status?], wait: Int) {
+  require rests_then_drives(later, wait) and wait < rest_needed(reading)
+  claim overrun_minutes(reading, later)[wait]
+
+  used_later(reading, later, wait, wait)
+}
+
+// What's on a clock at each moment of resting and then driving.
+proof fn used_later(reading: Reading, later: [Status?], wait: Int, moment: Int) {
+  require rests_then_drives(later, wait) and 0 <= moment <= later.size
+
+  spec is_reset = reading.rested + min(moment, wait) >= reading.rule.reset
+  claim readings(reading, later)[moment].used
+    == max(0, moment - wait) + if is_reset { 0 } else { reading.used }
+
+  decreases moment
+
+  if moment > 0 { used_later(reading, later, wait, moment - 1) }
+}
