@@ -1,4 +1,7 @@
+import time { Date }
+import ./duty_log { Account }
 import ./periods { Period }
+import ./receipts { Receipt }
 import ./week { Span, Status, day_minutes }
 
 // The minute at which a clock shows this time on this day of the week, whose first day is 0.
@@ -6,4 +9,9 @@ pub fn at(day: Int, hour: Int, minute: Int = 0) -> Int { day * day_minutes + hou
 
 pub fn period(status: Status, from: Int, until: Int) -> Period {
   Period { status, span: Span { from, until } }
+}
+
+// An account of the week that begins on Monday, February 22, 2027.
+pub fn account(take periods: List<Period>, take receipts: List<Receipt> = []) -> Account {
+  Account { first_day: Date { year: 2027, month: 2, day: 22 }, periods, receipts }
 }

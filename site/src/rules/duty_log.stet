@@ -1,0 +1,114 @@
+// A driver's account of one week, and the signature that finishes it.
+import json { Json }
+import time { Date }
+import ./firm { Carried, Limits, usual_limits }
+import ./periods { Period, says_only, timeline }
+import ./receipts { Leeway, Receipt, is_borne_out }
+import ./week { Status, week_minutes }
+
+pub type FirstDay = Date where 2000 <= it.year <= 2999, "must be in this millennium"
+
+// Who the log is about, and why it was needed.
+pub data Details is Json {
+  driver: Text = "",
+  carrier: Text = "",
+  truck: Text = "",
+  fault: Text = "",
+}
+
+pub data Account is Json {
+  first_day: FirstDay,
+  details: Details = Details {},
+  limits: Limits = usual_limits,
+  carried: Carried = Carried {},
+  periods: List<Period> = [],
+  receipts: List<Receipt> = [],
+  remarks: Text = "",
+}
+
+// All that signing asks of an account. It says nothing of the clocks, so an overrun can't stop it.
+spec fn is_whole(periods: [Period], receipts: [Receipt], leeway: Leeway) -> Bool {
+  (every minute in 0..week_minutes {
+    any status: Status { says_only(periods, minute, status) }
+  })
+    and every receipt in receipts {
+      receipt.is_explained() or is_borne_out(receipt, timeline(periods), leeway)
+    }
+}
+
+pub fn Account.is_ready(self) -> Bool {
+  claim result == is_whole(@periods, @receipts, @limits.leeway)
+
+  statuses = timeline(@periods)
+  statuses.all(status => status is not none)
+    and @receipts.all(it => it.is_explained() or it.check(statuses, @limits.leeway) == :agrees)
+}
+
+pub data Signature is Json { name: Text, signed_at: Moment }
+
+// Other files can't write these fields, and saved text that breaks the claim isn't loaded.
+pub type DutyLog {
+  pub readonly account: Account,
+  pub readonly signature: Signature? = none,
+  pub readonly times_reopened: u32 = 0,
+}
+  claim @signature is none or @account.is_ready()
+
+pub DutyLog is Json
+
+pub fn DutyLog.new(take account: Account) -> DutyLog { DutyLog { account } }
+
+pub fn DutyLog.is_signed(self) -> Bool { @signature is not none }
+
+// Returns false, and changes nothing, if the log is signed.
+pub fn DutyLog.revise(edit self, take account: Account) -> Bool {
+  claim result == (old @signature is none)
+  claim identical(
+    self,
+    if result { DutyLog { ..old self, account: old account } } else { old self },
+  )
+
+  if @is_signed() { return false }
+  @account = account
+  true
+}
+
+// Returns false, and changes nothing, if the log isn't ready or is already signed.
+pub fn DutyLog.sign(edit self, signature: Signature) -> Bool {
+  claim result
+    == (old @signature is none
+      and is_whole(@account.periods, @account.receipts, @account.limits.leeway))
+  claim identical(self, if result { DutyLog { ..old self, signature } } else { old self })
+
+  if @is_signed() or not @account.is_ready() { return false }
+  @signature = signature
+  true
+}
+
+// Withdraws the signature, so that the log can be corrected. The log shows that this was done.
+pub fn DutyLog.reopen(edit self) {
+  claim @signature is none and identical(@account, old @account)
+
+  if not @is_signed() { return }
+  @signature = none
+  @times_reopened = @times_reopened.checked_add(1) else @times_reopened
+}
+
+// A signed log has no minute that's unaccounted for, and none that's accounted for in two ways.
+pub proof fn signed_minutes_have_one_status(log: DutyLog, minute: Int) {
+  require log.is_signed() and 0 <= minute < week_minutes
+
+  spec periods = log.account.periods
+  claim any period in periods { period.span.has(minute) }
+  claim every a in periods {
+    every b in periods {
+      if a.span.has(minute) and b.span.has(minute) { a.status == b.status }
+    }
+  }
+}
+
+// No limit, however strict, and no time carried in, however much, makes a log harder to sign.
+pub proof fn overruns_never_block_signing(account: Account, limits: Limits, carried: Carried) {
+  require limits.leeway == account.limits.leeway
+  claim Account { ..account, limits, carried }.is_ready() == account.is_ready()
+}

@@ -1,0 +1,63 @@
+// The firm's limits, and what was on its clocks when the week began.
+import json { Json }
+import ./clocks { DutyClock, Reading, Rule }
+import ./receipts { Leeway }
+
+pub data Limits is Json { breaks: Rule, daily: Rule, weekly: Rule, leeway: Leeway }
+
+pub const usual_limits = Limits {
+  breaks: Rule { limit: 8 * 60, reset: 30 },
+  daily: Rule { limit: 11 * 60, reset: 10 * 60 },
+  weekly: Rule { limit: 60 * 60, reset: 34 * 60 },
+  leeway: 5,
+}
+
+pub fn Limits.rule(self, clock: DutyClock) -> Rule {
+  match clock {
+    :breaks => @breaks
+    :daily => @daily
+    :weekly => @weekly
+  }
+}
+
+// This is over a year without a full rest, so no real clock reaches it.
+pub const max_carried = 10_000 * 60
+
+pub type CarriedTime = Int where 0 <= it <= max_carried
+
+// The minutes on each clock at the week's first midnight, and how long the driver had been resting.
+pub data Carried is Json {
+  breaks: CarriedTime = 0,
+  daily: CarriedTime = 0,
+  weekly: CarriedTime = 0,
+  rested: CarriedTime = 0,
+}
+
+pub fn Carried.used(self, clock: DutyClock) -> CarriedTime {
+  match clock {
+    :breaks => @breaks
+    :daily => @daily
+    :weekly => @weekly
+  }
+}
+
+pub fn opening_reading(clock: DutyClock, limits: Limits, carried: Carried) -> Reading {
+  claim result.clock == clock and result.rule == limits.rule(clock)
+  claim result.rested == carried.rested
+  claim result.used == if carried.rested < result.rule.reset { carried.used(clock) } else { 0 }
+
+  rule = limits.rule(clock)
+  is_reset = carried.rested >= rule.reset
+  Reading {
+    clock,
+    rule,
+    rested: carried.rested,
+    used: if is_reset { 0 } else { carried.used(clock) },
+  }
+}
+
+test "rest before the week resets just the clocks that it was long enough for" {
+  carried = Carried { breaks: 100, daily: 200, weekly: 300, rested: 599 }
+  used = DutyClock.all.map(clock => opening_reading(clock, usual_limits, carried).used)
+  expect used == [0, 200, 300]
+}
