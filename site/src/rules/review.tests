@@ -1,0 +1,65 @@
+import ./example { example_account }
+import ./firm { Carried }
+import ./helpers { account, at, period }
+import ./periods { Period }
+import ./receipts { Receipt, Source }
+
+fn span(from: Int, until: Int) -> Span { Span { from, until } }
+
+fn example() -> Account { example_account(account([]).first_day) }
+
+test "an empty week is one gap, with no time to resume" {
+  found = review(account([]))
+  expect found.problems == [Problem.gap(span(0, week_minutes))]
+  expect found.overruns.is_empty() and found.resume is none
+}
+
+test "the example has a problem of each kind, in the order of the week" {
+  expect review(example()).problems == [
+    Problem.gap(span(at(1, 12, 10), at(1, 13))),
+    :clash(span(at(2, 10), at(2, 10, 30)), [:driving, :work]),
+    :contradiction(example().receipts[5], :rest),
+  ]
+}
+
+test "the example's short night leaves the daily clock running into Thursday" {
+  daily = review(example()).clocks[1]
+  night = span(at(2, 20, 40), at(3, 6, 20))
+  expect daily.short_rests == [ShortRest { span: night, length: 580, short_by: 20 }]
+  expect daily.overruns == [
+    Overrun { clock: :daily, span: span(at(3, 10, 40), at(3, 11, 30)), reset_at: at(3, 22, 30) },
+  ]
+}
+
+test "a short rest includes the part before the week, and one still going on isn't short" {
+  periods = [
+    period(:rest, 0, 60),
+    period(:driving, 60, at(6, 15)),
+    period(:rest, at(6, 15), week_minutes),
+  ]
+
+  found = review(Account { ..account(periods), carried: Carried { daily: 100, rested: 500 } })
+  expect found.clocks[1].short_rests == [ShortRest { span: span(0, 60), length: 560, short_by: 40 }]
+}
+
+// Generated periods come in whole days, so that they often cover the week or meet.
+type Day = Int where 0 <= it < 7
+
+test "there's a problem to show just when the log can't be signed" (
+  base: Status,
+  days: [(Status, Day)?; 2],
+  stamps: [(Source, Day, Bool)?; 2],
+  has_gap: Bool,
+) {
+  var entered = account([period(base, if has_gap { 1 } else { 0 }, week_minutes)])
+  for (status, day) in days.filter_map(it => it) {
+    entered.periods.push(period(status, at(day, 0), at(day + 1, 0)))
+  }
+
+  for (source, day, is_explained) in stamps.filter_map(it => it) {
+    explanation = if is_explained { "A wrong stamp" } else { "" }
+    entered.receipts.push(Receipt { source, minute: at(day, 0), explanation })
+  }
+
+  expect find_problems(entered).is_empty() == entered.is_ready()
+}
