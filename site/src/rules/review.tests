@@ -1,7 +1,6 @@
 import ./example { example_account }
 import ./firm { Carried }
 import ./helpers { account, at, period }
-import ./periods { Period }
 import ./receipts { Receipt, Source }
 
 fn span(from: Int, until: Int) -> Span { Span { from, until } }

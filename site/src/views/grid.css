@@ -1,0 +1,142 @@
+.week-grid { --lane: 19px; container-type: inline-size; }
+
+.day {
+  display: grid;
+  grid-template-columns: 3.1rem minmax(0, 1fr) 7.6rem;
+  column-gap: 0.6rem;
+  padding-top: 21px;
+  break-inside: avoid;
+}
+
+.day-name { display: grid; align-content: center; line-height: 1.25; }
+.day-name small { color: var(--muted-foreground); font-size: 0.75rem; white-space: nowrap; }
+
+.hours { padding-top: 0; margin-bottom: -2px; }
+.scale { grid-column: 2; display: flex; justify-content: space-between; }
+
+.scale span {
+  display: flex;
+  justify-content: center;
+  width: 0;
+  font-size: 0.68rem;
+  font-variant-numeric: tabular-nums;
+  color: var(--muted-foreground);
+}
+
+/* The ruling has a line for each lane and each hour, and a darker one every six hours. */
+.plot {
+  position: relative;
+  height: calc(3 * var(--lane));
+  outline: 1px solid var(--ruling-dark);
+  background:
+    linear-gradient(to left, var(--ruling-dark) 1px, transparent 0) 0 0 / 25% 100%,
+    linear-gradient(to left, var(--ruling) 1px, transparent 0) 0 0 / calc(100% / 24) 100%,
+    linear-gradient(to top, var(--ruling) 1px, transparent 0) 0 0 / 100% var(--lane),
+    var(--card);
+  user-select: none;
+}
+
+.plot > svg { position: absolute; inset: 0; width: 100%; height: 100%; pointer-events: none; }
+.plot path { fill: none; stroke: var(--pen); stroke-width: 1.5; vector-effect: non-scaling-stroke; }
+
+.band { position: absolute; top: 0; bottom: 0; min-width: 2px; }
+.gap { background: var(--hatch-gap); }
+.clash { background: var(--hatch-clash); }
+.overrun { background: color-mix(in srgb, var(--over) 30%, transparent); }
+.band.overrun { top: -4px; bottom: -4px; border-block: 4px solid var(--over); }
+
+.bar {
+  position: absolute;
+  top: calc(var(--row) * var(--lane) + 2px);
+  height: calc(var(--lane) - 5px);
+  min-width: 2px;
+  border-radius: 2px;
+  background: var(--status);
+  color: var(--on-status);
+  container-type: inline-size;
+}
+
+.bar span {
+  display: block;
+  padding-inline: 4px;
+  font-size: 0.66rem;
+  line-height: calc(var(--lane) - 5px);
+  white-space: nowrap;
+  overflow: hidden;
+  text-overflow: ellipsis;
+}
+
+.pin {
+  --tone: var(--muted-foreground);
+  position: absolute;
+  top: -19px;
+  height: calc(19px + (var(--row) + 0.5) * var(--lane));
+  border-left: 1px dotted var(--tone);
+  pointer-events: none;
+}
+
+.pin.agrees { --tone: var(--success); }
+.pin.contradicts { --tone: var(--clash); border-left-style: solid; }
+
+.pin > span {
+  position: absolute;
+  left: -10px;
+  display: grid;
+  place-items: center;
+  width: 19px;
+  height: 17px;
+  border-radius: 4px;
+  background: var(--card);
+  color: var(--tone);
+  font-size: 0.8rem;
+  pointer-events: auto;
+}
+
+.pin.contradicts > span { background: var(--tone); color: var(--card); }
+
+.pin::after {
+  content: "";
+  position: absolute;
+  left: -4px;
+  bottom: -3px;
+  width: 7px;
+  height: 7px;
+  border: 1.5px solid var(--card);
+  border-radius: 50%;
+  background: var(--tone);
+}
+
+.totals { display: block; margin: 0; font-size: 0.72rem; line-height: var(--lane); }
+.totals div { display: flex; justify-content: space-between; white-space: nowrap; }
+.totals dt { color: var(--muted-foreground); font-weight: 400; }
+.totals dd { margin: 0; font-weight: 600; font-variant-numeric: tabular-nums; }
+
+.legend {
+  display: flex;
+  flex-wrap: wrap;
+  gap: 0.2rem 1rem;
+  margin: 0;
+  padding: 0;
+  list-style: none;
+  font-size: 0.78rem;
+  color: var(--muted-foreground);
+}
+
+.legend li { display: flex; align-items: center; gap: 0.35rem; margin: 0; }
+.legend i { width: 1.1rem; height: 0.8rem; }
+.legend .overrun { border-block: 2px solid var(--over); }
+
+/* A bar that's too short for its words goes without. */
+@container (max-width: 50px) {
+  .bar span { display: none; }
+}
+
+@container (min-width: 51px) and (max-width: 620px) {
+  .day { grid-template-columns: minmax(0, 1fr); padding-top: 0.7rem; }
+  .day-name { display: flex; align-items: baseline; gap: 0.4rem; margin-bottom: 20px; }
+  .hours { position: sticky; top: 0; z-index: 1; padding-block: 0.2rem; background: var(--card); }
+  .scale { grid-column: 1; }
+  .scale span:not(:nth-child(3n + 1)) { visibility: hidden; }
+  .totals { display: flex; gap: 0.9rem; margin-top: 0.3rem; }
+  .totals div { gap: 0.3rem; }
+}

@@ -1,0 +1,27 @@
+import test_tabs { css, open_tab }
+
+with test_tabs
+
+test "each day shows its date and its three totals" {
+  tab = open_tab("/")
+  expect tab.texts(css("#day-0 .day-name small")) == ["Feb 22"]
+  expect tab.texts(css("#day-0 dd")) == ["13h 15m", "9h 15m", "1h 30m"]
+
+  // The half hour that has two statuses is in neither total.
+  expect tab.texts(css("#day-2 dd")) == ["14h 20m", "6h 40m", "2h 30m"]
+}
+
+test "the duty line steps between the lanes, and is lifted over a gap" {
+  tab = open_tab("/")
+  expect tab.attribute(css("#day-1 .plot > svg path"), "d")
+    == "M0 1H330V5H405V3H730M780 3H1035V1H1440"
+}
+
+test "problems, overruns and receipts are marked on their own days" {
+  tab = open_tab("/")
+  expect tab.count(css(".band.gap")) == 1 and tab.count(css("#day-1 .band.gap")) == 1
+  expect tab.count(css(".band.clash")) == 1 and tab.count(css("#day-2 .band.clash")) == 1
+  expect tab.count(css("#day-3 .band.overrun")) == 1
+  expect tab.count(css("#day-0 .pin.agrees")) == 3
+  expect tab.count(css(".pin.contradicts")) == 1 and tab.count(css("#day-4 .pin.contradicts")) == 1
+}
