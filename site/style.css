@@ -67,6 +67,18 @@ main {
   background: var(--card);
 }
 
+.panel > header { display: flex; flex-wrap: wrap; align-items: center; gap: 0.5rem; }
+.panel > header > :first-child { margin-right: auto; }
+h2, h3, h4, p { margin: 0; }
+h3 { font-size: 1.05rem; }
+
+.hint { color: var(--muted-foreground); font-size: 0.85rem; }
+.swatch { flex: none; display: inline-block; width: 0.7em; height: 0.7em; border-radius: 2px; background: var(--status); }
+.pair { display: grid; grid-template-columns: repeat(2, minmax(0, 1fr)); gap: 0.7rem; }
+.choices { display: flex; width: 100%; }
+.choices button { flex: 1; }
+.apart { margin-right: auto; }
+
 @media (max-width: 640px) {
   main { padding-inline: 0.6rem; }
   .top-bar { padding-inline: 0.7rem; }

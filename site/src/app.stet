@@ -1,21 +1,28 @@
 // A form for rebuilding a trucker's week after the electronic logger has failed.
-import icons { Icon }
+import widgets/toasts
 import widgets/tooltips
+import ./editing
 import ./logbook
-import ./views/grid { Legend, WeekGrid }
+import ./views/period_form { PeriodForm }
+import ./views/top_bar { TopBar }
+import ./views/week_tab { WeekTab }
 
 view Page() {
   <div class="app">
-    <header class="top-bar">
-      <h1><Icon name={icons.truck}/>"Replacement Duty Log"</h1>
-    </header>
+    <TopBar/>
     <main>
       <h2>{logbook.calendar.week()}</h2>
-      <section class="panel">
-        <WeekGrid/>
-        <Legend/>
-      </section>
+      <WeekTab/>
     </main>
+    if editing.form is some(form) { <OpenForm form={form}/> }
+    <toasts.ToastList/>
     <tooltips.Tooltips/>
   </div>
+}
+
+view OpenForm(form: editing.Form) {
+  match form {
+    :new_period => <PeriodForm/>
+    :period(period) => <PeriodForm edited={period}/>
+  }
 }

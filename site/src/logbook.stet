@@ -3,7 +3,8 @@
 import locale
 import storage
 import time { Date }
-import ./rules/duty_log { DutyLog, FirstDay }
+import extra/undo
+import ./rules/duty_log { Account, DutyLog, FirstDay }
 import ./rules/example { example_account }
 import ./rules/review { review }
 import ./rules/shelf { Filed, Shelf }
@@ -12,12 +13,41 @@ import ./rules/words { Calendar }
 
 var first_visit = Shelf { open: Filed { id: 0, log: example_log(), is_example: true } }
 
-live store = storage.slot("duty-logs", @first_visit)
+var history = undo.History<Account>.new(max_steps: 200)
 
+// Undoing after another tab's change would erase that tab's work.
+live store = storage.slot("duty-logs", @first_visit, on.outside_change: @history.clear())
+
+pub live open_id = @store.value.open.id
 pub live log = @store.value.open.log
 pub live account = @log.account
 pub live calendar = Calendar { first_day: @account.first_day }
 pub live findings = review(@account)
+pub live can_undo = @history.can_undo()
+pub live can_redo = @history.can_redo()
+
+// Changes the open log's account, as one step that can be undone. A signed log is left as it is.
+pub fn change(make_change: pure fn(edit Account)) {
+  id = @open_id
+  if @store.change(shelf => shelf.revise(id, make_change)) is some(before) {
+    @history.record(before)
+  }
+}
+
+pub fn undo_change() {
+  var restored = copy @account
+  if @history.undo(edit restored) { restore(restored) }
+}
+
+pub fn redo_change() {
+  var restored = copy @account
+  if @history.redo(edit restored) { restore(restored) }
+}
+
+fn restore(restored: Account) {
+  id = @open_id
+  _ = @store.change(shelf => shelf.revise(id, (edit it) => it = copy restored))
+}
 
 // The first of the seven days that ended yesterday.
 pub fn a_week_ago() -> Date {

@@ -1,0 +1,20 @@
+// Which form is open over the page.
+import ./logbook
+import ./rules/periods { Period }
+
+pub type Form = new_period | period(Period)
+
+pub var form: Form? = none
+
+pub fn open(take wanted: Form) {
+  if not logbook.log.is_signed() { @form = wanted }
+}
+
+pub fn close() { @form = none }
+
+// Another tab can open a different log or sign this one, and a form mustn't outlast that.
+task close_when_stale {
+  restart on logbook.open_id, logbook.log.is_signed()
+
+  close()
+}

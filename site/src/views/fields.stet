@@ -1,0 +1,40 @@
+// The parts that several forms share.
+import widgets/dialog
+import ../editing
+import ../logbook
+import ../rules/drafts { Day }
+import ../rules/week { week_days }
+
+// A stray click outside doesn't close it, since that would lose what has been typed.
+pub view FormDialog(title: Str, problem: Str?, buttons: view(), children: view(), on.submit) {
+  <dialog.AlertDialog role="dialog" aria-label={title} on.close={editing.close()}>
+    <form on.submit={on.submit()}>
+      <h2>{title}</h2>
+      children()
+      if problem is some(message) { <p class="alert danger" role="alert">{message}</p> }
+      <footer>buttons()</footer>
+    </form>
+  </dialog.AlertDialog>
+}
+
+pub view CancelButton() {
+  <button type="button" class="ghost" on.click={editing.close()}>"Cancel"</button>
+}
+
+pub view DayField(label: Str, day: Day, on.change: Day, ...select) {
+  <label>
+    {label}
+    <select value={day} on.change={on.change(value)} ...>
+      for option in 0..week_days {
+        <option value={option}>{logbook.calendar.day(option)}</option>
+      }
+    </select>
+  </label>
+}
+
+pub view TimeField(label: Str, edit time: Text, ...input) {
+  <label>
+    {label}
+    <input value={edit @time} placeholder="hh:mm" inputmode="numeric" autocomplete="off" .../>
+  </label>
+}

@@ -1,0 +1,93 @@
+// The form for adding a period, or editing one.
+import widgets/toasts
+import ../editing
+import ../logbook
+import ../rules/drafts { PeriodDraft, remove_entry, save_entry }
+import ../rules/periods { Period }
+import ../rules/week { Status }
+import ../rules/words { length_text }
+import ./fields { CancelButton, DayField, FormDialog, TimeField }
+
+pub view PeriodForm(edited: Period? = none) {
+  var draft = edited.map(period => PeriodDraft.of(period)) else PeriodDraft {}
+  var problem: Text? = none
+
+  fn save() -> Period? {
+    period = @draft.read() catch mistake {
+      @problem = mistake.message
+      return none
+    }
+
+    before = copy edited
+    logbook.change(account => save_entry(edit account.periods, before, period))
+    period
+  }
+
+  fn save_and_go_on() {
+    period = save() else return
+    toasts.show("Added: {period.status.label}, {logbook.calendar.span(period.span)}")
+    (@draft, @problem) = (PeriodDraft.after(period), none)
+    Window.focus("end-time")
+  }
+
+  fn remove(period: Period) {
+    logbook.change(account => remove_entry(edit account.periods, period))
+    editing.close()
+  }
+
+  <FormDialog
+    title={if edited is none { "Add a period" } else { "Edit a period" }}
+    problem={@problem}
+    on.submit={if save() is not none { editing.close() }}
+  >
+    view buttons() {
+      if edited is some(period) {
+        <button type="button" class="ghost danger apart" on.click={remove(period)}>"Remove"</button>
+      } else {
+        <button type="button" class="apart" on.click={save_and_go_on()}>
+          "Save and add the next"
+        </button>
+      }
+      <CancelButton/>
+      <button class="primary">"Save"</button>
+    }
+    <PeriodFields draft={edit @draft}/>
+  </FormDialog>
+}
+
+view PeriodFields(edit draft: PeriodDraft) {
+  live length = length_of(@draft)
+
+  <div class="segmented choices" role="group" aria-label="Status">
+    for status in Status.all {
+      <button
+        type="button"
+        class="is-{status.name}"
+        aria-pressed={@draft.status == status}
+        on.click={@draft.status = status}
+      >
+        <i class="swatch"></i>
+        {status.label}
+      </button>
+    }
+  </div>
+  <div class="pair">
+    <DayField label="Start day" day={@draft.from.day} on.change={@draft.move_to(value)} autofocus/>
+    <TimeField label="Start time" time={edit @draft.from.time}/>
+    <DayField label="End day" day={@draft.until.day} on.change={@draft.until.day = value}/>
+    <TimeField label="End time" id="end-time" time={edit @draft.until.time}/>
+  </div>
+  <p class="hint" role="status">
+    if @length is some(minutes) {
+      "That's {length_text(minutes)}."
+    } else {
+      "You can type 630 for 06:30, or 1830 for 6:30 pm."
+    }
+  </p>
+  <label>"Place or note" <input value={edit @draft.note} maxlength="120"/></label>
+}
+
+fn length_of(draft: PeriodDraft) -> Int? {
+  period = draft.read() catch _ { return none }
+  period.span.length()
+}

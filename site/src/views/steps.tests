@@ -1,0 +1,30 @@
+// Steps that the page tests share.
+import json
+import test_tabs { BrowserTab, css, open_blank_tab }
+import ../rules/duty_log { Account, DutyLog }
+import ../rules/shelf { Filed, Shelf }
+
+// Opens the page in a browser that has saved just this account.
+pub fn open_with(take account: Account) -> BrowserTab {
+  tab = open_blank_tab()
+  shelf = Shelf { open: Filed { id: 0, log: DutyLog(account) } }
+  tab.store(:local, "duty-logs", json.encode(shelf))
+  tab.visit("/")
+  tab
+}
+
+// A day's totals of rest, driving and other work.
+pub fn totals(tab: BrowserTab, day: Int) -> List<Text> { tab.texts(css("#day-{day} dd")) }
+
+pub fn fill_period(tab: BrowserTab, status: Str, day: Str, from: Str, until: Str) {
+  tab.click(css("dialog button", text: status))
+  tab.type("Start day", day)
+  tab.type("Start time", from)
+  tab.type("End time", until)
+}
+
+pub fn add_period(tab: BrowserTab, status: Str, day: Str, from: Str, until: Str) {
+  tab.click("Add period")
+  fill_period(tab, status, day, from, until)
+  tab.click("Save")
+}

@@ -1,0 +1,15 @@
+// The tab on which the week is rebuilt.
+import icons { Icon }
+import ../editing
+import ./grid { Legend, WeekGrid }
+
+pub view WeekTab() {
+  <section class="panel">
+    <header>
+      <h3>"The week"</h3>
+      <button on.click={editing.open(:new_period)}><Icon name={icons.plus}/>"Add period"</button>
+    </header>
+    <WeekGrid/>
+    <Legend/>
+  </section>
+}
