@@ -4,6 +4,7 @@ import widgets/tooltips
 import ./editing
 import ./logbook
 import ./views/period_form { PeriodForm }
+import ./views/receipt_form { ReceiptForm }
 import ./views/top_bar { TopBar }
 import ./views/week_tab { WeekTab }
 
@@ -24,5 +25,7 @@ view OpenForm(form: editing.Form) {
   match form {
     :new_period => <PeriodForm/>
     :period(period) => <PeriodForm edited={period}/>
+    :new_receipt => <ReceiptForm/>
+    :receipt(receipt) => <ReceiptForm edited={receipt}/>
   }
 }

@@ -1,8 +1,9 @@
 // Which form is open over the page.
 import ./logbook
 import ./rules/periods { Period }
+import ./rules/receipts { Receipt }
 
-pub type Form = new_period | period(Period)
+pub type Form = new_period | period(Period) | new_receipt | receipt(Receipt)
 
 pub var form: Form? = none
 

@@ -6,6 +6,7 @@ import time { Date }
 import extra/undo
 import ./rules/duty_log { Account, DutyLog, FirstDay }
 import ./rules/example { example_account }
+import ./rules/receipts { Receipt, Verdict }
 import ./rules/review { review }
 import ./rules/shelf { Filed, Shelf }
 import ./rules/week { week_days }
@@ -25,6 +26,10 @@ pub live calendar = Calendar { first_day: @account.first_day }
 pub live findings = review(@account)
 pub live can_undo = @history.can_undo()
 pub live can_redo = @history.can_redo()
+
+pub fn verdict_on(receipt: Receipt) -> Verdict {
+  receipt.check(@findings.statuses, @account.limits.leeway)
+}
 
 // Changes the open log's account, as one step that can be undone. A signed log is left as it is.
 pub fn change(make_change: pure fn(edit Account)) {

@@ -83,6 +83,11 @@ pub fn ReceiptDraft.read(self) -> Receipt {
   Receipt { source: @source, minute, place: @place.trim(), explanation: @explanation.trim() }
 }
 
+// The receipt so far, or none while there's a mistake in it.
+pub fn ReceiptDraft.receipt(self) -> Receipt? {
+  @read() catch _ { return none }
+}
+
 // Saves an entry in place of the one that was being edited, if any. An entry that's already there
 // isn't added again.
 pub fn save_entry<T: Equal + Copy + Owned>(edit entries: List<T>, edited: T?, entry: T) {

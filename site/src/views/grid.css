@@ -78,13 +78,15 @@
 .pin.agrees { --tone: var(--success); }
 .pin.contradicts { --tone: var(--clash); border-left-style: solid; }
 
-.pin > span {
+.pin > button {
   position: absolute;
   left: -10px;
   display: grid;
   place-items: center;
   width: 19px;
   height: 17px;
+  min-height: 0;
+  padding: 0;
   border-radius: 4px;
   background: var(--card);
   color: var(--tone);
@@ -92,7 +94,7 @@
   pointer-events: auto;
 }
 
-.pin.contradicts > span { background: var(--tone); color: var(--card); }
+.pin.contradicts > button { background: var(--tone); color: var(--card); }
 
 .pin::after {
   content: "";
@@ -108,6 +110,7 @@
 
 .totals { display: block; margin: 0; font-size: 0.72rem; line-height: var(--lane); }
 .totals div { display: flex; justify-content: space-between; white-space: nowrap; }
+.totals dt, .totals dd { font-size: inherit; }
 .totals dt { color: var(--muted-foreground); font-weight: 400; }
 .totals dd { margin: 0; font-weight: 600; font-variant-numeric: tabular-nums; }
 

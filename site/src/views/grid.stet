@@ -1,5 +1,6 @@
 // The week drawn as seven days of a paper log.
 import icons { Icon }
+import ../editing
 import ../logbook
 import ../rules/drawing { duty_line, part_on, percent_of_day }
 import ../rules/receipts { Receipt }
@@ -89,7 +90,8 @@ view Stretch(span: Span, day: Int, children: view() = view() {}, ...div) {
 
 // A receipt hangs above the grid, and points down to the lane that it shows.
 view Pin(receipt: Receipt) {
-  live verdict = receipt.check(logbook.findings.statuses, logbook.account.limits.leeway)
+  live verdict = logbook.verdict_on(receipt)
+  live name = "{receipt.source.label} receipt, {logbook.calendar.moment(receipt.minute)}"
 
   <div
     class="pin is-{receipt.source.shows.name}"
@@ -97,9 +99,14 @@ view Pin(receipt: Receipt) {
     class.contradicts={@verdict is :contradicts(_) and not receipt.is_explained()}
     style.left="{percent_of_day(start_at(receipt.minute).time)}%"
   >
-    <span data-tip="{receipt.source.label}, {logbook.calendar.moment(receipt.minute)}. {receipt.place}">
+    <button
+      class="plain"
+      aria-label={@name}
+      data-tip="{@name}. {receipt.place}"
+      on.click={editing.open(:receipt(receipt))}
+    >
       <Icon name={if receipt.source == :toll { icons.ticket } else { icons.warehouse }}/>
-    </span>
+    </button>
   </div>
 }
 

@@ -8,6 +8,7 @@ pub view WeekTab() {
     <header>
       <h3>"The week"</h3>
       <button on.click={editing.open(:new_period)}><Icon name={icons.plus}/>"Add period"</button>
+      <button on.click={editing.open(:new_receipt)}><Icon name={icons.plus}/>"Add receipt"</button>
     </header>
     <WeekGrid/>
     <Legend/>
