@@ -56,6 +56,9 @@ main {
   padding: 1rem 1.25rem 3rem;
 }
 
+.with-sidebar { display: grid; grid-template-columns: minmax(0, 1fr) 22.5rem; gap: 0.9rem; align-items: start; }
+.with-sidebar > aside { display: grid; gap: 0.9rem; }
+
 .panel {
   display: grid;
   grid-template-columns: minmax(0, 1fr);
@@ -78,6 +81,10 @@ h3 { font-size: 1.05rem; }
 .choices { display: flex; width: 100%; }
 .choices button { flex: 1; }
 .apart { margin-right: auto; }
+
+@media (max-width: 1080px) {
+  .with-sidebar { grid-template-columns: minmax(0, 1fr); }
+}
 
 @media (max-width: 640px) {
   main { padding-inline: 0.6rem; }

@@ -3,7 +3,7 @@ import widgets/toasts
 import widgets/tooltips
 import ./editing
 import ./logbook
-import ./views/period_form { PeriodForm }
+import ./views/period_form { CorrectionForm, PeriodForm }
 import ./views/receipt_form { ReceiptForm }
 import ./views/top_bar { TopBar }
 import ./views/week_tab { WeekTab }
@@ -25,6 +25,7 @@ view OpenForm(form: editing.Form) {
   match form {
     :new_period => <PeriodForm/>
     :period(period) => <PeriodForm edited={period}/>
+    :correction(guess) => <CorrectionForm guess={guess}/>
     :new_receipt => <ReceiptForm/>
     :receipt(receipt) => <ReceiptForm edited={receipt}/>
   }

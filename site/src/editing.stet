@@ -3,7 +3,7 @@ import ./logbook
 import ./rules/periods { Period }
 import ./rules/receipts { Receipt }
 
-pub type Form = new_period | period(Period) | new_receipt | receipt(Receipt)
+pub type Form = new_period | period(Period) | correction(Period) | new_receipt | receipt(Receipt)
 
 pub var form: Form? = none
 

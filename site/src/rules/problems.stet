@@ -1,9 +1,9 @@
 // Everything that a driver has to settle before signing: gaps, clashes and contradicted receipts.
 import ./duty_log { Account }
-import ./periods { cover_week, timeline }
+import ./periods { Period, cover_week, timeline }
 import ./receipts { Receipt }
 import ./runs { runs }
-import ./week { Span, Status }
+import ./week { Span, Status, week_minutes }
 
 pub type Problem =
   | gap(span: Span)
@@ -43,4 +43,24 @@ fn contradictions(account: Account) -> List<Problem> {
     :contradicts(logged) = receipt.check(statuses, account.limits.leeway) else return none
     some(Problem.contradiction(receipt, logged))
   })
+}
+
+// How far off a remembered period can be, for a receipt to be taken as part of it.
+const reach = 2 * 60
+
+// A first guess at what really happened, if a contradicted receipt is right. That's the nearest
+// period of the receipt's status stretched to meet it, or else a quarter of an hour on its own.
+pub fn suggest_correction(receipt: Receipt, statuses: [Status?]) -> Period {
+  (stamp, status) = (receipt.minute, receipt.source.shows)
+  for distance in 1..=reach {
+    if stamp + distance < week_minutes and statuses[stamp + distance] == status {
+      return Period { status, span: Span { from: stamp, until: stamp + distance } }
+    }
+
+    if stamp >= distance and statuses[stamp - distance] == status {
+      return Period { status, span: Span { from: stamp - distance + 1, until: stamp + 1 } }
+    }
+  }
+
+  Period { status, span: Span { from: stamp, until: min(stamp + 15, week_minutes) } }
 }

@@ -46,4 +46,12 @@ pub fn Receipt.check(self, statuses: [Status?], leeway: Leeway) -> Verdict {
   :contradicts(statuses[@minute] else return :unchecked)
 }
 
+pub fn Receipt.name(self) -> Text {
+  if @place.is_empty() {
+    "A {@source.label.lower_ascii()} receipt"
+  } else {
+    "The receipt from {@place}"
+  }
+}
+
 pub fn Receipt.is_explained(self) -> Bool { not @explanation.is_blank() }

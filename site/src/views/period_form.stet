@@ -1,9 +1,9 @@
-// The form for adding a period, or editing one.
+// The forms for adding a period, editing one, and correcting part of the week.
 import widgets/toasts
 import ../editing
 import ../logbook
 import ../rules/drafts { PeriodDraft, remove_entry, save_entry }
-import ../rules/periods { Period }
+import ../rules/periods { Period, overwrite }
 import ../rules/week { Status }
 import ../rules/words { length_text }
 import ./fields { CancelButton, DayField, FormDialog, TimeField }
@@ -51,6 +51,31 @@ pub view PeriodForm(edited: Period? = none) {
       <CancelButton/>
       <button class="primary">"Save"</button>
     }
+    <PeriodFields draft={edit @draft}/>
+  </FormDialog>
+}
+
+// Unlike a new period, a correction takes the place of what was there, so it can't cause a clash.
+pub view CorrectionForm(guess: Period) {
+  var draft = PeriodDraft.of(guess)
+  var problem: Text? = none
+
+  fn save() {
+    correction = @draft.read() catch mistake {
+      @problem = mistake.message
+      return
+    }
+
+    logbook.change(account => account.periods = overwrite(account.periods, correction))
+    editing.close()
+  }
+
+  <FormDialog title="What really happened?" problem={@problem} on.submit={save()}>
+    view buttons() {
+      <CancelButton/>
+      <button class="primary">"Save"</button>
+    }
+    <p class="hint">"This replaces whatever the log has for that time."</p>
     <PeriodFields draft={edit @draft}/>
   </FormDialog>
 }

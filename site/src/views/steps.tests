@@ -28,3 +28,11 @@ pub fn add_period(tab: BrowserTab, status: Str, day: Str, from: Str, until: Str)
   fill_period(tab, status, day, from, until)
   tab.click("Save")
 }
+
+// Settles the example's three problems in the way that its receipts suggest.
+pub fn settle_example(tab: BrowserTab) {
+  tab.click("Rest, Tue 12:10 – 13:00")
+  tab.click("Other work, Wed 10:00 – 10:30")
+  tab.click("Correct the log at Fri 05:35")
+  tab.click("Save")
+}

@@ -1,0 +1,53 @@
+import test_tabs { css, open_tab }
+import ../rules/helpers { account, at, period }
+import ./steps { open_with, settle_example, totals }
+
+with test_tabs
+
+test "the example's problems are listed in order, with the receipt that bears on one" {
+  tab = open_tab("/")
+  expect tab.texts(css(".problems h4")) == ["Tue 12:10 – 13:00", "Wed 10:00 – 10:30", "Fri 05:35"]
+  expect tab.texts(css(".problems p")) == [
+    "50m unaccounted for. What were you doing?",
+    "30m entered as driving and as other work. Which was it?",
+    "The receipt from Nashville Cold Storage shows other work at Wed 10:04.",
+    "The receipt from Muskogee Turnpike shows driving, but the log has rest.",
+  ]
+}
+
+test "each answer changes just its own time" {
+  tab = open_tab("/")
+  settle_example(tab)
+  expect tab.count(css(".problems li")) == 0
+  expect totals(tab, 1) == ["13h 5m", "9h 40m", "1h 15m"]
+  expect totals(tab, 2) == ["14h 20m", "6h 40m", "3h"]
+  expect totals(tab, 4) == ["13h 50m", "9h 10m", "1h"]
+}
+
+test "an answer that goes against a receipt becomes a problem of its own" {
+  tab = open_tab("/")
+  tab.click("Driving, Wed 10:00 – 10:30")
+  expect tab.texts(css(".problems h4")) == ["Tue 12:10 – 13:00", "Wed 10:04", "Fri 05:35"]
+}
+
+test "filling part of a gap leaves the rest of it" {
+  tab = open_tab("/")
+  tab.click("Fill part of Tue 12:10 – 13:00")
+  tab.type("End time", "12:35")
+  tab.click("Save")
+  expect tab.texts(css(".problems h4"))[0] == "Tue 12:35 – 13:00"
+}
+
+test "explaining a receipt settles it, and leaves the week as it was" {
+  tab = open_tab("/")
+  tab.click("Explain the receipt at Fri 05:35")
+  tab.type("Why the receipt is wrong", "The booth's clock was an hour slow.")
+  tab.click("Save")
+  expect tab.count(css(".problems li")) == 2 and totals(tab, 4)[1] == "8h 45m"
+}
+
+test "a double click answers one gap, and not the next as well" {
+  tab = open_with(account([period(:driving, at(0, 6), at(0, 8))]))
+  tab.double_click("Rest, Mon 00:00 – 06:00")
+  expect tab.texts(css(".problems h4")) == ["Mon 08:00 – Sun 24:00"]
+}
