@@ -88,8 +88,10 @@ fn as_short_rest(run: Run<Status?>, at_end: Reading) -> ShortRest? {
   }
 }
 
-// How many minutes of the week have this status. None counts the gaps and clashes.
-pub fn Review.total(self, status: Status?) -> Int { @statuses.count(it => it == status) }
+// How many minutes of the week have exactly one status.
+pub fn Review.covered_minutes(self) -> Int { @statuses.count(status => status is not none) }
+
+pub fn Review.is_covered(self) -> Bool { @covered_minutes() == week_minutes }
 
 pub fn Review.day(self, day: Int) -> [Status?] {
   @statuses[day * day_minutes..(day + 1) * day_minutes]

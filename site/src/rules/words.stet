@@ -99,6 +99,10 @@ pub fn Calendar.moment(self, minute: Int) -> Text {
   "{@weekday(minute / day_minutes)} {time_text(minute % day_minutes)}"
 }
 
+pub fn Calendar.ending(self, minute: Int) -> Text {
+  "{@weekday(end_at(minute).day)} {time_text(end_at(minute).time)}"
+}
+
 // A moment after the week needs its date, since its weekday has come round again.
 pub fn Calendar.dated_moment(self, minute: Int) -> Text {
   "{@day(minute / day_minutes)} at {time_text(minute % day_minutes)}"
@@ -106,6 +110,6 @@ pub fn Calendar.dated_moment(self, minute: Int) -> Text {
 
 pub fn Calendar.span(self, span: Span) -> Text {
   end = end_at(span.until)
-  end_day = if end.day == start_at(span.from).day { "" } else { "{@weekday(end.day)} " }
-  "{@moment(span.from)} – {end_day}{time_text(end.time)}"
+  is_one_day = end.day == start_at(span.from).day
+  "{@moment(span.from)} – {if is_one_day { time_text(end.time) } else { @ending(span.until) }}"
 }

@@ -1,14 +1,18 @@
 // The tab on which the week is rebuilt.
 import icons { Icon }
 import ../editing
+import ../logbook
+import ../rules/week { week_minutes }
+import ../rules/words { length_text }
 import ./grid { Legend, WeekGrid }
+import ./outcome { OverrunList, ResumeSign }
 import ./problem_list { ProblemList }
 
 pub view WeekTab() {
   <div class="with-sidebar">
     <section class="panel">
       <header>
-        <h3>"The week"</h3>
+        <Progress/>
         <button on.click={editing.open(:new_period)}><Icon name={icons.plus}/>"Add period"</button>
         <button on.click={editing.open(:new_receipt)}>
           <Icon name={icons.plus}/>"Add receipt"
@@ -17,6 +21,19 @@ pub view WeekTab() {
       <WeekGrid/>
       <Legend/>
     </section>
-    <aside><ProblemList/></aside>
+    <aside>
+      <ProblemList/>
+      <section class="panel"><h3>"Overruns"</h3><OverrunList/></section>
+      <ResumeSign/>
+    </aside>
   </div>
+}
+
+view Progress() {
+  live covered = logbook.findings.covered_minutes()
+
+  <label class="progress">
+    <b>"{length_text(@covered)} of {length_text(week_minutes)} accounted for"</b>
+    <progress value={@covered} max={week_minutes}></progress>
+  </label>
 }

@@ -1,0 +1,59 @@
+// What the clocks make of the week: its overruns, and when driving may resume.
+import ../logbook
+import ../rules/resume { Resume, rest_needed }
+import ../rules/review { Overrun }
+import ../rules/week { week_minutes }
+import ../rules/words { length_text }
+
+pub view OverrunList() {
+  live overruns = logbook.findings.overruns
+
+  if @overruns.is_empty() {
+    <p class="hint">"No clock went over its limit."</p>
+  } else {
+    <ol class="overruns">
+      for i, overrun in @overruns key i { <OverrunItem overrun={overrun}/> }
+    </ol>
+  }
+  if not logbook.findings.is_covered() {
+    <p class="hint">
+      "This may change. Time without a single status counts as neither duty nor rest."
+    </p>
+  }
+}
+
+view OverrunItem(overrun: Overrun) {
+  live limit = logbook.account.limits.rule(overrun.clock).limit
+  live reset = overrun.reset_at.map(moment => logbook.calendar.ending(moment))
+
+  <li>
+    <b>"{overrun.clock.label} clock, {length_text(overrun.span.length())} over"</b>
+    <span>
+      "{logbook.calendar.span(overrun.span)}, past the {length_text(@limit)} limit. "
+      if @reset is some(moment) { "Reset {moment}." } else { "Not reset this week." }
+    </span>
+  </li>
+}
+
+pub view ResumeSign() {
+  <section class="sign" class.unknown={logbook.findings.resume is none}>
+    <h3>"Driving may resume"</h3>
+    if logbook.findings.resume is some(resume) {
+      <strong>{logbook.calendar.dated_moment(week_minutes + resume.wait)}</strong>
+      <p>{explain(resume)}</p>
+    } else {
+      <p>"This is worked out once every minute has one status."</p>
+    }
+  </section>
+}
+
+fn explain(resume: Resume) -> Text {
+  driving = length_text(resume.driving)
+  if resume.wait == 0 {
+    return "That's as soon as this week ends, for up to {driving}."
+  }
+
+  last = logbook.findings.clocks.max_by(week => rest_needed(week.closing))
+    else panic("there are no clocks")
+  "Unbroken rest until then resets the {last.clock.label.lower_ascii()} clock. You may then drive for up to {driving}."
+}

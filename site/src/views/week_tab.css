@@ -1,0 +1,2 @@
+.progress { gap: 0.3rem; width: 16rem; font-variant-numeric: tabular-nums; }
+progress { width: 100%; height: 5px; }
