@@ -36,8 +36,8 @@
   user-select: none;
 }
 
-.plot > svg { position: absolute; inset: 0; width: 100%; height: 100%; pointer-events: none; }
-.plot path { fill: none; stroke: var(--pen); stroke-width: 1.5; vector-effect: non-scaling-stroke; }
+.duty-line { position: absolute; inset: 0; width: 100%; height: 100%; pointer-events: none; }
+.duty-line path { fill: none; stroke: var(--pen); stroke-width: 1.5; vector-effect: non-scaling-stroke; }
 
 .band { position: absolute; top: 0; bottom: 0; min-width: 2px; }
 .gap { background: var(--hatch-gap); }
@@ -70,7 +70,7 @@
   --tone: var(--muted-foreground);
   position: absolute;
   top: -19px;
-  height: calc(19px + (var(--row) + 0.5) * var(--lane));
+  height: calc(21px + var(--row) * var(--lane));
   border-left: 1px dotted var(--tone);
   pointer-events: none;
 }

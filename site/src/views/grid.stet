@@ -6,6 +6,7 @@ import ../rules/drawing { duty_line, part_on, percent_of_day }
 import ../rules/receipts { Receipt }
 import ../rules/week { Span, Status, day_minutes, week_days }
 import ../rules/words { length_text, start_at }
+import ./drawing_surface { DrawingSurface }
 
 pub view WeekGrid() {
   <div class="week-grid">
@@ -25,11 +26,18 @@ view Day(day: Int) {
       <small>{logbook.calendar.month_and_day(day)}</small>
     </div>
     <div class="plot">
-      <Bands day={day}/>
-      <svg viewBox="0 0 {day_minutes} 6" preserveAspectRatio="none" aria-hidden="true">
-        <path d={duty_line(logbook.findings.day(day))}/>
-      </svg>
-      <Bars day={day}/>
+      <DrawingSurface day={day}>
+        <Bands day={day}/>
+        <svg
+          class="duty-line"
+          viewBox="0 0 {day_minutes} 6"
+          preserveAspectRatio="none"
+          aria-hidden="true"
+        >
+          <path d={duty_line(logbook.findings.day(day))}/>
+        </svg>
+        <Bars day={day}/>
+      </DrawingSurface>
       for i, receipt in logbook.account.receipts key i {
         if start_at(receipt.minute).day == day { <Pin receipt={receipt}/> }
       }

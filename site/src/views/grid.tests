@@ -13,7 +13,7 @@ test "each day shows its date and its three totals" {
 
 test "the duty line steps between the lanes, and is lifted over a gap" {
   tab = open_tab("/")
-  expect tab.attribute(css("#day-1 .plot > svg path"), "d")
+  expect tab.attribute(css("#day-1 .duty-line path"), "d")
     == "M0 1H330V5H405V3H730M780 3H1035V1H1440"
 }
 

@@ -26,6 +26,7 @@ h4 { font-size: 0.92rem; }
 .evidence { color: var(--muted-foreground); font-style: italic; }
 .answers { display: flex; flex-wrap: wrap; gap: 0.3rem; margin-top: 0.25rem; }
 .answers button { gap: 0.3rem; padding-inline: 0.45rem; }
+.answers button:not(.ghost, :hover) { background: var(--card); box-shadow: 0 0 0 1px var(--border); }
 
 .settled { display: flex; gap: 0.5rem; color: var(--success); font-size: 0.9rem; }
 .settled :global(svg) { flex: none; font-size: 1.2rem; }

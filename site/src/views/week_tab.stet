@@ -18,6 +18,7 @@ pub view WeekTab() {
           <Icon name={icons.plus}/>"Add receipt"
         </button>
       </header>
+      <p class="hint">"Drag along a lane to draw over it, or click a period to edit it."</p>
       <WeekGrid/>
       <Legend/>
     </section>
