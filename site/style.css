@@ -56,6 +56,10 @@ main {
   padding: 1rem 1.25rem 3rem;
 }
 
+.heading { display: flex; flex-wrap: wrap; align-items: end; justify-content: space-between; gap: 0.5rem 2rem; }
+.heading h2 { font-size: 1.4rem; }
+.sections { display: grid; grid-template-columns: minmax(0, 1fr); gap: 0.9rem; margin: 0; padding: 0; }
+
 .with-sidebar { display: grid; grid-template-columns: minmax(0, 1fr) 22.5rem; gap: 0.9rem; align-items: start; }
 .with-sidebar > aside { display: grid; gap: 0.9rem; }
 

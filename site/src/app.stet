@@ -1,8 +1,11 @@
 // A form for rebuilding a trucker's week after the electronic logger has failed.
+import widgets/tabs
 import widgets/toasts
 import widgets/tooltips
 import ./editing
 import ./logbook
+import ./navigation { Tab }
+import ./views/entries_tab { EntriesTab }
 import ./views/period_form { CorrectionForm, PeriodForm }
 import ./views/receipt_form { ReceiptForm }
 import ./views/top_bar { TopBar }
@@ -12,12 +15,32 @@ view Page() {
   <div class="app">
     <TopBar/>
     <main>
-      <h2>{logbook.calendar.week()}</h2>
-      <WeekTab/>
+      <Heading/>
+      <tabs.Panel id="sections" class="sections">
+        match navigation.tab {
+          :week => <WeekTab/>
+          :entries => <EntriesTab/>
+        }
+      </tabs.Panel>
     </main>
     if editing.form is some(form) { <OpenForm form={form}/> }
     <toasts.ToastList/>
     <tooltips.Tooltips/>
+  </div>
+}
+
+view Heading() {
+  <div class="heading">
+    <h2>{logbook.calendar.week()}</h2>
+    <tabs.Tabs
+      id="sections"
+      aria-label="Sections"
+      items={Tab.all}
+      selected={navigation.tab}
+      on.select={navigation.go_to(value)}
+    >
+      view label(tab) { {tab.label} }
+    </tabs.Tabs>
   </div>
 }
 

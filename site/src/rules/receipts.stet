@@ -54,4 +54,15 @@ pub fn Receipt.name(self) -> Text {
   }
 }
 
+pub fn Receipt.report(self, verdict: Verdict) -> Text {
+  match verdict {
+    :agrees => "Agrees with the log."
+    :unchecked => "Not checked yet."
+    :contradicts(logged) => {
+      reason = if @is_explained() { " The driver says: {@explanation}" } else { "" }
+      "Disagrees: the log has {logged.label.lower_ascii()}.{reason}"
+    }
+  }
+}
+
 pub fn Receipt.is_explained(self) -> Bool { not @explanation.is_blank() }

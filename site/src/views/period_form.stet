@@ -6,7 +6,7 @@ import ../rules/drafts { PeriodDraft, remove_entry, save_entry }
 import ../rules/periods { Period, overwrite }
 import ../rules/week { Status }
 import ../rules/words { length_text }
-import ./fields { CancelButton, DayField, FormDialog, TimeField }
+import ./form_parts { CancelButton, DayField, FormDialog, TimeField }
 
 pub view PeriodForm(edited: Period? = none) {
   var draft = edited.map(period => PeriodDraft.of(period)) else PeriodDraft {}

@@ -3,7 +3,7 @@ import ../editing
 import ../logbook
 import ../rules/drafts { ReceiptDraft, remove_entry, save_entry }
 import ../rules/receipts { Receipt, Source, Verdict }
-import ./fields { CancelButton, DayField, FormDialog, TimeField }
+import ./form_parts { CancelButton, DayField, FormDialog, TimeField }
 
 pub view ReceiptForm(edited: Receipt? = none) {
   var draft = edited.map(receipt => ReceiptDraft.of(receipt)) else ReceiptDraft {}

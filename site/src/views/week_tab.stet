@@ -1,9 +1,9 @@
 // The tab on which the week is rebuilt.
-import icons { Icon }
-import ../editing
+import icons
 import ../logbook
 import ../rules/week { week_minutes }
 import ../rules/words { length_text }
+import ./form_parts { OpenButton }
 import ./grid { Legend, WeekGrid }
 import ./outcome { OverrunList, ResumeSign }
 import ./problem_list { ProblemList }
@@ -13,10 +13,8 @@ pub view WeekTab() {
     <section class="panel">
       <header>
         <Progress/>
-        <button on.click={editing.open(:new_period)}><Icon name={icons.plus}/>"Add period"</button>
-        <button on.click={editing.open(:new_receipt)}>
-          <Icon name={icons.plus}/>"Add receipt"
-        </button>
+        <OpenButton form={:new_period} icon={icons.plus}>"Add period"</OpenButton>
+        <OpenButton form={:new_receipt} icon={icons.plus}>"Add receipt"</OpenButton>
       </header>
       <p class="hint">"Drag along a lane to draw over it, or click a period to edit it."</p>
       <WeekGrid/>

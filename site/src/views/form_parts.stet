@@ -1,4 +1,5 @@
 // The parts that several forms share.
+import icons { Icon }
 import widgets/dialog
 import ../editing
 import ../logbook
@@ -15,6 +16,13 @@ pub view FormDialog(title: Str, problem: Str?, buttons: view(), children: view()
       <footer>buttons()</footer>
     </form>
   </dialog.AlertDialog>
+}
+
+pub view OpenButton(form: editing.Form, icon: icons.Drawing, children: view()) {
+  <button disabled={logbook.log.is_signed()} on.click={editing.open(form)}>
+    <Icon name={icon}/>
+    children()
+  </button>
 }
 
 pub view CancelButton() {

@@ -1,0 +1,136 @@
+// Every period and receipt as it was entered, in tables that work from the keyboard too.
+import fields
+import icons { Icon }
+import extra/data_table
+import ../editing
+import ../logbook
+import ../rules/words { length_text }
+import ./form_parts { OpenButton }
+
+// `index` is the entry's place in the account. The minutes are numbers, so that they sort as such.
+data PeriodRow { index: Int, from: Int, length: Int, status: Text, note: Text }
+PeriodRow is fields.Fields
+
+data ReceiptRow { index: Int, minute: Int, source: Text, place: Text, check: Text }
+ReceiptRow is fields.Fields
+
+pub view EntriesTab() {
+  <PeriodTable/>
+  <ReceiptTable/>
+}
+
+fn period_rows() -> List<PeriodRow> {
+  List.filled_by(logbook.account.periods.size, index => {
+    period = logbook.account.periods[index]
+    (from, length) = (period.span.from, period.span.length())
+    PeriodRow { index, from, length, status: period.status.label, note: period.note }
+  })
+}
+
+view PeriodTable() {
+  live columns = [
+    data_table.column("from", "When", cell_class: "start card-top"),
+    data_table.column("length", "Length"),
+    data_table.column("status", "Status"),
+    data_table.column("note", "Place or note", cell_class: "wrap"),
+    data_table.actions_column("Edit"),
+  ]
+  live table = data_table.table(
+    period_rows(),
+    row => "{row.index}",
+    @columns,
+    default_sort: "from",
+    is_paged: false,
+  )
+
+  <section class="panel periods">
+    <header>
+      <h3>"Periods"</h3><OpenButton form={:new_period} icon={icons.plus}>"Add period"</OpenButton>
+    </header>
+    <data_table.Table
+      table={@table}
+      label="Periods"
+      empty="No periods yet."
+      style.max-height="27rem"
+    >
+      view cell(row, field) {
+        period = logbook.account.periods.get(row.index) else return
+        when = logbook.calendar.span(period.span)
+        match field {
+          "from" => "{when}"
+          "length" => "{length_text(row.length)}"
+          "status" => <span class="is-{period.status.name}">
+            <i class="swatch"></i>" {row.status}"
+          </span>
+          "note" => "{row.note}"
+          else => <EditButton name="{row.status}, {when}" form={:period(period)}/>
+        }
+      }
+    </data_table.Table>
+  </section>
+}
+
+fn receipt_rows() -> List<ReceiptRow> {
+  List.filled_by(logbook.account.receipts.size, index => {
+    receipt = logbook.account.receipts[index]
+    check = receipt.report(logbook.verdict_on(receipt))
+    ReceiptRow {
+      index,
+      minute: receipt.minute,
+      source: receipt.source.label,
+      place: receipt.place,
+      check,
+    }
+  })
+}
+
+view ReceiptTable() {
+  live columns = [
+    data_table.column("minute", "Stamped", cell_class: "start card-top"),
+    data_table.column("source", "From"),
+    data_table.column("place", "Place", cell_class: "wrap"),
+    data_table.column("check", "Against the log", cell_class: "wrap"),
+    data_table.actions_column("Edit"),
+  ]
+  live table = data_table.table(
+    receipt_rows(),
+    row => "{row.index}",
+    @columns,
+    default_sort: "minute",
+    is_paged: false,
+  )
+
+  <section class="panel receipts">
+    <header>
+      <h3>"Receipts"</h3>
+      <OpenButton form={:new_receipt} icon={icons.plus}>"Add receipt"</OpenButton>
+    </header>
+    <data_table.Table
+      table={@table}
+      label="Receipts"
+      empty="No receipts yet."
+      style.max-height="27rem"
+    >
+      view cell(row, field) {
+        receipt = logbook.account.receipts.get(row.index) else return
+        when = logbook.calendar.moment(row.minute)
+        match field {
+          "minute" => "{when}"
+          "actions" => <EditButton name="{row.source} receipt, {when}" form={:receipt(receipt)}/>
+          else => "{@table.cell_text(row, field)}"
+        }
+      }
+    </data_table.Table>
+  </section>
+}
+
+view EditButton(name: Str, form: editing.Form) {
+  <button
+    class="ghost icon small"
+    aria-label="Edit {name}"
+    disabled={logbook.log.is_signed()}
+    on.click={editing.open(form)}
+  >
+    <Icon name={icons.pencil}/>
+  </button>
+}
