@@ -79,6 +79,20 @@ main {
 h2, h3, h4, p { margin: 0; }
 h3 { font-size: 1.05rem; }
 
+.legend {
+  display: flex;
+  flex-wrap: wrap;
+  gap: 0.2rem 1rem;
+  margin: 0;
+  padding: 0;
+  list-style: none;
+  font-size: 0.78rem;
+  color: var(--muted-foreground);
+}
+
+.legend li { display: flex; align-items: center; gap: 0.35rem; margin: 0; }
+.legend i { width: 1.1rem; height: 0.8rem; }
+
 .hint { color: var(--muted-foreground); font-size: 0.85rem; }
 .swatch { flex: none; display: inline-block; width: 0.7em; height: 0.7em; border-radius: 2px; background: var(--status); }
 .pair { display: grid; grid-template-columns: repeat(2, minmax(0, 1fr)); gap: 0.7rem; }

@@ -5,6 +5,7 @@ import widgets/tooltips
 import ./editing
 import ./logbook
 import ./navigation { Tab }
+import ./views/clocks_tab { ClocksTab }
 import ./views/entries_tab { EntriesTab }
 import ./views/period_form { CorrectionForm, PeriodForm }
 import ./views/receipt_form { ReceiptForm }
@@ -20,6 +21,7 @@ view Page() {
         match navigation.tab {
           :week => <WeekTab/>
           :entries => <EntriesTab/>
+          :clocks => <ClocksTab/>
         }
       </tabs.Panel>
     </main>

@@ -1,7 +1,6 @@
-// Where things go on a day's grid, which is as wide as the day has minutes and has a lane for each
-// status.
+// Where things go on the page's drawings, each of which is as wide as it has minutes.
 import ./runs { runs }
-import ./week { Span, Status, day_minutes }
+import ./week { Span, Status, day_minutes, week_minutes }
 
 // The part of a span that falls on one day, in minutes from that day's midnight.
 pub fn part_on(span: Span, day: Int) -> Span? {
@@ -12,6 +11,8 @@ pub fn part_on(span: Span, day: Int) -> Span? {
 }
 
 pub fn percent_of_day(minutes: Int) -> F64 { F64(minutes) * 100.0 / F64(day_minutes) }
+
+pub fn percent_of_week(minutes: Int) -> F64 { F64(minutes) * 100.0 / F64(week_minutes) }
 
 // A lane is two units high, so its middle is a whole number.
 fn lane_middle(status: Status) -> Int { Int(status) * 2 + 1 }
@@ -31,6 +32,22 @@ pub fn duty_line(statuses: [Status?]) -> Text {
   path
 }
 
+// The area between `floor` and a clock's readings above it, as an SVG path in which up is negative.
+// It has a point only where the slope changes.
+pub fn clock_area(used: [Int], floor: Int) -> Text {
+  heights = used.map(minutes => max(minutes, floor))
+  last = heights.size - 1
+  var path = "M0 {-floor}"
+  for at, height in heights {
+    is_corner = at == 0 or at == last or height - heights[at - 1] != heights[at + 1] - height
+    if is_corner { path.add("L{at} {-height}") }
+  }
+
+  path + "V{-floor}Z"
+}
+
+expect clock_area([0, 1, 2, 3, 3, 0], 0) == "M0 0L0 0L3 -3L4 -3L5 0V0Z"
+expect clock_area([0, 1, 2, 3, 3, 0], 2) == "M0 -2L0 -2L2 -2L3 -3L4 -3L5 -2V-2Z"
 expect part_on(Span { from: 1400, until: 1500 }, 1) == Span { from: 0, until: 60 }
 expect part_on(Span { from: 1400, until: 1440 }, 1) is none
 

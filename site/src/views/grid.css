@@ -114,19 +114,6 @@
 .totals dt { color: var(--muted-foreground); font-weight: 400; }
 .totals dd { margin: 0; font-weight: 600; font-variant-numeric: tabular-nums; }
 
-.legend {
-  display: flex;
-  flex-wrap: wrap;
-  gap: 0.2rem 1rem;
-  margin: 0;
-  padding: 0;
-  list-style: none;
-  font-size: 0.78rem;
-  color: var(--muted-foreground);
-}
-
-.legend li { display: flex; align-items: center; gap: 0.35rem; margin: 0; }
-.legend i { width: 1.1rem; height: 0.8rem; }
 .legend .overrun { border-block: 2px solid var(--over); }
 
 /* A bar that's too short for its words goes without. */
