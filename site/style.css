@@ -93,6 +93,9 @@ h3 { font-size: 1.05rem; }
 .legend li { display: flex; align-items: center; gap: 0.35rem; margin: 0; }
 .legend i { width: 1.1rem; height: 0.8rem; }
 
+.facts { display: grid; gap: 0.3rem; margin: 0; padding: 0; list-style: none; font-size: 0.86rem; line-height: 1.35; }
+.facts li { margin: 0; break-inside: avoid; }
+
 .hint { color: var(--muted-foreground); font-size: 0.85rem; }
 .swatch { flex: none; display: inline-block; width: 0.7em; height: 0.7em; border-radius: 2px; background: var(--status); }
 .pair { display: grid; grid-template-columns: repeat(2, minmax(0, 1fr)); gap: 0.7rem; }

@@ -7,6 +7,7 @@ import ./logbook
 import ./navigation { Tab }
 import ./views/clocks_tab { ClocksTab }
 import ./views/entries_tab { EntriesTab }
+import ./views/limit_forms { CarriedForm, LimitsForm }
 import ./views/period_form { CorrectionForm, PeriodForm }
 import ./views/receipt_form { ReceiptForm }
 import ./views/top_bar { TopBar }
@@ -53,5 +54,7 @@ view OpenForm(form: editing.Form) {
     :correction(guess) => <CorrectionForm guess={guess}/>
     :new_receipt => <ReceiptForm/>
     :receipt(receipt) => <ReceiptForm edited={receipt}/>
+    :limits => <LimitsForm/>
+    :carried => <CarriedForm/>
   }
 }

@@ -3,7 +3,14 @@ import ./logbook
 import ./rules/periods { Period }
 import ./rules/receipts { Receipt }
 
-pub type Form = new_period | period(Period) | correction(Period) | new_receipt | receipt(Receipt)
+pub type Form =
+  | new_period
+  | period(Period)
+  | correction(Period)
+  | new_receipt
+  | receipt(Receipt)
+  | limits
+  | carried
 
 pub var form: Form? = none
 

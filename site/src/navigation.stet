@@ -3,7 +3,7 @@
 pub table Tab | label: Str {
   week        | "Week"
   entries     | "Entries"
-  clocks | "Clocks"
+  clocks      | "Clocks"
 }
 
 pub var tab = Tab.week

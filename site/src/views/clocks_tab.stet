@@ -2,6 +2,7 @@
 import ../logbook
 import ../rules/week { week_minutes }
 import ./clock_chart { ChartLegend, ClockChart }
+import ./limit_forms { ClockSettings }
 import ./outcome { OverrunList, ResumeSign }
 
 pub view ClocksTab() {
@@ -33,6 +34,7 @@ pub view ClocksTab() {
     <aside>
       <ResumeSign/>
       <section class="panel"><h3>"Overruns"</h3><OverrunList/></section>
+      <ClockSettings/>
     </aside>
   </div>
 }

@@ -7,13 +7,23 @@ import ../rules/drafts { Day }
 import ../rules/week { week_days }
 
 // A stray click outside doesn't close it, since that would lose what has been typed.
-pub view FormDialog(title: Str, problem: Str?, buttons: view(), children: view(), on.submit) {
+pub view FormDialog(
+  title: Str,
+  problem: Str?,
+  children: view(),
+  on.submit,
+  extra_button: view() = view() {},
+) {
   <dialog.AlertDialog role="dialog" aria-label={title} on.close={editing.close()}>
     <form on.submit={on.submit()}>
       <h2>{title}</h2>
       children()
       if problem is some(message) { <p class="alert danger" role="alert">{message}</p> }
-      <footer>buttons()</footer>
+      <footer>
+        extra_button()
+        <button type="button" class="ghost" on.click={editing.close()}>"Cancel"</button>
+        <button class="primary">"Save"</button>
+      </footer>
     </form>
   </dialog.AlertDialog>
 }
@@ -23,10 +33,6 @@ pub view OpenButton(form: editing.Form, icon: icons.Drawing, children: view()) {
     <Icon name={icon}/>
     children()
   </button>
-}
-
-pub view CancelButton() {
-  <button type="button" class="ghost" on.click={editing.close()}>"Cancel"</button>
 }
 
 pub view DayField(label: Str, day: Day, on.change: Day, ...select) {

@@ -6,7 +6,7 @@ import ../rules/drafts { PeriodDraft, remove_entry, save_entry }
 import ../rules/periods { Period, overwrite }
 import ../rules/week { Status }
 import ../rules/words { length_text }
-import ./form_parts { CancelButton, DayField, FormDialog, TimeField }
+import ./form_parts { DayField, FormDialog, TimeField }
 
 pub view PeriodForm(edited: Period? = none) {
   var draft = edited.map(period => PeriodDraft.of(period)) else PeriodDraft {}
@@ -40,7 +40,7 @@ pub view PeriodForm(edited: Period? = none) {
     problem={@problem}
     on.submit={if save() is not none { editing.close() }}
   >
-    view buttons() {
+    view extra_button() {
       if edited is some(period) {
         <button type="button" class="ghost danger apart" on.click={remove(period)}>"Remove"</button>
       } else {
@@ -48,8 +48,6 @@ pub view PeriodForm(edited: Period? = none) {
           "Save and add the next"
         </button>
       }
-      <CancelButton/>
-      <button class="primary">"Save"</button>
     }
     <PeriodFields draft={edit @draft}/>
   </FormDialog>
@@ -71,10 +69,6 @@ pub view CorrectionForm(guess: Period) {
   }
 
   <FormDialog title="What really happened?" problem={@problem} on.submit={save()}>
-    view buttons() {
-      <CancelButton/>
-      <button class="primary">"Save"</button>
-    }
     <p class="hint">"This replaces whatever the log has for that time."</p>
     <PeriodFields draft={edit @draft}/>
   </FormDialog>

@@ -3,7 +3,7 @@ import ../editing
 import ../logbook
 import ../rules/drafts { ReceiptDraft, remove_entry, save_entry }
 import ../rules/receipts { Receipt, Source, Verdict }
-import ./form_parts { CancelButton, DayField, FormDialog, TimeField }
+import ./form_parts { DayField, FormDialog, TimeField }
 
 pub view ReceiptForm(edited: Receipt? = none) {
   var draft = edited.map(receipt => ReceiptDraft.of(receipt)) else ReceiptDraft {}
@@ -30,14 +30,12 @@ pub view ReceiptForm(edited: Receipt? = none) {
     problem={@problem}
     on.submit={save()}
   >
-    view buttons() {
+    view extra_button() {
       if edited is some(receipt) {
         <button type="button" class="ghost danger apart" on.click={remove(receipt)}>
           "Remove"
         </button>
       }
-      <CancelButton/>
-      <button class="primary">"Save"</button>
     }
     <ReceiptFields draft={edit @draft} was_explained={edited?.is_explained() else false}/>
   </FormDialog>

@@ -1,0 +1,44 @@
+import test_tabs { BrowserTab, css, open_tab }
+import ./steps { settle_example }
+
+with test_tabs
+
+fn open_form(name: Str) -> BrowserTab {
+  tab = open_tab("/")
+  settle_example(tab)
+  tab.click("Clocks")
+  tab.click(name)
+  tab
+}
+
+test "the short night resets the daily clock if the firm asks no more than it lasted" {
+  tab = open_form("Firm's limits")
+  tab.type("Rest that resets it: Daily driving", "9h 40m")
+  tab.click("Save")
+  expect tab.texts(css(".overruns b")) == ["Weekly work clock, 55m over"]
+  expect tab.texts(css(".settings li"))[1]
+    == "Daily driving: 11h, reset by 9h 40m of rest. 0h carried in."
+}
+
+test "a limit with no unit, or of nothing at all, is refused" {
+  tab = open_form("Firm's limits")
+  tab.type("Break limit", "8")
+  tab.click("Save")
+  expect tab.is_visible("Give the break clock's limit with its unit, such as 8h, 30m or 4h 30m.")
+  tab.type("Break limit", "0")
+  tab.click("Save")
+  expect tab.is_visible("Make the break clock's limit from a minute to a week long.")
+}
+
+// The example begins with six hours of rest, so 28 more before it make a weekly reset.
+test "time carried in stays on a clock unless the rest across midnight is long enough" {
+  tab = open_form("Time carried in")
+  tab.type("On the weekly clock", "2h")
+  tab.type("Resting for", "27h 59m")
+  tab.click("Save")
+  expect tab.texts(css("#clock-weekly .reading b")) == ["62h 55m"]
+  tab.click("Time carried in")
+  tab.type("Resting for", "28h")
+  tab.click("Save")
+  expect tab.texts(css("#clock-weekly .reading b")) == ["60h 55m"]
+}
