@@ -105,9 +105,17 @@ h3 { font-size: 1.05rem; }
 
 @media (max-width: 1080px) {
   .with-sidebar { grid-template-columns: minmax(0, 1fr); }
+  .sidebar-first > aside { order: -1; }
 }
 
 @media (max-width: 640px) {
   main { padding-inline: 0.6rem; }
   .top-bar { padding-inline: 0.7rem; }
+}
+
+@media print {
+  :root { font-size: 12px; }
+  .app { background: none; }
+  .top-bar, .heading, .sidebar-first > aside { display: none; }
+  main, .sections, .with-sidebar { display: block; padding: 0; }
 }

@@ -6,8 +6,10 @@ import ./editing
 import ./logbook
 import ./navigation { Tab }
 import ./views/clocks_tab { ClocksTab }
+import ./views/details_form { DetailsForm }
 import ./views/entries_tab { EntriesTab }
 import ./views/limit_forms { CarriedForm, LimitsForm }
+import ./views/log_tab { LogTab }
 import ./views/period_form { CorrectionForm, PeriodForm }
 import ./views/receipt_form { ReceiptForm }
 import ./views/top_bar { TopBar }
@@ -23,6 +25,7 @@ view Page() {
           :week => <WeekTab/>
           :entries => <EntriesTab/>
           :clocks => <ClocksTab/>
+          :log => <LogTab/>
         }
       </tabs.Panel>
     </main>
@@ -56,5 +59,6 @@ view OpenForm(form: editing.Form) {
     :receipt(receipt) => <ReceiptForm edited={receipt}/>
     :limits => <LimitsForm/>
     :carried => <CarriedForm/>
+    :details => <DetailsForm/>
   }
 }

@@ -11,6 +11,7 @@ pub type Form =
   | receipt(Receipt)
   | limits
   | carried
+  | details
 
 pub var form: Form? = none
 

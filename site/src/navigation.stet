@@ -4,6 +4,7 @@ pub table Tab | label: Str {
   week        | "Week"
   entries     | "Entries"
   clocks      | "Clocks"
+  log | "Log"
 }
 
 pub var tab = Tab.week

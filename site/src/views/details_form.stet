@@ -1,0 +1,52 @@
+// The form that says whose week it is, and which week.
+import time { Date }
+import ../editing
+import ../logbook
+import ../rules/duty_log { Details, FirstDay }
+import ./form_parts { FormDialog }
+
+const bad_day = "Give the week's first day, in the year 2000 or later."
+
+pub view DetailsForm() {
+  var first_day: Date? = logbook.account.first_day
+  var details = logbook.account.details
+  var remarks = logbook.account.remarks
+  var problem: Text? = none
+
+  fn save() {
+    day = as_first_day(@first_day) else {
+      @problem = bad_day
+      return
+    }
+
+    (typed_details, typed_remarks) = (copy @details, copy @remarks)
+    logbook.change(account => {
+      (account.first_day, account.details, account.remarks) = (day, typed_details, typed_remarks)
+    })
+
+    editing.close()
+  }
+
+  <FormDialog title="Details and remarks" problem={@problem} on.submit={save()}>
+    <DetailsFields first_day={edit @first_day} details={edit @details}/>
+    <label>
+      "Remarks, such as why a clock ran over"
+      <textarea value={edit @remarks} maxlength="2000"></textarea>
+    </label>
+    if @first_day != logbook.account.first_day {
+      <p class="hint">"Your periods and receipts will move along with the first day."</p>
+    }
+  </FormDialog>
+}
+
+fn as_first_day(day: Date?) -> FirstDay? { FirstDay.of(try day) }
+
+view DetailsFields(edit first_day: Date?, edit details: Details) {
+  <div class="pair">
+    <label>"Driver" <input value={edit @details.driver} maxlength="80" autocomplete="name"/></label>
+    <label>"First day of the week" <input type="date" value={edit @first_day}/></label>
+    <label>"Carrier" <input value={edit @details.carrier} maxlength="80"/></label>
+    <label>"Truck" <input value={edit @details.truck} maxlength="80"/></label>
+  </div>
+  <label>"What happened to the logger" <input value={edit @details.fault} maxlength="200"/></label>
+}

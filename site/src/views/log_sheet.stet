@@ -1,0 +1,120 @@
+// The log as the safety office gets it, on the screen or on paper.
+import locale
+import ../logbook
+import ../rules/week { Status }
+import ../rules/words { length_text }
+import ./grid { Legend, WeekGrid }
+import ./limit_forms { SettingsList }
+import ./outcome { OverrunList, ResumeSign }
+
+pub view LogSheet() {
+  <article class="panel sheet light">
+    <Letterhead/>
+    <div class="grid"><WeekGrid/></div>
+    <Legend/>
+    <div class="halves">
+      <section><h4>"Overruns"</h4><OverrunList/></section>
+      <section><ResumeSign/><WeekTotals/></section>
+    </div>
+    if not logbook.account.remarks.is_blank() {
+      <section><h4>"Driver's remarks"</h4><p class="remarks">{logbook.account.remarks}</p></section>
+    }
+    <section><h4>"Periods"</h4><PeriodList/></section>
+    <div class="halves">
+      <section><h4>"Receipts"</h4><ReceiptList/></section>
+      <section><h4>"The firm's clocks"</h4><SettingsList/></section>
+    </div>
+    <SignatureLine/>
+  </article>
+}
+
+view Letterhead() {
+  live details = logbook.account.details
+
+  <header>
+    <hgroup>
+      <h3>"Driver's Replacement Duty Log"</h3>
+      <p>"{logbook.calendar.week()}, in the home terminal's time"</p>
+    </hgroup>
+    <span class="stamp" class.signed={logbook.log.is_signed()}>
+      if logbook.log.is_signed() { "Signed" } else { "Draft" }
+    </span>
+  </header>
+  <dl class="details">
+    <Detail name="Driver" text={@details.driver}/>
+    <Detail name="Carrier" text={@details.carrier}/>
+    <Detail name="Truck" text={@details.truck}/>
+    <Detail name="Logger's fault" text={@details.fault}/>
+  </dl>
+}
+
+view Detail(name: Str, text: Str) {
+  <div>
+    <dt>{name}</dt>
+    <dd>
+      if text.is_blank() { "—" } else { "{text}" }
+    </dd>
+  </div>
+}
+
+view WeekTotals() {
+  <dl class="week-totals">
+    for status in Status.all {
+      minutes = logbook.findings.statuses.count(it => it == status)
+      <Detail name={status.label} text={length_text(minutes)}/>
+    }
+  </dl>
+}
+
+view PeriodList() {
+  live periods = logbook.account.periods.sorted_by(period => period.span.from)
+
+  if @periods.is_empty() { <p class="hint">"None were entered."</p> }
+  <ol class="facts periods">
+    for i, period in @periods key i {
+      <li class="is-{period.status.name}">
+        <i class="swatch"></i>
+        <b>" {logbook.calendar.span(period.span)} "</b>
+        if period.note.is_empty() {
+          "{period.status.label}"
+        } else {
+          "{period.status.label}: {period.note}"
+        }
+      </li>
+    }
+  </ol>
+}
+
+view ReceiptList() {
+  live receipts = logbook.account.receipts.sorted_by(receipt => receipt.minute)
+
+  if @receipts.is_empty() { <p class="hint">"None were entered."</p> }
+  <ol class="facts receipts">
+    for i, receipt in @receipts key i {
+      verdict = logbook.verdict_on(receipt)
+      place = if receipt.place.is_empty() { "" } else { ", {receipt.place}" }
+      <li class.disagrees={verdict is :contradicts(_)}>
+        <b>"{logbook.calendar.moment(receipt.minute)} "</b>
+        "{receipt.source.label}{place}. {receipt.report(verdict)}"
+      </li>
+    }
+  </ol>
+}
+
+view SignatureLine() {
+  <footer>
+    <p>"I rebuilt this log from memory and receipts. It is true and complete, as far as I know."</p>
+    if logbook.log.signature is some(signature) {
+      <p class="signature">{signature.name}</p>
+      <p class="hint">"Signed {locale.date_time(signature.signed_at)}"</p>
+    } else {
+      <p class="signature"></p>
+      <p class="hint">"Not signed"</p>
+    }
+    if logbook.log.times_reopened > 0 {
+      <p class="hint">
+        "Reopened {Int(logbook.log.times_reopened).with_noun("time", "times")} after signing"
+      </p>
+    }
+  </footer>
+}

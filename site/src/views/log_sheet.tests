@@ -1,0 +1,50 @@
+import test_tabs { css, open_tab }
+import ../rules/helpers { account, at, period }
+import ./steps { open_with, settle_example }
+
+with test_tabs
+
+test "the sheet has the week's totals, overruns and time to resume" {
+  tab = open_tab("/")
+  settle_example(tab)
+  tab.click("Log")
+  expect tab.texts(css(".sheet .week-totals dd")) == ["107h 5m", "51h 25m", "9h 30m"]
+  expect tab.texts(css(".sheet .overruns b"))
+    == ["Daily driving clock, 50m over", "Weekly work clock, 55m over"]
+  expect tab.texts(css(".sheet .sign strong")) == ["Tue, Mar 2 at 05:15"]
+}
+
+test "the sheet lists periods in the order of the week" {
+  tab = open_with(account([period(:work, at(3, 9), at(3, 10)), period(:rest, 0, at(1, 6))]))
+  tab.click("Log")
+  expect tab.texts(css(".sheet .periods li"))
+    == ["Mon 00:00 – Tue 06:00 Rest", "Thu 09:00 – 10:00 Other work"]
+}
+
+test "an explained receipt is shown to disagree, with the driver's words" {
+  tab = open_tab("/")
+  tab.click("Explain the receipt at Fri 05:35")
+  tab.type("Why the receipt is wrong", "The booth's clock was slow.")
+  tab.click("Save")
+  tab.click("Log")
+  expect tab.texts(css(".sheet .disagrees")) == [
+    "Fri 05:35 Toll, Muskogee Turnpike. Disagrees: the log has rest. The driver says: The booth's clock was slow.",
+  ]
+}
+
+test "details and remarks go on the sheet, and the week needs a first day" {
+  tab = open_with(account([]))
+  tab.click("Log")
+  tab.click("Details and remarks")
+  tab.type("Driver", "Ana Reyes")
+  tab.type("Truck", "77")
+  tab.type("Remarks, such as why a clock ran over", "No parking for 40 miles.")
+  tab.type("First day of the week", "")
+  tab.click("Save")
+  expect tab.is_visible("Give the week's first day, in the year 2000 or later.")
+  tab.type("First day of the week", "2027-01-06")
+  tab.click("Save")
+  expect tab.texts(css(".sheet .details dd")) == ["Ana Reyes", "—", "77", "—"]
+  expect tab.texts(css(".sheet .remarks")) == ["No parking for 40 miles."]
+  expect tab.texts(css("#day-0 .day-name b")) == ["Wed"]
+}

@@ -1,0 +1,16 @@
+// The tab on which the log is read through, signed and printed.
+import icons { Icon }
+import ./form_parts { OpenButton }
+import ./log_sheet { LogSheet }
+
+pub view LogTab() {
+  <div class="with-sidebar sidebar-first">
+    <LogSheet/>
+    <aside>
+      <section class="panel">
+        <OpenButton form={:details} icon={icons.pencil}>"Details and remarks"</OpenButton>
+        <button on.click={Window.print()}><Icon name={icons.printer}/>"Print or save as PDF"</button>
+      </section>
+    </aside>
+  </div>
+}
