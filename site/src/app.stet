@@ -1,4 +1,5 @@
 // A form for rebuilding a trucker's week after the electronic logger has failed.
+import widgets/dialog
 import widgets/tabs
 import widgets/toasts
 import widgets/tooltips
@@ -30,6 +31,7 @@ view Page() {
       </tabs.Panel>
     </main>
     if editing.form is some(form) { <OpenForm form={form}/> }
+    <dialog.ConfirmDialog/>
     <toasts.ToastList/>
     <tooltips.Tooltips/>
   </div>

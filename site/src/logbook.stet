@@ -4,7 +4,7 @@ import locale
 import storage
 import time { Date }
 import extra/undo
-import ./rules/duty_log { Account, DutyLog, FirstDay }
+import ./rules/duty_log { Account, DutyLog, FirstDay, Signature }
 import ./rules/example { example_account }
 import ./rules/receipts { Receipt, Verdict }
 import ./rules/review { review }
@@ -52,6 +52,15 @@ pub fn redo_change() {
 fn restore(restored: Account) {
   id = @open_id
   _ = @store.change(shelf => shelf.revise(id, (edit it) => it = copy restored))
+}
+
+pub fn sign(name: Str) {
+  (seen, signature) = (copy @account, Signature { name, signed_at: Clock.now() })
+  if @store.change(shelf => shelf.sign(seen, signature)) { @history.clear() }
+}
+
+pub fn reopen(id: Int) {
+  @store.change(shelf => if shelf.open.id == id { shelf.open.log.reopen() })
 }
 
 // The first of the seven days that ended yesterday.

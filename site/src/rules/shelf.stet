@@ -1,6 +1,6 @@
 // All the logs that this browser keeps, and which of them is open.
 import json { Json }
-import ./duty_log { Account, DutyLog }
+import ./duty_log { Account, DutyLog, Signature }
 
 pub data Filed is Json { key id: Int, log: DutyLog, is_example: Bool = false }
 
@@ -15,4 +15,11 @@ pub fn Shelf.revise(edit self, id: Int, make_change: pure fn(edit Account)) -> A
   var after = copy before
   make_change(edit after)
   if after != before and @open.log.revise(after) { before } else { none }
+}
+
+// Signs the open log, provided that it's still the account that the driver read.
+pub fn Shelf.sign(edit self, seen: Account, signature: Signature) -> Bool {
+  claim if result { @open.log.account == seen and @open.log.signature == signature }
+
+  @open.log.account == seen and @open.log.sign(signature)
 }

@@ -18,6 +18,7 @@
   display: flex;
   justify-content: center;
   width: 0;
+  white-space: nowrap;
   font-size: 0.68rem;
   font-variant-numeric: tabular-nums;
   color: var(--muted-foreground);

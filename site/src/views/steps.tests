@@ -36,3 +36,10 @@ pub fn settle_example(tab: BrowserTab) {
   tab.click("Correct the log at Fri 05:35")
   tab.click("Save")
 }
+
+pub fn sign(tab: BrowserTab) {
+  tab.click("Log")
+  tab.type("Your full name", "Dana Kowalski")
+  tab.click("This log is true and complete, as far as I know.")
+  tab.click("Sign the log")
+}

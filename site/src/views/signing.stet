@@ -1,0 +1,92 @@
+// Signing the log, and reopening one that has been signed.
+import icons { Icon }
+import locale
+import unicode
+import widgets/dialog
+import ../logbook
+import ../navigation
+import ../rules/week { week_days }
+
+pub view SigningPanel() {
+  <section class="panel" id="signing" tabindex="-1">
+    if logbook.log.is_signed() {
+      <Signed/>
+    } else if logbook.account.is_ready() {
+      <SigningForm key={logbook.open_id}/>
+    } else {
+      <NotReady/>
+    }
+  </section>
+}
+
+view NotReady() {
+  live problems = logbook.findings.problems.size.with_noun("thing", "things")
+
+  <h3>"Not ready to sign"</h3>
+  <p>
+    "You have {@problems} to settle first. Every minute needs one status, and every receipt has to agree or be explained."
+  </p>
+  <button class="primary" on.click={navigation.go_to(:week)}>"Back to the week"</button>
+}
+
+view SigningForm() {
+  var name = ""
+  var is_certified = false
+  var problem: Text? = none
+  var today = locale.local_date(Clock.now())
+
+  live overruns = logbook.findings.overruns.size
+
+  // The tick is for the log as the driver read it, so any change takes it away.
+  task ask_again {
+    restart on logbook.account
+
+    @is_certified = false
+  }
+
+  fn sign() {
+    signer = unicode.trim(@name)
+    if signer.is_empty() {
+      @problem = "Type your name to sign."
+    } else if not @is_certified {
+      @problem = "Tick the box, if the log is true."
+    } else {
+      logbook.sign(signer)
+    }
+  }
+
+  <form on.submit={sign()}>
+    <h3>"Ready to sign"</h3>
+    if @overruns > 0 {
+      <p>
+        "The log shows {@overruns.with_noun("overrun", "overruns")}. If that's what happened, sign it as it is."
+      </p>
+    }
+    if @today is some(day) and day < logbook.calendar.date(week_days) {
+      <p class="alert warning">"This week isn't over yet. Check its dates before you sign."</p>
+    }
+    <label>"Your full name" <input value={edit @name} maxlength="80" autocomplete="name"/></label>
+    <label>
+      <input type="checkbox" checked={edit @is_certified}/>
+      "This log is true and complete, as far as I know."
+    </label>
+    if @problem is some(message) { <p class="alert danger" role="alert">{message}</p> }
+    <button class="primary"><Icon name={icons.signature}/>"Sign the log"</button>
+  </form>
+}
+
+view Signed() {
+  action ask_to_reopen() {
+    skip if running
+
+    id = logbook.open_id
+    detail = "Your signature is withdrawn, and the log will say that it was reopened."
+    if await dialog.confirm("Reopen this log?", detail: detail, accept: "Reopen") {
+      logbook.reopen(id)
+    }
+  }
+
+  <h3>"Signed and locked"</h3>
+  <p>"Print it or save it as a PDF, and hand it to your safety office with the receipts."</p>
+  <button on.click={ask_to_reopen()}><Icon name={icons.lock_open}/>"Reopen to correct"</button>
+}

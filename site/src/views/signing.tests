@@ -1,0 +1,79 @@
+import test_tabs { css, open_tab }
+import ../rules/helpers { account, at, period }
+import ./steps { open_with, settle_example, sign }
+
+with test_tabs
+
+test "a week with anything to settle can't be signed" {
+  tab = open_with(account([period(:rest, 1, at(7, 0))]))
+  tab.click("Log")
+  expect tab.has_text(css("#signing"), "You have 1 thing to settle first.")
+  expect tab.count(css("#signing form")) == 0
+  tab.click("Back to the week")
+  tab.click("Rest, Mon 00:00 – 00:01")
+  sign(tab)
+  expect tab.texts(css(".stamp")) == ["Signed"]
+}
+
+test "a log with overruns is signed, and still shows them after a reload" {
+  tab = open_tab("/")
+  settle_example(tab)
+  sign(tab)
+  tab.reload()
+  tab.click("Log")
+  expect tab.texts(css(".signature")) == ["Dana Kowalski"]
+  expect tab.count(css(".sheet .overruns li")) == 2
+}
+
+test "signing needs a name and a tick, and a change takes the tick away" {
+  tab = open_tab("/")
+  settle_example(tab)
+  tab.click("Log")
+  tab.type("Your full name", "  ")
+  tab.click("Sign the log")
+  expect tab.is_visible("Type your name to sign.")
+
+  tab.type("Your full name", "Dana")
+  tab.click("This log is true and complete, as far as I know.")
+  tab.click("Details and remarks")
+  tab.type("Truck", "9")
+  tab.click("Save")
+  tab.click("Sign the log")
+  expect tab.is_visible("Tick the box, if the log is true.")
+  expect tab.texts(css(".stamp")) == ["Draft"]
+}
+
+test "a signed log is locked until it's reopened, and then says that it was" {
+  tab = open_tab("/")
+  settle_example(tab)
+  sign(tab)
+  expect tab.is_disabled("Undo") and tab.is_disabled("Details and remarks")
+  tab.click("Reopen to correct")
+  tab.click("Cancel")
+  expect tab.texts(css(".stamp")) == ["Signed"]
+
+  tab.click("Reopen to correct")
+  tab.click("Reopen")
+  expect tab.texts(css(".stamp")) == ["Draft"]
+  expect tab.is_visible("Reopened 1 time after signing")
+}
+
+test "a form in another tab closes when the log is signed" {
+  first = open_with(account([period(:rest, 0, at(7, 0))]))
+  second = open_tab("/")
+  second.click("Add period")
+  expect second.count(css("dialog")) == 1
+  sign(first)
+  expect second.count(css("dialog")) == 0 and second.is_disabled("Add period")
+}
+
+test "a week that isn't over gets a warning" {
+  tab = open_with(account([period(:rest, 0, at(7, 0))]))
+  warning = "This week isn't over yet. Check its dates before you sign."
+  tab.click("Log")
+  expect not tab.is_visible(warning)
+  tab.click("Details and remarks")
+  tab.type("First day of the week", "2027-02-23")
+  tab.click("Save")
+  expect tab.is_visible(warning)
+}
