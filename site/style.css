@@ -56,6 +56,18 @@ main {
   padding: 1rem 1.25rem 3rem;
 }
 
+.notice {
+  display: flex;
+  flex-wrap: wrap;
+  align-items: center;
+  gap: 0.5rem 1rem;
+  padding: 0.45rem 0.5rem 0.45rem 1rem;
+  border-radius: calc(var(--radius) * 1.4);
+  background: color-mix(in srgb, var(--road-paint) 26%, var(--card));
+}
+
+.notice p { flex: 1 1 20rem; }
+
 .heading { display: flex; flex-wrap: wrap; align-items: end; justify-content: space-between; gap: 0.5rem 2rem; }
 .heading h2 { font-size: 1.4rem; }
 .sections { display: grid; grid-template-columns: minmax(0, 1fr); gap: 0.9rem; margin: 0; padding: 0; }
@@ -116,6 +128,6 @@ h3 { font-size: 1.05rem; }
 @media print {
   :root { font-size: 12px; }
   .app { background: none; }
-  .top-bar, .heading, .sidebar-first > aside { display: none; }
+  .top-bar, .notice, .heading, .sidebar-first > aside { display: none; }
   main, .sections, .with-sidebar { display: block; padding: 0; }
 }

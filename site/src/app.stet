@@ -7,7 +7,7 @@ import ./editing
 import ./logbook
 import ./navigation { Tab }
 import ./views/clocks_tab { ClocksTab }
-import ./views/details_form { DetailsForm }
+import ./views/details_form { DetailsForm, NewWeekForm }
 import ./views/entries_tab { EntriesTab }
 import ./views/limit_forms { CarriedForm, LimitsForm }
 import ./views/log_tab { LogTab }
@@ -20,6 +20,7 @@ view Page() {
   <div class="app">
     <TopBar/>
     <main>
+      if logbook.is_example { <ExampleNotice/> }
       <Heading/>
       <tabs.Panel id="sections" class="sections">
         match navigation.tab {
@@ -34,6 +35,16 @@ view Page() {
     <dialog.ConfirmDialog/>
     <toasts.ToastList/>
     <tooltips.Tooltips/>
+  </div>
+}
+
+view ExampleNotice() {
+  <div class="notice">
+    <p>
+      <b>"Logger died? Rebuild your week here. "</b>
+      "This one is an example. Settle what doesn't add up, see how the clocks ran, and sign it."
+    </p>
+    <button class="primary" on.click={editing.start_new_week()}>"Start my own week"</button>
   </div>
 }
 
@@ -62,5 +73,6 @@ view OpenForm(form: editing.Form) {
     :limits => <LimitsForm/>
     :carried => <CarriedForm/>
     :details => <DetailsForm/>
+    :new_week => <NewWeekForm/>
   }
 }

@@ -12,12 +12,16 @@ pub type Form =
   | limits
   | carried
   | details
+  | new_week
 
 pub var form: Form? = none
 
 pub fn open(take wanted: Form) {
   if not logbook.log.is_signed() { @form = wanted }
 }
+
+// A new week can be started whether or not the open one is signed.
+pub fn start_new_week() { @form = :new_week }
 
 pub fn close() { @form = none }
 

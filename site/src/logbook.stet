@@ -20,6 +20,8 @@ var history = undo.History<Account>.new(max_steps: 200)
 live store = storage.slot("duty-logs", @first_visit, on.outside_change: @history.clear())
 
 pub live open_id = @store.value.open.id
+pub live all_logs = @store.value.all()
+pub live is_example = @store.value.open.is_example
 pub live log = @store.value.open.log
 pub live account = @log.account
 pub live calendar = Calendar { first_day: @account.first_day }
@@ -63,13 +65,32 @@ pub fn reopen(id: Int) {
   @store.change(shelf => if shelf.open.id == id { shelf.open.log.reopen() })
 }
 
+pub fn add(added: DutyLog) {
+  @store.change(shelf => shelf.add(added))
+  @history.clear()
+}
+
+pub fn switch_to(id: Int) {
+  if id == @open_id { return }
+  @store.change(shelf => shelf.switch_to(id))
+  @history.clear()
+}
+
+pub fn delete(id: Int) {
+  blank = DutyLog(Account { first_day: a_week_ago() })
+  @store.change(shelf => shelf.delete(id, blank))
+  @history.clear()
+}
+
+// What a device whose clock is far out gets in place of a recent date.
+const first_monday: FirstDay = Date { year: 2000, month: 1, day: 3 }
+
 // The first of the seven days that ended yesterday.
-pub fn a_week_ago() -> Date {
-  today = locale.local_date(Clock.now()) else panic("the device's clock is out of range")
-  today.plus_days(-week_days) else today
+pub fn a_week_ago() -> FirstDay {
+  today = locale.local_date(Clock.now()) else return first_monday
+  FirstDay.of(today.plus_days(-week_days) else today) else first_monday
 }
 
 fn example_log() -> DutyLog {
-  monday = FirstDay.of(a_week_ago().monday()) else Date { year: 2000, month: 1, day: 3 }
-  DutyLog(example_account(monday))
+  DutyLog(example_account(FirstDay.of(a_week_ago().monday()) else first_monday))
 }

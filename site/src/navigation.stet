@@ -4,7 +4,7 @@ pub table Tab | label: Str {
   week        | "Week"
   entries     | "Entries"
   clocks      | "Clocks"
-  log | "Log"
+  log         | "Log"
 }
 
 pub var tab = Tab.week

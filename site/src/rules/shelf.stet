@@ -19,7 +19,44 @@ pub fn Shelf.revise(edit self, id: Int, make_change: pure fn(edit Account)) -> A
 
 // Signs the open log, provided that it's still the account that the driver read.
 pub fn Shelf.sign(edit self, seen: Account, signature: Signature) -> Bool {
-  claim if result { @open.log.account == seen and @open.log.signature == signature }
+  claim if result {
+    @open.log.account == seen and @open.log.signature == signature
+  }
 
   @open.log.account == seen and @open.log.sign(signature)
+}
+
+// The logs with the latest week first.
+pub fn Shelf.all(self) -> List<Filed> {
+  claim is_permutation(result, @others + [@open])
+
+  var all = copy @others
+  all.push(copy @open)
+  all.sort_by(filed => (-filed.log.account.first_day.day_number(), filed.id))
+  all
+}
+
+// Adds a log and opens it. The one that was open stays on the shelf.
+pub fn Shelf.add(edit self, take log: DutyLog) {
+  claim @open.log == old log and @others == old @others + [old @open]
+
+  @last_id += 1
+  @others.push(replace(edit @open, Filed { id: @last_id, log }))
+}
+
+pub fn Shelf.switch_to(edit self, id: Int) {
+  claim is_permutation(@others + [@open], old @others + [old @open])
+
+  position = @others.find_where(filed => filed.id == id) else return
+  wanted = @others.remove(position)
+  @others.push(replace(edit @open, wanted))
+}
+
+// Deletes the open log, if it has this id, and opens the one before it or else `blank`.
+pub fn Shelf.delete(edit self, id: Int, take blank: DutyLog) {
+  claim every filed in old @others { filed == @open or @others.has(filed) }
+
+  if @open.id != id { return }
+  @last_id += 1
+  @open = @others.pop() else Filed { id: @last_id, log: blank }
 }

@@ -1,8 +1,10 @@
-// The form that says whose week it is, and which week.
+// The forms that say whose week it is, and which week.
 import time { Date }
 import ../editing
 import ../logbook
-import ../rules/duty_log { Details, FirstDay }
+import ../navigation
+import ../rules/duty_log { Account, Details, DutyLog, FirstDay }
+import ../rules/firm { usual_limits }
 import ./form_parts { FormDialog }
 
 const bad_day = "Give the week's first day, in the year 2000 or later."
@@ -36,6 +38,37 @@ pub view DetailsForm() {
     if @first_day != logbook.account.first_day {
       <p class="hint">"Your periods and receipts will move along with the first day."</p>
     }
+  </FormDialog>
+}
+
+// A new week has the same driver and firm as the open one, unless that's the example.
+pub view NewWeekForm() {
+  var first_day: Date? = logbook.a_week_ago()
+  var details = if logbook.is_example {
+    Details {}
+  } else {
+    Details { ..logbook.account.details, fault: "" }
+  }
+
+  var problem: Text? = none
+
+  fn save() {
+    day = as_first_day(@first_day) else {
+      @problem = bad_day
+      return
+    }
+
+    limits = if logbook.is_example { usual_limits } else { logbook.account.limits }
+    logbook.add(DutyLog(Account { first_day: day, details: @details, limits }))
+    navigation.go_to(:week)
+    editing.close()
+  }
+
+  <FormDialog title="Start a new week" problem={@problem} on.submit={save()}>
+    <DetailsFields first_day={edit @first_day} details={edit @details}/>
+    <p class="hint">
+      "The clocks start at zero. If you began the week with time on them, enter that under Clocks."
+    </p>
   </FormDialog>
 }
 

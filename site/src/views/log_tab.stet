@@ -11,7 +11,9 @@ pub view LogTab() {
       <SigningPanel/>
       <section class="panel">
         <OpenButton form={:details} icon={icons.pencil}>"Details and remarks"</OpenButton>
-        <button on.click={Window.print()}><Icon name={icons.printer}/>"Print or save as PDF"</button>
+        <button on.click={Window.print()}>
+          <Icon name={icons.printer}/>"Print or save as PDF"
+        </button>
       </section>
     </aside>
   </div>

@@ -5,6 +5,8 @@ import unicode
 import widgets/dialog
 import ../logbook
 import ../navigation
+import ../rules/duty_log { Account, DutyLog }
+import ../rules/next_week { next_week }
 import ../rules/week { week_days }
 
 pub view SigningPanel() {
@@ -86,7 +88,16 @@ view Signed() {
     }
   }
 
+  fn go_on(next: Account) {
+    logbook.add(DutyLog(next))
+    navigation.go_to(:week)
+  }
+
   <h3>"Signed and locked"</h3>
   <p>"Print it or save it as a PDF, and hand it to your safety office with the receipts."</p>
   <button on.click={ask_to_reopen()}><Icon name={icons.lock_open}/>"Reopen to correct"</button>
+  if next_week(logbook.account, logbook.findings) is some(next) {
+    <button on.click={go_on(next)}><Icon name={icons.arrow_right}/>"Go on to the next week"</button>
+    <p class="hint">"If the logger is still down, that carries your clocks over."</p>
+  }
 }

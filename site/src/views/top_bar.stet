@@ -1,9 +1,12 @@
+// The bar along the top of the page.
 import icons { Icon }
 import ../logbook
+import ./weeks_menu { WeeksMenu }
 
 pub view TopBar() {
   <header class="top-bar dark">
     <h1><Icon name={icons.truck}/>"Replacement Duty Log"</h1>
+    <WeeksMenu/>
     <button
       class="ghost icon"
       aria-label="Undo"

@@ -1,0 +1,76 @@
+import test_tabs { BrowserTab, css, open_tab }
+import ./steps { add_period, settle_example, sign, totals }
+
+with test_tabs
+
+fn start_own_week(tab: BrowserTab) {
+  tab.click("Start my own week")
+  tab.type("Driver", "Ana Reyes")
+  tab.type("First day of the week", "2027-02-10")
+  tab.click("Save")
+}
+
+fn delete_week(tab: BrowserTab, answer: Str) {
+  tab.click("Weeks")
+  tab.click("Delete this week…")
+  tab.click(answer)
+}
+
+test "a driver's own week starts empty, and takes nothing from the example" {
+  tab = open_tab("/")
+  tab.click("Rest, Tue 12:10 – 13:00")
+  start_own_week(tab)
+  expect tab.is_visible("Feb 10 – Feb 16, 2027") and tab.is_visible("0h of 168h accounted for")
+  expect tab.is_disabled("Undo") and not tab.is_visible("Start my own week")
+  tab.click("Log")
+  expect tab.texts(css(".sheet .details dd")) == ["Ana Reyes", "—", "—", "—"]
+}
+
+test "each week keeps its own entries, and Undo doesn't reach from one into another" {
+  tab = open_tab("/")
+  start_own_week(tab)
+  add_period(tab, "Driving", "Wed, Feb 10", "6", "8")
+  tab.click("Weeks")
+  tab.click("Feb 22 – Feb 28, 2027 (example)")
+  expect totals(tab, 0)[1] == "9h 15m" and tab.is_disabled("Undo")
+  tab.click("Weeks")
+  tab.click("Feb 10 – Feb 16, 2027 (draft)")
+  expect totals(tab, 0)[1] == "2h"
+}
+
+test "a week is deleted only after a yes, and deleting the last leaves an empty one" {
+  tab = open_tab("/")
+  start_own_week(tab)
+  delete_week(tab, "Cancel")
+  expect tab.is_visible("Feb 10 – Feb 16, 2027")
+  delete_week(tab, "Delete")
+  expect tab.is_visible("166h 40m of 168h accounted for")
+  delete_week(tab, "Delete")
+  expect tab.is_visible("0h of 168h accounted for")
+}
+
+test "a yes doesn't delete a week that another tab opened meanwhile" {
+  first = open_tab("/")
+  second = open_tab("/")
+  first.click("Weeks")
+  first.click("Delete this week…")
+  start_own_week(second)
+  first.click("Delete")
+  expect second.is_visible("Feb 10 – Feb 16, 2027")
+}
+
+test "driving before the time on last week's sign is an overrun in the next" {
+  tab = open_tab("/")
+  settle_example(tab)
+  sign(tab)
+  tab.click("Go on to the next week")
+  tab.click("Rest, Mon 00:00 – Sun 24:00")
+  add_period(tab, "Driving", "Tue, Mar 2", "5:14", "6:00")
+  tab.click("Driving, Tue 05:14 – 06:00")
+  expect tab.texts(css(".overruns b")) == ["Weekly work clock, 46m over"]
+
+  for _ in 0..2 { tab.click("Undo") }
+  add_period(tab, "Driving", "Tue, Mar 2", "5:15", "6:00")
+  tab.click("Driving, Tue 05:15 – 06:00")
+  expect tab.is_visible("No clock went over its limit.")
+}
