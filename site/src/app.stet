@@ -20,6 +20,7 @@ view Page() {
   <div class="app">
     <TopBar/>
     <main>
+      <StorageAlerts/>
       if logbook.is_example { <ExampleNotice/> }
       <Heading/>
       <tabs.Panel id="sections" class="sections">
@@ -36,6 +37,19 @@ view Page() {
     <toasts.ToastList/>
     <tooltips.Tooltips/>
   </div>
+}
+
+view StorageAlerts() {
+  if logbook.is_unreadable {
+    <p class="alert danger" role="alert">
+      "The logs that this browser had saved couldn't be read. If you have one as a file, open it under Log."
+    </p>
+  }
+  if logbook.has_save_failed {
+    <p class="alert danger" role="alert">
+      "This browser couldn't save your last change. Download the log as a file, under Log, before you leave."
+    </p>
+  }
 }
 
 view ExampleNotice() {

@@ -17,7 +17,7 @@ var first_visit = Shelf { open: Filed { id: 0, log: example_log(), is_example: t
 var history = undo.History<Account>.new(max_steps: 200)
 
 // Undoing after another tab's change would erase that tab's work.
-live store = storage.slot("duty-logs", @first_visit, on.outside_change: @history.clear())
+live store = storage.slot("duty-logs", @first_visit, shows_notice: false, on.outside_change: @history.clear())
 
 pub live open_id = @store.value.open.id
 pub live all_logs = @store.value.all()
@@ -26,6 +26,8 @@ pub live log = @store.value.open.log
 pub live account = @log.account
 pub live calendar = Calendar { first_day: @account.first_day }
 pub live findings = review(@account)
+pub live is_unreadable = @store.is_unreadable
+pub live has_save_failed = @store.has_failed
 pub live can_undo = @history.can_undo()
 pub live can_redo = @history.can_redo()
 

@@ -1,6 +1,7 @@
 // The tab on which the log is read through, signed and printed.
 import icons { Icon }
 import ./form_parts { OpenButton }
+import ./log_files { FileButtons }
 import ./log_sheet { LogSheet }
 import ./signing { SigningPanel }
 
@@ -14,6 +15,7 @@ pub view LogTab() {
         <button on.click={Window.print()}>
           <Icon name={icons.printer}/>"Print or save as PDF"
         </button>
+        <FileButtons/>
       </section>
     </aside>
   </div>

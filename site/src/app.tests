@@ -1,0 +1,20 @@
+import test_tabs { css, open_blank_tab, open_tab }
+
+with test_tabs
+
+test "saved text that can't be read is reported, and isn't thrown away" {
+  tab = open_blank_tab()
+  tab.store(:local, "duty-logs", "not a log")
+  tab.visit("/")
+  expect tab.has_text(css("main > .alert"), "couldn't be read")
+  tab.click("Rest, Tue 12:10 – 13:00")
+  expect tab.stored(:local, "duty-logs.unread") == "not a log"
+}
+
+test "a save that fails is reported" {
+  tab = open_tab("/")
+  expect tab.count(css("main > .alert")) == 0
+  tab.set_storage_full(true)
+  tab.click("Rest, Tue 12:10 – 13:00")
+  expect tab.has_text(css("main > .alert"), "couldn't save")
+}

@@ -1,0 +1,35 @@
+import test_tabs { BrowserTab, css, open_tab }
+import ./steps { settle_example, sign }
+
+with test_tabs
+
+fn signed_file() -> Text {
+  tab = open_tab("/")
+  settle_example(tab)
+  sign(tab)
+  tab.click("Download as a file")
+  download = tab.downloads()[0]
+  expect download.name == "duty-log-2027-02-22.json"
+  download.text()
+}
+
+fn open_in_office(text: Str) -> BrowserTab {
+  office = open_tab("/", browser: "office")
+  office.click("Log")
+  office.add_file("log.json", "application/json", text.bytes)
+  office.type(css("input[type=file]"), "log.json")
+  office
+}
+
+test "a signed log opens in another browser, with its signature and overruns" {
+  office = open_in_office(signed_file())
+  expect office.texts(css(".signature")) == ["Dana Kowalski"]
+  expect office.texts(css(".overruns b"))
+    == ["Daily driving clock, 50m over", "Weekly work clock, 55m over"]
+}
+
+test "a signed file that has lost a minute is refused" {
+  office = open_in_office(signed_file().replace("10080", "10079"))
+  expect office.is_visible("That file isn't a duty log, or it has been damaged.")
+  expect office.texts(css(".stamp")) == ["Draft"]
+}
