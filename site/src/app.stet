@@ -9,6 +9,7 @@ import ./navigation { Tab }
 import ./views/clocks_tab { ClocksTab }
 import ./views/details_form { DetailsForm, NewWeekForm }
 import ./views/entries_tab { EntriesTab }
+import ./views/help
 import ./views/limit_forms { CarriedForm, LimitsForm }
 import ./views/log_tab { LogTab }
 import ./views/period_form { CorrectionForm, PeriodForm }
@@ -17,7 +18,7 @@ import ./views/top_bar { TopBar }
 import ./views/week_tab { WeekTab }
 
 view Page() {
-  <div class="app">
+  <div class="app" on.keydown={help.press(event)}>
     <TopBar/>
     <main>
       <StorageAlerts/>
@@ -33,6 +34,7 @@ view Page() {
       </tabs.Panel>
     </main>
     if editing.form is some(form) { <OpenForm form={form}/> }
+    if help.shows_help { <help.Help/> }
     <dialog.ConfirmDialog/>
     <toasts.ToastList/>
     <tooltips.Tooltips/>
