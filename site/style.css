@@ -45,7 +45,7 @@
 }
 
 .top-bar h1 { display: flex; align-items: center; gap: 0.6rem; margin: 0 auto 0 0; font-size: 1.1rem; }
-.top-bar h1 svg { color: var(--road-paint); font-size: 1.4rem; }
+.top-bar h1 svg { flex: none; color: var(--road-paint); font-size: 1.4rem; }
 
 main {
   display: grid;
@@ -68,14 +68,18 @@ main {
 
 .notice p { flex: 1 1 20rem; }
 
-.heading { display: flex; flex-wrap: wrap; align-items: end; justify-content: space-between; gap: 0.5rem 2rem; }
+.heading { display: flex; flex-wrap: wrap; align-items: center; justify-content: space-between; gap: 0.5rem 2rem; }
 .heading h2 { font-size: 1.4rem; }
+.heading [role="tablist"] { gap: 2px; padding: 3px; border: 1px solid var(--border); border-radius: calc(var(--radius) * 1.4); background: var(--card); box-shadow: none; }
+.heading [role="tab"] { flex: 1; justify-content: center; gap: 0.4rem; min-height: 2.1rem; margin: 0; padding: 0 0.9rem; border: 0; border-radius: var(--radius); box-shadow: none; font-weight: 600; }
+.heading [role="tab"][aria-selected="true"] { background: var(--foreground); color: var(--card); }
 .sections { display: grid; grid-template-columns: minmax(0, 1fr); gap: 0.9rem; margin: 0; padding: 0; }
 
 .with-sidebar { display: grid; grid-template-columns: minmax(0, 1fr) 22.5rem; gap: 0.9rem; align-items: start; }
 .with-sidebar > aside { display: grid; gap: 0.9rem; }
 
 .panel {
+  --background: var(--card);
   display: grid;
   grid-template-columns: minmax(0, 1fr);
   gap: 0.8rem;
@@ -122,7 +126,10 @@ h3 { font-size: 1.05rem; }
 
 @media (max-width: 640px) {
   main { padding-inline: 0.6rem; }
-  .top-bar { padding-inline: 0.7rem; }
+  .top-bar { gap: 0; padding-inline: 0.7rem 0.3rem; }
+  .top-bar h1 { gap: 0.4rem; font-size: 0.9rem; line-height: 1.1; }
+  .heading [role="tablist"] { width: 100%; }
+  .heading [role="tab"] { padding-inline: 0.4rem; }
 }
 
 @media print {

@@ -1,4 +1,5 @@
 // A form for rebuilding a trucker's week after the electronic logger has failed.
+import icons { Icon }
 import widgets/dialog
 import widgets/tabs
 import widgets/toasts
@@ -74,7 +75,7 @@ view Heading() {
       selected={navigation.tab}
       on.select={navigation.go_to(value)}
     >
-      view label(tab) { {tab.label} }
+      view label(tab) { <Icon name={tab.icon}/>{tab.label} }
     </tabs.Tabs>
   </div>
 }

@@ -18,3 +18,13 @@ test "a save that fails is reported" {
   tab.click("Rest, Tue 12:10 – 13:00")
   expect tab.has_text(css("main > .alert"), "couldn't save")
 }
+
+test "every tab fits a small phone" {
+  set_time_limit(120s)
+  tab = open_tab("/")
+  tab.resize(360, 740)
+  for name in ["Entries", "Clocks", "Log", "Week"] {
+    tab.click(name)
+    expect not tab.overflows_horizontally(css("html"))
+  }
+}

@@ -17,7 +17,8 @@ var first_visit = Shelf { open: Filed { id: 0, log: example_log(), is_example: t
 var history = undo.History<Account>.new(max_steps: 200)
 
 // Undoing after another tab's change would erase that tab's work.
-live store = storage.slot("duty-logs", @first_visit, shows_notice: false, on.outside_change: @history.clear())
+live store =
+  storage.slot("duty-logs", @first_visit, shows_notice: false, on.outside_change: @history.clear())
 
 pub live open_id = @store.value.open.id
 pub live all_logs = @store.value.all()

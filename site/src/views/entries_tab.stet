@@ -7,11 +7,11 @@ import ../logbook
 import ../rules/words { length_text }
 import ./form_parts { OpenButton }
 
-// `index` is the entry's place in the account. The minutes are numbers, so that they sort as such.
-data PeriodRow { index: Int, from: Int, length: Int, status: Text, note: Text }
+// `index` is the entry's place in the account. The times are Moments, so that they sort.
+data PeriodRow { index: Int, from: Moment, length: Int, status: Text, note: Text }
 PeriodRow is fields.Fields
 
-data ReceiptRow { index: Int, minute: Int, source: Text, place: Text, check: Text }
+data ReceiptRow { index: Int, stamp: Moment, source: Text, place: Text, check: Text }
 ReceiptRow is fields.Fields
 
 pub view EntriesTab() {
@@ -19,17 +19,19 @@ pub view EntriesTab() {
   <ReceiptTable/>
 }
 
+fn as_moment(minute: Int) -> Moment { logbook.account.first_day.start_of_day() + 1m * minute }
+
 fn period_rows() -> List<PeriodRow> {
   List.filled_by(logbook.account.periods.size, index => {
     period = logbook.account.periods[index]
-    (from, length) = (period.span.from, period.span.length())
+    (from, length) = (as_moment(period.span.from), period.span.length())
     PeriodRow { index, from, length, status: period.status.label, note: period.note }
   })
 }
 
 view PeriodTable() {
   live columns = [
-    data_table.column("from", "When", cell_class: "start card-top"),
+    data_table.column("from", "When", cell_class: "card-top"),
     data_table.column("length", "Length"),
     data_table.column("status", "Status"),
     data_table.column("note", "Place or note", cell_class: "wrap"),
@@ -76,7 +78,7 @@ fn receipt_rows() -> List<ReceiptRow> {
     check = receipt.report(logbook.verdict_on(receipt))
     ReceiptRow {
       index,
-      minute: receipt.minute,
+      stamp: as_moment(receipt.minute),
       source: receipt.source.label,
       place: receipt.place,
       check,
@@ -86,7 +88,7 @@ fn receipt_rows() -> List<ReceiptRow> {
 
 view ReceiptTable() {
   live columns = [
-    data_table.column("minute", "Stamped", cell_class: "start card-top"),
+    data_table.column("stamp", "Stamped", cell_class: "card-top"),
     data_table.column("source", "From"),
     data_table.column("place", "Place", cell_class: "wrap"),
     data_table.column("check", "Against the log", cell_class: "wrap"),
@@ -96,7 +98,7 @@ view ReceiptTable() {
     receipt_rows(),
     row => "{row.index}",
     @columns,
-    default_sort: "minute",
+    default_sort: "stamp",
     is_paged: false,
   )
 
@@ -113,9 +115,9 @@ view ReceiptTable() {
     >
       view cell(row, field) {
         receipt = logbook.account.receipts.get(row.index) else return
-        when = logbook.calendar.moment(row.minute)
+        when = logbook.calendar.moment(receipt.minute)
         match field {
-          "minute" => "{when}"
+          "stamp" => "{when}"
           "actions" => <EditButton name="{row.source} receipt, {when}" form={:receipt(receipt)}/>
           else => "{@table.cell_text(row, field)}"
         }

@@ -1,8 +1,8 @@
-.week-grid { --lane: 19px; container-type: inline-size; }
+.week-grid { --lane: 19px; container: week / inline-size; }
 
 .day {
   display: grid;
-  grid-template-columns: 3.1rem minmax(0, 1fr) 7.6rem;
+  grid-template-columns: 3.1rem minmax(0, 1fr) 8.4rem;
   column-gap: 0.6rem;
   padding-top: 21px;
   break-inside: avoid;
@@ -41,7 +41,16 @@
 .duty-line path { fill: none; stroke: var(--pen); stroke-width: 1.5; vector-effect: non-scaling-stroke; }
 
 .band { position: absolute; top: 0; bottom: 0; min-width: 2px; }
-.gap { background: var(--hatch-gap); }
+.gap { background: var(--hatch-gap), color-mix(in srgb, var(--road-paint) 30%, transparent); opacity: 0.45; }
+
+/* An empty week is all gap, so its lanes have to show through well enough to draw on. */
+.band.gap::after {
+  content: "";
+  position: absolute;
+  inset: calc(var(--lane) - 1px) 0 var(--lane);
+  border-block: 1px solid var(--pen);
+}
+
 .clash { background: var(--hatch-clash); }
 .overrun { background: color-mix(in srgb, var(--over) 30%, transparent); }
 .band.overrun { top: -4px; bottom: -4px; border-block: 4px solid var(--over); }
@@ -54,10 +63,10 @@
   border-radius: 2px;
   background: var(--status);
   color: var(--on-status);
-  container-type: inline-size;
+  container: bar / inline-size;
 }
 
-.bar span {
+.bar > span {
   display: block;
   padding-inline: 4px;
   font-size: 0.66rem;
@@ -112,22 +121,27 @@
 .totals { display: block; margin: 0; font-size: 0.72rem; line-height: var(--lane); }
 .totals div { display: flex; justify-content: space-between; white-space: nowrap; }
 .totals dt, .totals dd { font-size: inherit; }
-.totals dt { color: var(--muted-foreground); font-weight: 400; }
+.totals dt { display: flex; align-items: center; gap: 0.3rem; color: var(--muted-foreground); font-weight: 400; }
 .totals dd { margin: 0; font-weight: 600; font-variant-numeric: tabular-nums; }
 
 .legend .overrun { border-block: 2px solid var(--over); }
 
 /* A bar that's too short for its words goes without. */
-@container (max-width: 50px) {
-  .bar span { display: none; }
+@container bar (max-width: 52px) {
+  .bar > span { display: none; }
 }
 
-@container (min-width: 51px) and (max-width: 620px) {
+@container bar (max-width: 88px) {
+  .bar .note { display: none; }
+}
+
+@container week (max-width: 600px) {
+  .plot { --lane: 25px; }
   .day { grid-template-columns: minmax(0, 1fr); padding-top: 0.7rem; }
   .day-name { display: flex; align-items: baseline; gap: 0.4rem; margin-bottom: 20px; }
   .hours { position: sticky; top: 0; z-index: 1; padding-block: 0.2rem; background: var(--card); }
   .scale { grid-column: 1; }
   .scale span:not(:nth-child(3n + 1)) { visibility: hidden; }
-  .totals { display: flex; gap: 0.9rem; margin-top: 0.3rem; }
+  .totals { display: flex; flex-wrap: wrap; gap: 0 0.6rem; margin-top: 0.3rem; }
   .totals div { gap: 0.3rem; }
 }

@@ -45,7 +45,7 @@ view Day(day: Int) {
     <dl class="totals">
       for status in Status.all {
         <div class="is-{status.name}">
-          <dt>{status.label}</dt>
+          <dt><i class="swatch"></i>{status.label}</dt>
           <dd>{length_text(logbook.findings.day(day).count(it => it == status))}</dd>
         </div>
       }
@@ -77,7 +77,7 @@ view Bars(day: Int) {
         class="bar is-{period.status.name}"
         data-tip="{period.status.label}, {logbook.calendar.span(period.span)}. {period.note}"
       >
-        <span><b>{length}</b>" {period.note}"</span>
+        <span><b>{length}</b><span class="note">" {period.note}"</span></span>
       </Stretch>
     }
   }

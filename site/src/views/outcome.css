@@ -10,6 +10,7 @@ li {
   break-inside: avoid;
 }
 
+li small { display: block; color: var(--muted-foreground); }
 li b { color: var(--over); }
 
 /* It's drawn as a highway sign, with a white line just inside its edge. */

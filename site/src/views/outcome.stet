@@ -30,7 +30,9 @@ view OverrunItem(overrun: Overrun) {
     <b>"{overrun.clock.label} clock, {length_text(overrun.span.length())} over"</b>
     <span>
       "{logbook.calendar.span(overrun.span)}, past the {length_text(@limit)} limit. "
-      if @reset is some(moment) { "Reset {moment}." } else { "Not reset this week." }
+      <small>
+        if @reset is some(moment) { "Reset {moment}." } else { "Not reset this week." }
+      </small>
     </span>
   </li>
 }

@@ -2,6 +2,7 @@
 import icons { Icon }
 import ../editing
 import ../logbook
+import ../navigation
 import ../rules/periods { Period, keep_only, overwrite }
 import ../rules/problems { suggest_correction }
 import ../rules/receipts { Receipt }
@@ -18,6 +19,9 @@ pub view ProblemList() {
         <Icon name={icons.circle_check}/>
         "Nothing. Every minute has one status, and every receipt agrees or is explained."
       </p>
+      <button class="primary" on.click={navigation.go_to(:log)}>
+        if logbook.log.is_signed() { "See the signed log" } else { "Read it through and sign" }
+      </button>
     } else {
       <ol class="problems">
         for i, problem in @problems key i {

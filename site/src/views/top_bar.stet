@@ -8,8 +8,18 @@ pub view TopBar() {
   <header class="top-bar dark">
     <h1><Icon name={icons.truck}/>"Replacement Duty Log"</h1>
     <WeeksMenu/>
-    <IconButton name="Undo" icon={icons.undo_2} disabled={not logbook.can_undo} on.click={logbook.undo_change()}/>
-    <IconButton name="Redo" icon={icons.redo_2} disabled={not logbook.can_redo} on.click={logbook.redo_change()}/>
+    <IconButton
+      name="Undo"
+      icon={icons.undo_2}
+      disabled={not logbook.can_undo}
+      on.click={logbook.undo_change()}
+    />
+    <IconButton
+      name="Redo"
+      icon={icons.redo_2}
+      disabled={not logbook.can_redo}
+      on.click={logbook.redo_change()}
+    />
     <IconButton name="Help" icon={icons.circle_question_mark} on.click={help.show_help()}/>
   </header>
 }

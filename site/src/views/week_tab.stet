@@ -16,7 +16,13 @@ pub view WeekTab() {
         <OpenButton form={:new_period} icon={icons.plus}>"Add period"</OpenButton>
         <OpenButton form={:new_receipt} icon={icons.plus}>"Add receipt"</OpenButton>
       </header>
-      <p class="hint">"Drag along a lane to draw over it, or click a period to edit it."</p>
+      <p class="hint">
+        if logbook.log.is_signed() {
+          "This week is signed. To change it, reopen it under Log."
+        } else {
+          "Each day has lanes for rest, driving and other work. Drag along one to draw, or click a period to edit it."
+        }
+      </p>
       <WeekGrid/>
       <Legend/>
     </section>

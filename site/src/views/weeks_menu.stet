@@ -10,7 +10,7 @@ import ../rules/words { Calendar }
 pub view WeeksMenu() {
   <menus.Menu class="ghost">
     view label() {
-      <Icon name={icons.calendar_days}/>"Weeks"<Icon name={icons.chevron_down}/>
+      <Icon name={icons.calendar_days} class="wide-only"/>"Weeks"<Icon name={icons.chevron_down}/>
     }
     for filed in logbook.all_logs {
       <menus.RadioItem checked={filed.id == logbook.open_id} on.click={logbook.switch_to(filed.id)}>
