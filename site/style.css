@@ -133,7 +133,7 @@ h3 { font-size: 1.05rem; }
 }
 
 @media print {
-  :root { font-size: 12px; }
+  :root { --font-size: 12px; font-size: 12px; }
   .app { background: none; }
   .top-bar, .notice, .heading, .sidebar-first > aside { display: none; }
   main, .sections, .with-sidebar { display: block; padding: 0; }

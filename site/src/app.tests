@@ -28,3 +28,18 @@ test "every tab fits a small phone" {
     expect not tab.overflows_horizontally(css("html"))
   }
 }
+
+test "on paper there's just the sheet" {
+  tab = open_tab("/")
+  tab.click("Log")
+  controls = ["Weeks", "Start my own week", "Clocks", "Print or save as PDF"]
+  expect controls.all(control => tab.is_visible(control))
+  tab.set_printing(true)
+  expect not controls.any(control => tab.is_visible(control))
+  expect tab.is_visible("Driver's Replacement Duty Log")
+}
+
+test "clicking and typing at random breaks nothing" {
+  set_time_limit(240s)
+  open_tab("/").run_random_steps(120)
+}

@@ -39,7 +39,7 @@ dd { margin: 0; }
 
 .halves { display: grid; grid-template-columns: repeat(auto-fit, minmax(min(17rem, 100%), 1fr)); gap: 1rem 2rem; }
 .remarks { white-space: pre-wrap; font-size: 0.9rem; }
-.periods { display: block; columns: 17rem; column-gap: 2rem; }
+.periods { display: block; columns: 2 17rem; column-gap: 2rem; }
 .periods li { margin-bottom: 0.15rem; }
 .disagrees { color: var(--clash); }
 
@@ -54,5 +54,5 @@ footer { display: grid; gap: 0.2rem; padding-top: 0.8rem; border-top: 3px double
 }
 
 @media print {
-  .sheet { padding: 0; border: 0; box-shadow: none; }
+  .sheet { padding: 0.5rem; border: 0; box-shadow: none; }
 }
