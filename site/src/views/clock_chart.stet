@@ -38,6 +38,8 @@ fn balance_text(left: Int) -> Text {
 view Plot(week: ClockWeek, edit moment: Int) {
   live limit = week.rule.limit
   live top = max(@limit, week.used.max() else 0) * 9 / 8 + 1
+  live used_area = clock_area(week.used, 0)
+  live excess_area = clock_area(week.used, @limit)
 
   fn follow(event: PointerEvent) {
     @moment = (event.x / event.width * F64(week_minutes)).round().to_int_clamped(0, week_minutes)
@@ -57,8 +59,8 @@ view Plot(week: ClockWeek, edit moment: Int) {
       role="img"
       aria-label="The {week.clock.label.lower_ascii()} clock through the week"
     >
-      <path class="used" d={clock_area(week.used, 0)}/>
-      <path class="excess" d={clock_area(week.used, @limit)}/>
+      <path class="used" d={@used_area}/>
+      <path class="excess" d={@excess_area}/>
       <line class="limit" x1="0" x2={week_minutes} y1={-@limit} y2={-@limit}/>
     </svg>
     for reset in week.resets key reset {

@@ -15,6 +15,9 @@ data Press { pointer: Int, x: F64, stroke: Stroke, is_drag: Bool = false }
 pub view DrawingSurface(day: Int, children: view()) {
   var press: Press? = none
 
+  // A tap's click comes after the finger has lifted, and would land on a form that opened sooner.
+  var awaiting_click: Stroke? = none
+
   live drawn = if @press is some(press) and press.is_drag {
     press.stroke.period(logbook.account.periods)
   } else {
@@ -29,6 +32,7 @@ pub view DrawingSurface(day: Int, children: view()) {
   }
 
   fn begin(event: PointerEvent) {
+    @awaiting_click = none
     if event.button != 0 or logbook.log.is_signed() { return }
     minute = minute_at(day, event.x / event.width)
     stroke = Stroke { status: lane_at(event.y / event.height), anchor: minute, tip: minute }
@@ -46,12 +50,17 @@ pub view DrawingSurface(day: Int, children: view()) {
     held = copy @press else return
     if held.pointer != event.id { return }
     if not held.is_drag {
-      open_form_at(min(held.stroke.anchor, (day + 1) * day_minutes - 1), held.stroke.status)
+      @awaiting_click = held.stroke
     } else if copy @drawn is some(period) {
       logbook.change(account => account.periods = overwrite(account.periods, period))
     }
 
     @press = none
+  }
+
+  fn click() {
+    stroke = @awaiting_click.take() else return
+    open_form_at(min(stroke.anchor, (day + 1) * day_minutes - 1), stroke.status)
   }
 
   <div
@@ -60,6 +69,7 @@ pub view DrawingSurface(day: Int, children: view()) {
     on.pointerdown={begin(event)}
     on.pointermove={follow(event)}
     on.pointerup={finish(event)}
+    on.click={click()}
     on.pointercancel={@press = none}
   >
     children()

@@ -1,4 +1,4 @@
-import test_tabs { BrowserTab, css, open_tab }
+import test_tabs { BrowserTab, css, open_blank_tab, open_tab }
 import ./steps { totals }
 
 with test_tabs
@@ -77,4 +77,21 @@ test "a bar is drawn at its times, in its status's lane" {
   expect ((bar.x - grid.x) / grid.width * 24.0 - 11.5).abs() < 0.02
   expect (bar.width / grid.width * 24.0 - 1.0).abs() < 0.02
   expect bar.y - grid.y > grid.height * 2.0 / 3.0
+}
+
+test "a finger's tap opens a period, and doesn't go on to press what opens under it" {
+  set_time_limit(120s)
+  tab = open_blank_tab()
+  tab.add_touch_screen()
+  tab.resize(390, 800)
+  tab.visit("/")
+  for day in 0..7 {
+    tab.finger_down(css("#day-{day} .surface"), 50.0, 10.0)
+    tab.finger_up()
+    expect tab.is_focused("Start day")
+    expect tab.texts(css("dialog [aria-pressed=true]")) == ["Rest"]
+    tab.press("escape")
+  }
+
+  expect tab.is_disabled("Undo")
 }

@@ -61,7 +61,7 @@ view ReceiptFields(edit draft: ReceiptDraft, was_explained: Bool) {
   </div>
   <p class="hint" role="status">{describe(@draft.source, @verdict)}</p>
   <label>"Place" <input value={edit @draft.place} maxlength="120"/></label>
-  if @verdict is some(:contradicts(_)) or was_explained {
+  if @verdict is some(:contradicts(_)) or was_explained or not @draft.explanation.is_empty() {
     <label>
       "Why the receipt is wrong"
       <textarea value={edit @draft.explanation} maxlength="500"></textarea>

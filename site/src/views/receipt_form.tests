@@ -44,3 +44,10 @@ test "a receipt needs a time" {
   expect tab.has_text(css("dialog .alert"), "Give the stamp as a time of day")
   expect tab.count(css(".pin")) == 0
 }
+
+test "an explanation stays in sight when a new time makes the receipt agree" {
+  tab = add_receipt("Loading dock", "8")
+  tab.type("Why the receipt is wrong", "A wrong stamp")
+  tab.type("Time stamped", "11")
+  expect tab.value("Why the receipt is wrong") == "A wrong stamp"
+}
