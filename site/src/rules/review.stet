@@ -54,12 +54,7 @@ fn run_clock(opening: Reading, statuses: [Status?]) -> ClockWeek {
   all = readings(opening, statuses)
   used = all.map(reading => reading.used)
   resets = find_resets(used)
-  overruns = runs(overrun_minutes(opening, statuses)).filter(run => run.value).map(run => Overrun {
-    clock: opening.clock,
-    span: Span { from: run.from, until: run.until },
-    reset_at: resets.first_where(moment => moment > run.from),
-  })
-
+  overruns = find_overruns(opening, statuses, resets)
   short_rests = runs(statuses).filter_map(run => as_short_rest(run, all[run.until]))
   ClockWeek {
     clock: opening.clock,
@@ -70,6 +65,21 @@ fn run_clock(opening: Reading, statuses: [Status?]) -> ClockWeek {
     overruns,
     short_rests,
   }
+}
+
+// The overruns that are listed hold every minute that went over the limit, and no other.
+fn find_overruns(opening: Reading, statuses: [Status?], resets: [Int]) -> List<Overrun> {
+  require statuses.size == week_minutes
+  claim every overrun in result { overrun.clock == opening.clock }
+  claim every minute in 0..week_minutes {
+    overrun_minutes(opening, statuses)[minute] == any overrun in result { overrun.span.has(minute) }
+  }
+
+  runs(overrun_minutes(opening, statuses)).filter(run => run.value).map(run => Overrun {
+    clock: opening.clock,
+    span: Span { from: run.from, until: run.until },
+    reset_at: resets.first_where(moment => moment > run.from),
+  })
 }
 
 fn find_resets(used: [Int]) -> List<Int> {

@@ -19,6 +19,10 @@ pub fn runs<T: Equal + Copy + Owned>(values: [T]) -> List<Run<T>> {
       and every at in run.from..run.until { values[at] == run.value }
   }
 
+  claim every at in 0..values.size {
+    any run in result { run.from <= at < run.until }
+  }
+
   var found = List<Run<T>>(), from = 0
   for until in 1..=values.size {
     if until == values.size or values[until] != values[from] {

@@ -63,7 +63,9 @@ pub view DrawingSurface(day: Int, children: view()) {
     open_form_at(min(stroke.anchor, (day + 1) * day_minutes - 1), stroke.status)
   }
 
+  // With a keyboard, the forms and the tables of entries do all that this does.
   <div
+    role="presentation"
     class="surface"
     class.locked={logbook.log.is_signed()}
     on.pointerdown={begin(event)}
