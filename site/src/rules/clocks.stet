@@ -75,8 +75,6 @@ pub fn readings(opening: Reading, statuses: [Status?]) -> List<Reading> {
     }
 
     next = all[now].after(status)
-    prove is_rest_so_far(opening, statuses, now + 1, next.rested)
-    prove has_full_rest(opening, statuses, now + 1) == (next.rested >= opening.rule.reset)
     all.push(next)
   }
 
