@@ -1,6 +1,6 @@
 import test_tabs { css, open_tab }
 import ../rules/helpers { account, at, period }
-import ./steps { open_with, settle_example }
+import ./steps { extent, open_with, settle_example }
 
 with test_tabs
 
@@ -37,4 +37,22 @@ test "each chart climbs with the driving, and drops when its own rest is complet
   expect tab.attribute(css("#clock-breaks .excess"), "d")
     == "M0 -480L0 -480L480 -480L500 -500L529 -500L530 -480L10080 -480V-480Z"
   expect tab.count(css(".reset")) == 3
+}
+
+test "a short rest and a reset are drawn at their times" {
+  set_time_limit(120s)
+  periods = [
+    period(:driving, 0, at(0, 6)),
+    period(:rest, at(0, 6), at(0, 15)),
+    period(:work, at(0, 15), at(3, 0)),
+    period(:rest, at(3, 0), at(7, 0)),
+  ]
+
+  tab = open_with(account(periods))
+  tab.click("Clocks")
+  expect extent(tab, "#clock-daily .short", "#clock-daily svg", at(7, 0)) == (at(0, 6), at(0, 15))
+
+  // The dot is centered on its moment.
+  (left, right) = extent(tab, "#clock-daily .reset", "#clock-daily svg", at(7, 0))
+  expect (left + right) / 2 == at(3, 10)
 }

@@ -1,4 +1,6 @@
 import test_tabs { css, open_tab }
+import ../rules/helpers { at }
+import ./steps { extent }
 
 with test_tabs
 
@@ -24,4 +26,13 @@ test "problems, overruns and receipts are marked on their own days" {
   expect tab.count(css("#day-3 .band.overrun")) == 1
   expect tab.count(css("#day-0 .pin.agrees")) == 3
   expect tab.count(css(".pin.contradicts")) == 1 and tab.count(css("#day-4 .pin.contradicts")) == 1
+}
+
+test "gaps, clashes, overruns and receipts are drawn at their times" {
+  set_time_limit(120s)
+  tab = open_tab("/")
+  expect extent(tab, ".band.gap", "#day-1 .plot", 1440) == (at(0, 12, 10), at(0, 13))
+  expect extent(tab, ".band.clash", "#day-2 .plot", 1440) == (at(0, 10), at(0, 10, 30))
+  expect extent(tab, "#day-3 .overrun", "#day-3 .plot", 1440) == (at(0, 10, 40), at(0, 11, 30))
+  expect extent(tab, "#day-4 .pin", "#day-4 .plot", 1440).0 == at(0, 5, 35)
 }

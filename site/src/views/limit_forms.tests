@@ -42,3 +42,33 @@ test "time carried in stays on a clock unless the rest across midnight is long e
   tab.click("Save")
   expect tab.texts(css("#clock-weekly .reading b")) == ["60h 55m"]
 }
+
+test "each clock's time carried in is listed beside it" {
+  tab = open_form("Time carried in")
+  tab.type("On the break clock", "1h")
+  tab.type("On the daily clock", "2h")
+  tab.type("On the weekly clock", "3h")
+  tab.type("Resting for", "4m")
+  tab.click("Save")
+  expect tab.texts(css(".settings li")) == [
+    "Break: 8h, reset by 30m of rest. 1h carried in.",
+    "Daily driving: 11h, reset by 10h of rest. 2h carried in.",
+    "Weekly work: 60h, reset by 34h of rest. 3h carried in.",
+    "Rest under way at the start: 4m.",
+    "Leeway on a receipt's stamp: 5m.",
+  ]
+}
+
+// The example's toll is stamped 25 minutes before its driving begins.
+test "the firm's leeway decides whether a receipt disagrees" {
+  tab = open_tab("/")
+  for (leeway, disagreeing) in [("24m", 1), ("25m", 0)] {
+    tab.click("Clocks")
+    tab.click("Firm's limits")
+    tab.type("Leeway on a receipt's stamp", leeway)
+    tab.click("Save")
+    tab.click("Week")
+    expect tab.count(css(".pin.contradicts")) == disagreeing
+    expect tab.count(css(".problems li")) == 2 + disagreeing
+  }
+}

@@ -43,3 +43,12 @@ pub fn sign(tab: BrowserTab) {
   tab.click("This log is true and complete, as far as I know.")
   tab.click("Sign the log")
 }
+
+// Where a mark begins and ends on a drawing that's so many minutes wide, to the nearest five.
+pub fn extent(tab: BrowserTab, mark: Str, drawing: Str, minutes: Int) -> (Int, Int) {
+  (inner, outer) = (tab.bounding_box(css(mark)), tab.bounding_box(css(drawing)))
+  fives = F64(minutes) / 5.0 / outer.width
+  from = ((inner.x - outer.x) * fives).round().to_int_clamped(0, minutes)
+  until = ((inner.x + inner.width - outer.x) * fives).round().to_int_clamped(0, minutes)
+  (from * 5, until * 5)
+}

@@ -1,5 +1,9 @@
 import test_tabs { BrowserTab, css, open_tab }
-import ./steps { add_period, settle_example, sign, totals }
+import ../rules/clocks { Rule }
+import ../rules/duty_log { Account, Details }
+import ../rules/firm { Limits, usual_limits }
+import ../rules/helpers { account, at, period }
+import ./steps { add_period, open_with, settle_example, sign, totals }
 
 with test_tabs
 
@@ -73,4 +77,19 @@ test "driving before the time on last week's sign is an overrun in the next" {
   add_period(tab, "Driving", "Tue, Mar 2", "5:15", "6:00")
   tab.click("Driving, Tue 05:15 – 06:00")
   expect tab.is_visible("No clock went over its limit.")
+}
+
+test "the next week and a new one both keep the driver's name and the firm's limits" {
+  limits = Limits { ..usual_limits, daily: Rule { limit: 9 * 60, reset: 11 * 60 } }
+  details = Details { driver: "Ana Reyes" }
+  tab = open_with(Account { ..account([period(:rest, 0, at(7, 0))]), details, limits })
+  sign(tab)
+  tab.click("Go on to the next week")
+  tab.click("Weeks")
+  tab.click("Start a new week…")
+  tab.click("Save")
+  tab.click("Log")
+  expect tab.texts(css(".details dd"))[0] == "Ana Reyes"
+  expect tab.texts(css(".settings li"))[1]
+    == "Daily driving: 9h, reset by 11h of rest. 0h carried in."
 }
