@@ -53,10 +53,25 @@ pub type DutyLog {
   pub readonly times_reopened: u32 = 0,
 }
   claim @signature is none or @account.is_ready()
+  claim every method { is_above_board(old self, self) }
+
+// What was signed stays as it is, unless the log says that it was reopened once more. The count
+// changes in no other way, and stops at the most that it can hold.
+spec fn is_above_board(before: DutyLog, after: DutyLog) -> Bool {
+  if before.signature is none { return after.times_reopened == before.times_reopened }
+  identical(after, before)
+    or (after.signature is none
+      and after.times_reopened == min(before.times_reopened + 1, u32.max_value()))
+}
 
 pub DutyLog is Json
 
-pub fn DutyLog.new(take account: Account) -> DutyLog { DutyLog { account } }
+pub fn DutyLog.new(take account: Account) -> DutyLog {
+  claim identical(result.account, old account)
+  claim result.signature is none and result.times_reopened == 0
+
+  DutyLog { account }
+}
 
 pub fn DutyLog.is_signed(self) -> Bool { @signature is not none }
 
@@ -88,6 +103,8 @@ pub fn DutyLog.sign(edit self, signature: Signature) -> Bool {
 // Withdraws the signature, so that the log can be corrected. The log shows that this was done.
 pub fn DutyLog.reopen(edit self) {
   claim @signature is none and identical(@account, old @account)
+  claim @times_reopened
+    == min(old @times_reopened + if old @signature is none { 0 } else { 1 }, u32.max_value())
 
   if not @is_signed() { return }
   @signature = none
@@ -96,7 +113,7 @@ pub fn DutyLog.reopen(edit self) {
 
 // A signed log has no minute that's unaccounted for, and none that's accounted for in two ways.
 pub proof fn signed_minutes_have_one_status(log: DutyLog, minute: Int) {
-  require log.is_signed() and 0 <= minute < week_minutes
+  require log.signature is not none and 0 <= minute < week_minutes
 
   spec periods = log.account.periods
   claim any period in periods { period.span.has(minute) }

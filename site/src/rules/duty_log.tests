@@ -38,6 +38,17 @@ test "a signed log can't be changed until it's reopened" {
   expect log.times_reopened == 1 and not log.is_signed()
 }
 
+test "each reopening is counted, through corrections, new signatures and saving" {
+  var log = DutyLog(account([period(:rest, 0, week_minutes)]))
+  for times in 1..=3 {
+    expect log.sign(signature())
+    log.reopen()
+    expect log.revise(Account { ..log.account, remarks: "Correction {times}" })
+    log = json.decode<DutyLog>(json.encode(log))
+    expect Int(log.times_reopened) == times
+  }
+}
+
 test "saved text can't hold a signature on a week with a gap" {
   var log = DutyLog(account([period(:rest, 0, week_minutes)]))
   expect log.sign(signature())

@@ -58,6 +58,21 @@ test "a signed log is locked until it's reopened, and then says that it was" {
   expect tab.is_visible("Reopened 1 time after signing")
 }
 
+test "the sheet says how often it was reopened, as a draft and once it's signed again" {
+  tab = open_with(account([period(:rest, 0, at(7, 0))]))
+  sign(tab)
+  expect not tab.has_text(css(".sheet"), "Reopened")
+  for times in ["1 time", "2 times", "3 times"] {
+    tab.click("Reopen to correct")
+    tab.click("Reopen")
+    expect tab.is_visible("Reopened {times} after signing")
+    tab.reload()
+    sign(tab)
+    expect tab.texts(css(".stamp")) == ["Signed"]
+    expect tab.is_visible("Reopened {times} after signing")
+  }
+}
+
 test "a form in another tab closes when the log is signed" {
   first = open_with(account([period(:rest, 0, at(7, 0))]))
   second = open_tab("/")
