@@ -1,7 +1,7 @@
 // Everything that a driver has to settle before signing: gaps, clashes and contradicted receipts.
 import ./duty_log { Account }
-import ./periods { Period, cover_week, timeline }
-import ./receipts { Receipt }
+import ./periods { Period, cover_week, says, says_only, timeline }
+import ./receipts { Receipt, is_borne_out }
 import ./runs { runs }
 import ./week { Span, Status, week_minutes }
 
@@ -17,14 +17,83 @@ pub fn Problem.minute(self) -> Int {
   }
 }
 
+// Whether a receipt is unexplained, and the log goes against it by more than its own leeway.
+spec fn is_contradicted(receipt: Receipt, logged: Status, account: Account) -> Bool {
+  says_only(account.periods, receipt.minute, logged)
+    and not receipt.is_explained()
+    and not is_borne_out(receipt, timeline(account.periods), account.limits.leeway)
+}
+
+// Whether the account really has this problem.
+spec fn is_real(problem: Problem, account: Account) -> Bool {
+  match problem {
+    :gap(span) => every minute in span.from..span.until {
+      every status: Status { not says(account.periods, minute, status) }
+    }
+    :clash(span, statuses) => statuses.size > 1
+      and statuses[0] != statuses[1]
+      and every minute in span.from..span.until {
+        every status: Status {
+          statuses.has(status) == says(account.periods, minute, status)
+        }
+      }
+    :contradiction(receipt, logged) =>
+      account.receipts.has(receipt) and is_contradicted(receipt, logged, account)
+  }
+}
+
+// Whether a minute is in one of the gaps or clashes among these problems.
+spec fn is_listed(minute: Int, problems: [Problem]) -> Bool {
+  any problem in problems {
+    match problem {
+      :gap(span) | :clash(span, _) => span.has(minute)
+      :contradiction(_, _) => false
+    }
+  }
+}
+
 // The problems in the order of the week.
 pub fn find_problems(account: Account) -> List<Problem> {
+  // A driver is never refused a signature with nothing to settle, or sent to settle what's fine.
+  claim result.is_empty() == account.is_ready()
+  claim every problem in result { is_real(problem, account) }
+  claim every minute in 0..week_minutes {
+    is_listed(minute, result) == (timeline(account.periods)[minute] is none)
+  }
+
+  claim every receipt in account.receipts {
+    every logged: Status {
+      if is_contradicted(receipt, logged, account) { result.has(:contradiction(receipt, logged)) }
+    }
+  }
+
+  claim every i in 1..result.size { result[i - 1].minute() <= result[i].minute() }
+
   var found = gaps_and_clashes(account) + contradictions(account)
   found.sort_by(problem => problem.minute())
+  if not found.is_empty() {
+    proof stops_signing(found[0], account)
+  }
+
   found
 }
 
+proof fn stops_signing(problem: Problem, account: Account) {
+  require is_real(problem, account)
+  claim not account.is_ready()
+
+  match problem {
+    :gap(span) | :clash(span, _) => prove timeline(account.periods)[span.from] is none
+    :contradiction(_, _) => {}
+  }
+}
+
 fn gaps_and_clashes(account: Account) -> List<Problem> {
+  claim every problem in result { is_real(problem, account) }
+  claim every minute in 0..week_minutes {
+    is_listed(minute, result) == (timeline(account.periods)[minute] is none)
+  }
+
   runs(cover_week(account.periods)).filter_map(run => {
     span = Span { from: run.from, until: run.until }
     statuses = Status.all.filter(status => run.value.has(status))
@@ -37,6 +106,16 @@ fn gaps_and_clashes(account: Account) -> List<Problem> {
 }
 
 fn contradictions(account: Account) -> List<Problem> {
+  claim every problem in result {
+    problem is :contradiction(_, _) and is_real(problem, account)
+  }
+
+  claim every receipt in account.receipts {
+    every logged: Status {
+      if is_contradicted(receipt, logged, account) { result.has(:contradiction(receipt, logged)) }
+    }
+  }
+
   statuses = timeline(account.periods)
   account.receipts.filter_map(receipt => {
     if receipt.is_explained() { return none }

@@ -1,4 +1,4 @@
-import ./helpers { period }
+import ./helpers { account, period }
 
 fn suggested(stamp: Int) -> Period {
   statuses = timeline([period(:driving, 300, 400), period(:driving, 500, 600)])
@@ -14,4 +14,22 @@ test "a correction stretches the nearest driving to take in a toll" {
 test "far from any driving, a correction is a quarter of an hour within the week" {
   expect suggested(0) == period(:driving, 0, 15)
   expect suggested(week_minutes - 1) == period(:driving, week_minutes - 1, week_minutes)
+}
+
+test "under any leeway, a stamp is listed just when it's further off than that" {
+  for leeway in [0, 1, 4, 5, 6, 60] {
+    for minutes_early in [leeway, leeway + 1] {
+      toll = Receipt { source: :toll, minute: 600 - minutes_early }
+      var entered = account([period(:rest, 0, 600), period(:driving, 600, week_minutes)], [toll])
+      entered.limits.leeway = leeway
+      listed: List<Problem> = if minutes_early > leeway {
+        [:contradiction(toll, :rest)]
+      } else {
+        []
+      }
+
+      expect find_problems(entered) == listed
+      expect entered.is_ready() == listed.is_empty()
+    }
+  }
 }

@@ -65,4 +65,8 @@ pub fn Receipt.report(self, verdict: Verdict) -> Text {
   }
 }
 
-pub fn Receipt.is_explained(self) -> Bool { not @explanation.is_blank() }
+pub fn Receipt.is_explained(self) -> Bool {
+  claim result != @explanation.is_blank()
+
+  not @explanation.is_blank()
+}

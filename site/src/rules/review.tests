@@ -1,7 +1,7 @@
 import ./example { example_account }
 import ./firm { Carried }
 import ./helpers { account, at, period }
-import ./receipts { Receipt, Source }
+import ./receipts { Leeway, Receipt, Source }
 
 fn span(from: Int, until: Int) -> Span { Span { from, until } }
 
@@ -49,8 +49,10 @@ test "there's a problem to show just when the log can't be signed" (
   days: [(Status, Day)?; 2],
   stamps: [(Source, Day, Bool)?; 2],
   has_gap: Bool,
+  leeway: Leeway,
 ) {
   var entered = account([period(base, if has_gap { 1 } else { 0 }, week_minutes)])
+  entered.limits.leeway = leeway
   for (status, day) in days.filter_map(it => it) {
     entered.periods.push(period(status, at(day, 0), at(day + 1, 0)))
   }

@@ -1,5 +1,6 @@
 import test_tabs { css, open_tab }
 import ../rules/helpers { account, at, period }
+import ../rules/receipts { Receipt }
 import ./steps { open_with, settle_example, sign }
 
 with test_tabs
@@ -11,6 +12,21 @@ test "a week with anything to settle can't be signed" {
   expect tab.count(css("#signing form")) == 0
   tab.click("Back to the week")
   tab.click("Rest, Mon 00:00 – 00:01")
+  sign(tab)
+  expect tab.texts(css(".stamp")) == ["Signed"]
+}
+
+test "under a leeway of nothing, a stamp a minute off is listed, and stops the signing" {
+  toll = Receipt { source: :toll, minute: at(0, 5, 59) }
+  var entered = account([period(:rest, 0, at(0, 6)), period(:driving, at(0, 6), at(7, 0))], [toll])
+  entered.limits.leeway = 0
+  tab = open_with(entered)
+  expect tab.texts(css(".problems h4")) == ["Mon 05:59"]
+  tab.click("Log")
+  expect tab.has_text(css("#signing"), "You have 1 thing to settle first.")
+  tab.click("Back to the week")
+  tab.click("Correct the log at Mon 05:59")
+  tab.click("Save")
   sign(tab)
   expect tab.texts(css(".stamp")) == ["Signed"]
 }
