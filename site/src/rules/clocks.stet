@@ -98,12 +98,12 @@ pub fn overrun_minutes(opening: Reading, statuses: [Status?]) -> List<Bool> {
 }
 
 // How many of the minutes from `from` up to `until` a clock counts.
-spec fn counted(clock: DutyClock, statuses: [Status?], from: Int, until: Int) -> Int {
+pub spec fn counted(clock: DutyClock, statuses: [Status?], from: Int, until: Int) -> Int {
   statuses[from..until].count(status => clock.counts(status))
 }
 
 // Between full rests, a clock gains exactly the minutes that it counts.
-proof fn adds_up(opening: Reading, statuses: [Status?], from: Int, until: Int) {
+pub proof fn adds_up(opening: Reading, statuses: [Status?], from: Int, until: Int) {
   require 0 <= from <= until <= statuses.size
   require every moment in from + 1..=until { not has_full_rest(opening, statuses, moment) }
 

@@ -42,9 +42,16 @@ pub fn Carried.used(self, clock: DutyClock) -> CarriedTime {
 }
 
 pub fn opening_reading(clock: DutyClock, limits: Limits, carried: Carried) -> Reading {
-  claim result.clock == clock and result.rule == limits.rule(clock)
+  // The fields are named here, so that a slip in `rule` or `used` can't get into the claim too.
+  spec own = match clock {
+    :breaks => (limits.breaks, carried.breaks)
+    :daily => (limits.daily, carried.daily)
+    :weekly => (limits.weekly, carried.weekly)
+  }
+
+  claim result.clock == clock and result.rule == own.0
   claim result.rested == carried.rested
-  claim result.used == if carried.rested < result.rule.reset { carried.used(clock) } else { 0 }
+  claim result.used == if carried.rested < result.rule.reset { own.1 } else { 0 }
 
   rule = limits.rule(clock)
   is_reset = carried.rested >= rule.reset

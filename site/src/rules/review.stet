@@ -1,8 +1,10 @@
 // All that the page works out from an account.
-import ./clocks { DutyClock, Reading, Rule, overrun_minutes, readings }
+import ./clocks {
+  DutyClock, Reading, Rule, adds_up, counted, has_full_rest, overrun_minutes, readings,
+}
 import ./duty_log { Account }
 import ./firm { opening_reading }
-import ./periods { timeline }
+import ./periods { Period, timeline }
 import ./problems { Problem, find_problems }
 import ./resume { Resume, resume }
 import ./runs { Run, runs }
@@ -33,7 +35,53 @@ pub data Review {
   resume: Resume?,
 }
 
+// How a clock begins the week, under the account's own limits and time carried in.
+pub spec fn opening_of(account: Account, clock: DutyClock) -> Reading {
+  opening_reading(clock, account.limits, account.carried)
+}
+
+// How it ends the week, after the account's own periods.
+pub spec fn closing_of(account: Account, clock: DutyClock) -> Reading {
+  readings(opening_of(account, clock), timeline(account.periods))[week_minutes]
+}
+
+// Whether one of the overruns puts this minute over this clock's limit.
+pub spec fn shows_overrun(overruns: [Overrun], clock: DutyClock, minute: Int) -> Bool {
+  any overrun in overruns { overrun.clock == clock and overrun.span.has(minute) }
+}
+
+// Whether this is the week of a clock that opens with this reading.
+spec fn is_week_of(week: ClockWeek, opening: Reading, statuses: [Status?]) -> Bool {
+  week.clock == opening.clock
+    and week.rule == opening.rule
+    and week.used == readings(opening, statuses).map(reading => reading.used)
+    and week.closing == readings(opening, statuses)[week_minutes]
+}
+
 pub fn review(account: Account) -> Review {
+  spec logged = timeline(account.periods)
+  claim result.statuses == logged and result.problems == find_problems(account)
+  claim result.clocks.size == 3 and every clock: DutyClock {
+    is_week_of(result.clocks[Int(clock)], opening_of(account, clock), logged)
+  }
+
+  claim every clock: DutyClock {
+    every minute in 0..week_minutes {
+      shows_overrun(result.overruns, clock, minute)
+        == overrun_minutes(opening_of(account, clock), logged)[minute]
+    }
+  }
+
+  claim is_permutation(result.overruns, result.clocks.flat_map(week => week.overruns))
+  claim (result.resume is none) == logged.has(none)
+  claim if result.resume is some(given) {
+    given == resume([
+      closing_of(account, :breaks),
+      closing_of(account, :daily),
+      closing_of(account, :weekly),
+    ])
+  }
+
   statuses = timeline(account.periods)
   clocks = DutyClock.all.map(clock => {
     run_clock(opening_reading(clock, account.limits, account.carried), statuses)
@@ -45,12 +93,35 @@ pub fn review(account: Account) -> Review {
     statuses,
     problems: find_problems(account),
     clocks,
-    overruns: clocks.flat_map(week => week.overruns).sorted_by(overrun => overrun.span.from),
+    overruns: gather_overruns(clocks),
     resume: if is_covered { resume(clocks.map(week => week.closing)) } else { none },
   }
 }
 
+// All the clocks' overruns, in the order of the week.
+fn gather_overruns(clocks: [ClockWeek]) -> List<Overrun> {
+  claim is_permutation(result, clocks.flat_map(week => week.overruns))
+  claim every i in 1..result.size { result[i - 1].span.from <= result[i].span.from }
+  claim every clock: DutyClock {
+    every minute in 0..week_minutes {
+      shows_overrun(result, clock, minute)
+        == any week in clocks { shows_overrun(week.overruns, clock, minute) }
+    }
+  }
+
+  clocks.flat_map(week => week.overruns).sorted_by(overrun => overrun.span.from)
+}
+
 fn run_clock(opening: Reading, statuses: [Status?]) -> ClockWeek {
+  require statuses.size == week_minutes
+  claim is_week_of(result, opening, statuses)
+  claim every clock: DutyClock {
+    every minute in 0..week_minutes {
+      shows_overrun(result.overruns, clock, minute)
+        == (clock == opening.clock and overrun_minutes(opening, statuses)[minute])
+    }
+  }
+
   all = readings(opening, statuses)
   used = all.map(reading => reading.used)
   resets = find_resets(used)
@@ -105,4 +176,40 @@ pub fn Review.is_covered(self) -> Bool { @covered_minutes() == week_minutes }
 
 pub fn Review.day(self, day: Int) -> [Status?] {
   @statuses[day * day_minutes..(day + 1) * day_minutes]
+}
+
+// The harm to the public, with no word of how the clocks work. If a log that can be signed has a
+// spell of driving that's longer than a limit, all of the excess is shown, however little that is.
+pub proof fn long_driving_is_shown(account: Account, spell: Period, clock: DutyClock, minute: Int) {
+  require account.is_ready() and account.periods.has(spell) and spell.status == :driving
+  require spell.span.from + account.limits.rule(clock).limit <= minute < spell.span.until
+  claim shows_overrun(review(account).overruns, clock, minute)
+
+  spec logged = timeline(account.periods)
+  prove every at in spell.span.from..spell.span.until { logged[at] == :driving }
+  prove counted(clock, logged, spell.span.from, minute) == minute - spell.span.from
+  adds_up(opening_of(account, clock), logged, spell.span.from, minute)
+}
+
+// Nor does a new week wipe the slate. Until the first full rest, time carried in counts just as
+// this week's does.
+pub proof fn carried_time_counts(account: Account, clock: DutyClock, minute: Int) {
+  spec logged = timeline(account.periods)
+
+  require 0 <= minute < week_minutes
+  require every moment in 0..=minute {
+    not has_full_rest(opening_of(account, clock), logged, moment)
+  }
+
+  spec so_far = account.carried.used(clock) + counted(clock, logged, 0, minute)
+  claim shows_overrun(review(account).overruns, clock, minute)
+    == (clock.counts(logged[minute]) and so_far >= account.limits.rule(clock).limit)
+
+  spec opening = opening_of(account, clock)
+  prove not has_full_rest(opening, logged, 0)
+  prove opening.used == account.carried.used(clock) and opening.rule == account.limits.rule(clock)
+  adds_up(opening, logged, 0, minute)
+  prove readings(opening, logged)[minute].used == so_far
+  prove shows_overrun(review(account).overruns, clock, minute)
+    == overrun_minutes(opening, logged)[minute]
 }

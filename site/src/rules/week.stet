@@ -10,7 +10,11 @@ pub type Minute = Int where 0 <= it < week_minutes
 // A span includes the minute `from` and stops short of `until`, so two that meet don't overlap.
 pub data Span is Json { from: Int, until: Int } where 0 <= from < until <= week_minutes
 
-pub fn Span.has(self, minute: Int) -> Bool { @from <= minute < @until }
+pub fn Span.has(self, minute: Int) -> Bool {
+  claim result == (minute >= @from and minute < @until)
+
+  @from <= minute < @until
+}
 
 pub fn Span.length(self) -> Int { @until - @from }
 
