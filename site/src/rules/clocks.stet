@@ -44,7 +44,12 @@ spec fn used_after(opening: Reading, statuses: [Status?], minute: Int, used: Int
 }
 
 // Whether `rested` is the length of the unbroken rest that leads up to `moment`.
-spec fn is_rest_so_far(opening: Reading, statuses: [Status?], moment: Int, rested: Int) -> Bool {
+pub spec fn is_rest_so_far(
+  opening: Reading,
+  statuses: [Status?],
+  moment: Int,
+  rested: Int,
+) -> Bool {
   has_begun_in_week = 0 <= rested < moment and statuses[moment - rested - 1] != :rest
   (has_begun_in_week or rested == moment + opening.rested)
     and every minute in max(0, moment - rested)..moment { statuses[minute] == :rest }
@@ -57,7 +62,10 @@ pub fn readings(opening: Reading, statuses: [Status?]) -> List<Reading> {
     reading.clock == opening.clock and reading.rule == opening.rule
   }
 
-  claim is_rest_so_far(opening, statuses, statuses.size, result[statuses.size].rested)
+  claim every moment in 0..=statuses.size {
+    is_rest_so_far(opening, statuses, moment, result[moment].rested)
+  }
+
   claim every minute in 0..statuses.size {
     result[minute + 1].used == used_after(opening, statuses, minute, result[minute].used)
   }
@@ -69,7 +77,10 @@ pub fn readings(opening: Reading, statuses: [Status?]) -> List<Reading> {
       reading.clock == opening.clock and reading.rule == opening.rule
     }
 
-    invariant is_rest_so_far(opening, statuses, now, all[now].rested)
+    invariant every moment in 0..=now {
+      is_rest_so_far(opening, statuses, moment, all[moment].rested)
+    }
+
     invariant every minute in 0..now {
       all[minute + 1].used == used_after(opening, statuses, minute, all[minute].used)
     }

@@ -30,6 +30,30 @@ test "the example's short night leaves the daily clock running into Thursday" {
   ]
 }
 
+test "overruns on either side of a short rest are listed apart, and wait for the same reset" {
+  periods = [
+    period(:driving, 0, 481),
+    period(:rest, 481, 510),
+    period(:driving, 510, 511),
+    period(:rest, 511, 541),
+    period(:driving, 541, 542),
+    period(:rest, 542, week_minutes),
+  ]
+
+  breaks = review(account(periods)).clocks[0]
+  expect breaks.resets == [541, 572]
+  expect breaks.overruns == [
+    Overrun { clock: :breaks, span: span(480, 481), reset_at: 541 },
+    Overrun { clock: :breaks, span: span(510, 511), reset_at: 541 },
+  ]
+}
+
+test "a rest that's complete at the week's last midnight is a reset" {
+  periods = [period(:driving, 0, week_minutes - 30), period(:rest, week_minutes - 30, week_minutes)]
+  expect review(account(periods)).overruns.map(overrun => overrun.reset_at)
+    == [some(week_minutes), none, none]
+}
+
 test "a short rest includes the part before the week, and one still going on isn't short" {
   periods = [
     period(:rest, 0, 60),
