@@ -1,32 +1,12 @@
 // All that the page works out from an account.
-import ./clocks {
-  DutyClock, Reading, Rule, adds_up, counted, has_full_rest, is_rest_so_far, overrun_minutes,
-  readings,
-}
+import ./clock_week { ClockWeek, Overrun, is_week_of, run_clock, shows_overrun }
+import ./clocks { DutyClock, Reading, adds_up, counted, has_full_rest, overrun_minutes, readings }
 import ./duty_log { Account }
 import ./firm { opening_reading }
 import ./periods { Period, timeline }
 import ./problems { Problem, find_problems }
 import ./resume { Resume, resume }
-import ./runs { Run, runs }
-import ./week { Span, Status, day_minutes, week_minutes }
-
-// `reset_at` is when the clock next went back to zero, if that was within the week.
-pub data Overrun { clock: DutyClock, span: Span, reset_at: Int? }
-
-// A rest that came close to resetting a clock, and that a driver might think had done so.
-pub data ShortRest { span: Span, length: Int, short_by: Int }
-
-// One clock's week. `used` has what was on it at the start of each minute, and then at the end.
-pub data ClockWeek {
-  key clock: DutyClock,
-  rule: Rule,
-  used: List<Int>,
-  closing: Reading,
-  resets: List<Int>,
-  overruns: List<Overrun>,
-  short_rests: List<ShortRest>,
-}
+import ./week { Status, day_minutes, week_minutes }
 
 pub data Review {
   statuses: List<Status?>,
@@ -44,60 +24,6 @@ pub spec fn opening_of(account: Account, clock: DutyClock) -> Reading {
 // How it ends the week, after the account's own periods.
 pub spec fn closing_of(account: Account, clock: DutyClock) -> Reading {
   readings(opening_of(account, clock), timeline(account.periods))[week_minutes]
-}
-
-// Whether one of the overruns puts this minute over this clock's limit.
-pub spec fn shows_overrun(overruns: [Overrun], clock: DutyClock, minute: Int) -> Bool {
-  any overrun in overruns { overrun.clock == clock and overrun.span.has(minute) }
-}
-
-// Whether this is the week of a clock that opens with this reading.
-spec fn is_week_of(week: ClockWeek, opening: Reading, statuses: [Status?]) -> Bool {
-  week.clock == opening.clock
-    and week.rule == opening.rule
-    and week.used == readings(opening, statuses).map(reading => reading.used)
-    and week.closing == readings(opening, statuses)[week_minutes]
-    and are_resets(week.resets, opening, statuses)
-    and (every overrun in week.overruns {
-      is_next_reset(overrun.reset_at, overrun.span.from, opening, statuses)
-    })
-    and (every i in 1..week.overruns.size {
-      week.overruns[i - 1].span.until < week.overruns[i].span.from
-    })
-    and every rest in week.short_rests { fell_short(rest, opening, statuses) }
-}
-
-// Whether these are just the moments at which a full rest took time off the clock.
-spec fn are_resets(resets: [Int], opening: Reading, statuses: [Status?]) -> Bool {
-  (every later in 0..resets.size {
-    every earlier in 0..later { resets[earlier] < resets[later] }
-  })
-    and (every moment in resets { 1 <= moment <= week_minutes })
-    and every moment in 1..=week_minutes {
-      resets.has(moment)
-        == (has_full_rest(opening, statuses, moment)
-          and readings(opening, statuses)[moment - 1].used > 0)
-    }
-}
-
-// Whether `reset_at` is when the first full rest after `from` is complete, or none if there's none.
-spec fn is_next_reset(reset_at: Int?, from: Int, opening: Reading, statuses: [Status?]) -> Bool {
-  (every moment in from + 1..=week_minutes {
-    if has_full_rest(opening, statuses, moment) { reset_at is some(at) and at <= moment }
-  })
-    and if reset_at is some(at) {
-      from < at <= week_minutes and has_full_rest(opening, statuses, at)
-    }
-}
-
-// Whether this was a rest that ended without resetting the clock.
-spec fn fell_short(rest: ShortRest, opening: Reading, statuses: [Status?]) -> Bool {
-  (every minute in rest.span.from..rest.span.until { statuses[minute] == :rest })
-    and rest.span.until < week_minutes
-    and statuses[rest.span.until] != :rest
-    and is_rest_so_far(opening, statuses, rest.span.until, rest.length)
-    and rest.short_by == opening.rule.reset - rest.length
-    and rest.short_by > 0
 }
 
 pub fn review(account: Account) -> Review {
@@ -152,158 +78,6 @@ fn gather_overruns(clocks: [ClockWeek]) -> List<Overrun> {
   }
 
   clocks.flat_map(week => week.overruns).sorted_by(overrun => overrun.span.from)
-}
-
-fn run_clock(opening: Reading, statuses: [Status?]) -> ClockWeek {
-  require statuses.size == week_minutes
-  claim is_week_of(result, opening, statuses)
-  claim every clock: DutyClock {
-    every minute in 0..week_minutes {
-      shows_overrun(result.overruns, clock, minute)
-        == (clock == opening.clock and overrun_minutes(opening, statuses)[minute])
-    }
-  }
-
-  all = readings(opening, statuses)
-  used = all.map(reading => reading.used)
-  resets = find_resets(used)
-  overruns = find_overruns(opening, statuses, resets)
-  short_rests = runs(statuses).filter_map(run => as_short_rest(run, all[run.until]))
-  ClockWeek {
-    clock: opening.clock,
-    rule: opening.rule,
-    used,
-    closing: all[week_minutes],
-    resets,
-    overruns,
-    short_rests,
-  }
-}
-
-// The overruns that are listed hold every minute that went over the limit, and no other.
-fn find_overruns(opening: Reading, statuses: [Status?], resets: [Int]) -> List<Overrun> {
-  require statuses.size == week_minutes
-  proved require are_resets(resets, opening, statuses)
-  claim every overrun in result { overrun.clock == opening.clock }
-  claim every overrun in result {
-    is_next_reset(overrun.reset_at, overrun.span.from, opening, statuses)
-  }
-
-  claim every i in 1..result.size { result[i - 1].span.until < result[i].span.from }
-  claim every minute in 0..week_minutes {
-    overrun_minutes(opening, statuses)[minute] == any overrun in result { overrun.span.has(minute) }
-  }
-
-  spans = find_spans(overrun_minutes(opening, statuses))
-  prove every span in spans {
-    is_next_reset(next_reset(resets, span.from), span.from, opening, statuses)
-  } by {
-    prove span.has(span.from)
-    comes_next(opening, statuses, resets, span.from)
-  }
-
-  spans.map(span => Overrun { clock: opening.clock, span, reset_at: next_reset(resets, span.from) })
-}
-
-proof fn comes_next(opening: Reading, statuses: [Status?], resets: [Int], from: Int) {
-  require statuses.size == week_minutes and are_resets(resets, opening, statuses)
-  require 0 <= from < week_minutes and readings(opening, statuses)[from].used > 0
-  claim is_next_reset(next_reset(resets, from), from, opening, statuses)
-
-  prove every moment in from + 1..=week_minutes {
-    if has_full_rest(opening, statuses, moment) {
-      any reset in resets { from < reset <= moment }
-    }
-  } by {
-    was_reset(opening, statuses, resets, from, moment)
-  }
-}
-
-fn next_reset(resets: [Int], after: Int) -> Int? {
-  claim if result is some(at) { resets.has(at) and at > after }
-  claim every moment in resets {
-    if moment > after { result is some(at) and at <= moment }
-  }
-
-  resets.filter(moment => moment > after).min()
-}
-
-// A clock that had time on it, and later has none, was reset in between.
-proof fn was_reset(opening: Reading, statuses: [Status?], resets: [Int], from: Int, until: Int) {
-  spec all = readings(opening, statuses)
-
-  require statuses.size == week_minutes and are_resets(resets, opening, statuses)
-  require 0 <= from < until <= week_minutes and all[from].used > 0 and all[until].used == 0
-
-  claim any moment in resets { from < moment <= until }
-
-  decreases until
-
-  if all[until - 1].used == 0 {
-    was_reset(opening, statuses, resets, from, until - 1)
-  } else {
-    prove resets.has(until)
-  }
-}
-
-// The marked minutes, as spans that are in order and don't touch.
-fn find_spans(marks: [Bool]) -> List<Span> {
-  require marks.size == week_minutes
-  claim every minute in 0..week_minutes {
-    marks[minute] == any span in result { span.has(minute) }
-  }
-
-  claim every i in 1..result.size { result[i - 1].until < result[i].from }
-
-  all = runs(marks)
-  var spans = List<Span>()
-  for at, run in all {
-    spec done = if at == 0 { 0 } else { all[at - 1].until }
-
-    invariant every span in spans {
-      span.until < done or (span.until == done and all[at - 1].value)
-    }
-
-    invariant every minute in 0..done {
-      marks[minute] == any span in spans { span.has(minute) }
-    }
-
-    invariant every i in 1..spans.size { spans[i - 1].until < spans[i].from }
-
-    if run.value { spans.push(Span { from: run.from, until: run.until }) }
-  }
-
-  spans
-}
-
-fn find_resets(used: [Int]) -> List<Int> {
-  claim every later in 0..result.size {
-    every earlier in 0..later { result[earlier] < result[later] }
-  }
-
-  claim every moment in result { 1 <= moment < used.size }
-  claim every moment in 1..used.size {
-    result.has(moment) == (used[moment] == 0 and used[moment - 1] != 0)
-  }
-
-  var resets = List<Int>()
-  for moment in 1..used.size {
-    if used[moment] == 0 and used[moment - 1] != 0 { resets.push(moment) }
-  }
-
-  resets
-}
-
-// A rest counts as close from three quarters of the required length. One that's still going on at
-// the end of the week hasn't fallen short yet.
-fn as_short_rest(run: Run<Status?>, at_end: Reading) -> ShortRest? {
-  is_close = at_end.used > 0 and at_end.rested * 4 >= at_end.rule.reset * 3
-  if run.value != :rest or run.until == week_minutes or not is_close { return none }
-  ShortRest {
-    span: Span { from: run.from, until: run.until },
-    length: at_end.rested,
-    short_by: at_end.rule.reset - at_end.rested,
-  }
 }
 
 // How many minutes of the week have exactly one status.

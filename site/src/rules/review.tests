@@ -1,7 +1,9 @@
+import ./clock_week { ShortRest }
 import ./example { example_account }
 import ./firm { Carried }
 import ./helpers { account, at, period }
 import ./receipts { Leeway, Receipt, Source }
+import ./week { Span }
 
 fn span(from: Int, until: Int) -> Span { Span { from, until } }
 

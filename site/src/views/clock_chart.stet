@@ -1,7 +1,7 @@
 // One clock's week: how it filled, when it was reset, and where it went over its limit.
 import ../logbook
+import ../rules/clock_week { ClockWeek }
 import ../rules/drawing { clock_area, percent_of_week }
-import ../rules/review { ClockWeek }
 import ../rules/week { week_days, week_minutes }
 import ../rules/words { length_text }
 

@@ -1,7 +1,7 @@
 // What the clocks make of the week: its overruns, and when driving may resume.
 import ../logbook
+import ../rules/clock_week { Overrun }
 import ../rules/resume { Resume, rest_needed }
-import ../rules/review { Overrun }
 import ../rules/week { week_minutes }
 import ../rules/words { length_text }
 
