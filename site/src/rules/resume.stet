@@ -8,7 +8,7 @@ pub fn rest_needed(reading: Reading) -> Int {
 }
 
 // How many minutes a clock allows after `wait` more minutes of rest.
-fn allowed_after(reading: Reading, wait: Int) -> Int {
+pub fn allowed_after(reading: Reading, wait: Int) -> Int {
   if wait >= reading.rule.reset - reading.rested { return reading.rule.limit }
   max(0, reading.rule.limit - reading.used)
 }
@@ -29,9 +29,9 @@ pub fn resume(closing: [Reading]) -> Resume {
   Resume { wait, driving: driving else panic("there are no clocks") }
 }
 
-// Whether the driver rests for `wait` minutes, and then drives to the end of these minutes.
-spec fn rests_then_drives(later: [Status?], wait: Int) -> Bool {
-  0 <= wait < later.size and every minute in 0..later.size {
+// Whether the driver rests for `wait` minutes, and then drives, as far as the moment `until`.
+pub spec fn rests_then_drives(later: [Status?], wait: Int, until: Int) -> Bool {
+  wait >= 0 and 0 <= until <= later.size and every minute in 0..until {
     later[minute] == if minute < wait { Status.rest } else { Status.driving }
   }
 }
@@ -39,8 +39,8 @@ spec fn rests_then_drives(later: [Status?], wait: Int) -> Bool {
 // A driver who does as the page says overruns no clock.
 pub proof fn resuming_is_safe(closing: [Reading], later: [Status?], which: Int, minute: Int) {
   require 0 <= which < closing.size and 0 <= minute < later.size
-  require rests_then_drives(later, resume(closing).wait)
-  require later.size <= resume(closing).wait + resume(closing).driving
+  require rests_then_drives(later, resume(closing).wait, minute + 1)
+  require minute < resume(closing).wait + resume(closing).driving
   claim not overrun_minutes(closing[which], later)[minute]
 
   used_later(closing[which], later, resume(closing).wait, minute)
@@ -49,15 +49,15 @@ pub proof fn resuming_is_safe(closing: [Reading], later: [Status?], which: Int, 
 // Nor is anyone kept waiting for nothing. The wait is what one of the clocks needs, and driving
 // any sooner than that overruns that clock at once.
 pub proof fn no_sooner_is_safe(reading: Reading, later: [Status?], wait: Int) {
-  require rests_then_drives(later, wait) and wait < rest_needed(reading)
+  require rests_then_drives(later, wait, wait + 1) and wait < rest_needed(reading)
   claim overrun_minutes(reading, later)[wait]
 
   used_later(reading, later, wait, wait)
 }
 
 // What's on a clock at each moment of resting and then driving.
-proof fn used_later(reading: Reading, later: [Status?], wait: Int, moment: Int) {
-  require rests_then_drives(later, wait) and 0 <= moment <= later.size
+pub proof fn used_later(reading: Reading, later: [Status?], wait: Int, moment: Int) {
+  require rests_then_drives(later, wait, moment)
 
   spec is_reset = reading.rested + min(moment, wait) >= reading.rule.reset
   claim readings(reading, later)[moment].used

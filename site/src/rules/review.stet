@@ -28,6 +28,8 @@ pub spec fn closing_of(account: Account, clock: DutyClock) -> Reading {
 
 pub fn review(account: Account) -> Review {
   spec logged = timeline(account.periods)
+  claim never panics
+  claim terminates
   claim result.statuses == logged and result.problems == find_problems(account)
   claim result.clocks.size == 3 and every clock: DutyClock {
     is_week_of(result.clocks[Int(clock)], opening_of(account, clock), logged)

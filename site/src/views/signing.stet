@@ -96,7 +96,7 @@ view Signed() {
   <h3>"Signed and locked"</h3>
   <p>"Print it or save it as a PDF, and hand it to your safety office with the receipts."</p>
   <button on.click={ask_to_reopen()}><Icon name={icons.lock_open}/>"Reopen to correct"</button>
-  if next_week(logbook.account, logbook.findings) is some(next) {
+  if next_week(logbook.account) is some(next) {
     <button on.click={go_on(next)}><Icon name={icons.arrow_right}/>"Go on to the next week"</button>
     <p class="hint">"If the logger is still down, that carries your clocks over."</p>
   }
