@@ -7,6 +7,7 @@ import widgets/tooltips
 import ./editing
 import ./logbook
 import ./navigation { Tab }
+import ./rules/shelf { Shelf }
 import ./views/clocks_tab { ClocksTab }
 import ./views/details_form { DetailsForm, NewWeekForm }
 import ./views/entries_tab { EntriesTab }
@@ -17,6 +18,10 @@ import ./views/period_form { CorrectionForm, PeriodForm }
 import ./views/receipt_form { ReceiptForm }
 import ./views/top_bar { TopBar }
 import ./views/week_tab { WeekTab }
+
+// No handler, on any screen, withdraws a signature or deletes a log without a yes.
+claim before Shelf.reopen(_, _) { dialog.confirm returned true }
+claim before Shelf.delete(_, _, _) { dialog.confirm returned true }
 
 view Page() {
   <div class="app" on.keydown={help.press(event)}>

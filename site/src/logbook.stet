@@ -8,11 +8,11 @@ import ./rules/duty_log { Account, DutyLog, FirstDay, Signature }
 import ./rules/example { example_account }
 import ./rules/receipts { Receipt, Verdict }
 import ./rules/review { review }
-import ./rules/shelf { Filed, Shelf }
+import ./rules/shelf { Shelf }
 import ./rules/week { week_days }
 import ./rules/words { Calendar }
 
-var first_visit = Shelf { open: Filed { id: 0, log: example_log(), is_example: true } }
+var first_visit = Shelf(example_log(), is_example: true)
 
 var history = undo.History<Account>.new(max_steps: 200)
 
@@ -64,9 +64,7 @@ pub fn sign(name: Str) {
   if @store.change(shelf => shelf.sign(seen, signature)) { @history.clear() }
 }
 
-pub fn reopen(id: Int) {
-  @store.change(shelf => if shelf.open.id == id { shelf.open.log.reopen() })
-}
+pub fn reopen(id: Int) { @store.change(shelf => shelf.reopen(id)) }
 
 pub fn add(added: DutyLog) {
   @store.change(shelf => shelf.add(added))

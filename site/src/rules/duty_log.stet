@@ -57,7 +57,7 @@ pub type DutyLog {
 
 // What was signed stays as it is, unless the log says that it was reopened once more. The count
 // changes in no other way, and stops at the most that it can hold.
-spec fn is_above_board(before: DutyLog, after: DutyLog) -> Bool {
+pub spec fn is_above_board(before: DutyLog, after: DutyLog) -> Bool {
   if before.signature is none { return after.times_reopened == before.times_reopened }
   identical(after, before)
     or (after.signature is none

@@ -1,15 +1,37 @@
 // All the logs that this browser keeps, and which of them is open.
 import json { Json }
-import ./duty_log { Account, DutyLog, Signature }
+import ./duty_log { Account, DutyLog, Signature, is_above_board }
 
 pub data Filed is Json { key id: Int, log: DutyLog, is_example: Bool = false }
 
-// The open log is kept apart from the rest, so that there always is one.
-pub data Shelf is Json { open: Filed, others: List<Filed> = [], last_id: Int = 0 }
+// The open log is kept apart from the rest, so that there always is one. Other files can't write
+// these fields, so they can't go round a signed log's lock by putting another in its place.
+pub type Shelf { pub readonly open: Filed, others: List<Filed> = [], last_id: Int = 0 }
+  claim every method except [delete] { keeps_every_log(old self, self) }
+
+pub Shelf is Json
+
+// No log is lost, only the open one changes, and a signed one changes only by a counted reopening.
+spec fn keeps_every_log(before: Shelf, after: Shelf) -> Bool {
+  (every filed in before.others { after.open == filed or after.others.has(filed) })
+    and (after.others.has(before.open)
+      or (after.open.id == before.open.id and is_above_board(before.open.log, after.open.log)))
+}
+
+pub fn Shelf.new(take first: DutyLog, is_example: Bool = false) -> Shelf {
+  Shelf { open: Filed { id: 0, log: first, is_example } }
+}
 
 // Changes the open log's account, and returns what it was. That's none if nothing changed, as when
 // the log is signed, or another tab has opened a different one than the caller was looking at.
 pub fn Shelf.revise(edit self, id: Int, make_change: pure fn(edit Account)) -> Account? {
+  claim if old @open.id != id or old @open.log.signature is not none { result is none }
+  claim if result is some(before) {
+    before == old @open.log.account
+  } else {
+    identical(self, old self)
+  }
+
   if @open.id != id { return none }
   before = copy @open.log.account
   var after = copy before
@@ -19,11 +41,23 @@ pub fn Shelf.revise(edit self, id: Int, make_change: pure fn(edit Account)) -> A
 
 // Signs the open log, provided that it's still the account that the driver read.
 pub fn Shelf.sign(edit self, seen: Account, signature: Signature) -> Bool {
+  claim result
+    == (old @open.log.account == seen and old @open.log.signature is none and seen.is_ready())
   claim if result {
     @open.log.account == seen and @open.log.signature == signature
+  } else {
+    identical(self, old self)
   }
 
   @open.log.account == seen and @open.log.sign(signature)
+}
+
+// Reopens the open log, if it has this id.
+pub fn Shelf.reopen(edit self, id: Int) {
+  claim if old @open.id == id { @open.log.signature is none } else { identical(self, old self) }
+  claim @open.log.account == old @open.log.account
+
+  if @open.id == id { @open.log.reopen() }
 }
 
 // The logs with the latest week first.
@@ -46,6 +80,7 @@ pub fn Shelf.add(edit self, take log: DutyLog) {
 
 pub fn Shelf.switch_to(edit self, id: Int) {
   claim is_permutation(@others + [@open], old @others + [old @open])
+  claim if (old @others).any(filed => filed.id == id) { @open.id == id }
 
   position = @others.find_where(filed => filed.id == id) else return
   wanted = @others.remove(position)
@@ -55,6 +90,7 @@ pub fn Shelf.switch_to(edit self, id: Int) {
 // Deletes the open log, if it has this id, and opens the one before it or else `blank`.
 pub fn Shelf.delete(edit self, id: Int, take blank: DutyLog) {
   claim every filed in old @others { filed == @open or @others.has(filed) }
+  claim if old @open.id != id { identical(self, old self) }
 
   if @open.id != id { return }
   @last_id += 1

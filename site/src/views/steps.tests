@@ -2,13 +2,12 @@
 import json
 import test_tabs { BrowserTab, css, open_blank_tab }
 import ../rules/duty_log { Account, DutyLog }
-import ../rules/shelf { Filed, Shelf }
+import ../rules/shelf { Shelf }
 
 // Opens the page in a browser that has saved just this account.
 pub fn open_with(take account: Account) -> BrowserTab {
   tab = open_blank_tab()
-  shelf = Shelf { open: Filed { id: 0, log: DutyLog(account) } }
-  tab.store(:local, "duty-logs", json.encode(shelf))
+  tab.store(:local, "duty-logs", json.encode(Shelf(DutyLog(account))))
   tab.visit("/")
   tab
 }

@@ -1,0 +1,48 @@
+import ./helpers { account, period }
+import ./week { week_minutes }
+
+// A signed week and a draft, as the page's first release saved them.
+const saved = `{"open":{"id":1,"log":{"account":{"first_day":"2027-02-22","details":{"driver":"Ana Reyes","carrier":"","truck":"","fault":""},"limits":{"breaks":{"limit":480,"reset":30},"daily":{"limit":660,"reset":600},"weekly":{"limit":3600,"reset":2040},"leeway":5},"carried":{"breaks":0,"daily":0,"weekly":90,"rested":0},"periods":[{"status":"driving","span":{"from":0,"until":10080},"note":""}],"receipts":[{"source":"dock","minute":5,"place":"","explanation":"Wrong"}],"remarks":""},"signature":{"name":"Ana Reyes","signed_at":"2027-03-01T09:00:00.000Z"},"times_reopened":2},"is_example":false},"others":[{"id":0,"log":{"account":{"first_day":"2027-02-15","details":{"driver":"","carrier":"","truck":"","fault":""},"limits":{"breaks":{"limit":270,"reset":45},"daily":{"limit":540,"reset":660},"weekly":{"limit":3360,"reset":2700},"leeway":0},"carried":{"breaks":0,"daily":0,"weekly":0,"rested":0},"periods":[{"status":"rest","span":{"from":60,"until":120},"note":""}],"receipts":[],"remarks":""},"times_reopened":0},"is_example":true}],"last_id":1}`
+
+test "logs that were saved before are read, and written back the same" {
+  shelf = json.decode<Shelf>(saved)
+  expect shelf.open.log.is_signed() and shelf.open.log.times_reopened == 2
+  expect json.encode(shelf) == saved
+}
+
+test "saved text that breaks a rule is refused" {
+  damage = [
+    (`"until":10080`, `"until":10079`),
+    (
+      `"periods":[{"status":"driving"`,
+      `"periods":[{"status":"rest","span":{"from":7,"until":8}},{"status":"driving"`,
+    ),
+    (`"explanation":"Wrong"`, `"explanation":" "`),
+    (`"until":120`, `"until":60`),
+    (`"until":120`, `"until":10081`),
+    (`"reset":30`, `"reset":0`),
+    (`"weekly":90`, `"weekly":-1`),
+    (`"leeway":5`, `"leeway":61`),
+  ]
+
+  for (sound, damaged) in damage {
+    expect json.try_decode<Shelf>(saved.replace(sound, damaged)) is none
+  }
+}
+
+test "a tab that was looking at another log, or an older account, changes nothing" {
+  restful = account([period(:rest, 0, week_minutes)])
+  signature = Signature { name: "Ana Reyes", signed_at: Clock.now() }
+  var shelf = Shelf(DutyLog(restful))
+  shelf.add(DutyLog(restful))
+  expect shelf.revise(0, (edit it) => it.remarks = "Stale") is none
+  expect shelf.revise(1, (edit it) => it.remarks = "Fresh") == restful
+  expect not shelf.sign(restful, signature)
+  expect shelf.sign(Account { ..restful, remarks: "Fresh" }, signature)
+
+  signed = copy shelf
+  shelf.reopen(0)
+  shelf.delete(0, DutyLog(restful))
+  expect shelf.revise(1, (edit it) => it.remarks = "Late") is none
+  expect shelf == signed
+}
