@@ -1,14 +1,16 @@
 // Compares the review of whole weeks with a plain model, which goes a shift at a time and not a
 // minute at a time. It shares no code with the clocks.
 import random
+import ./clock_week { Overrun }
 import ./clocks { DutyClock, Rule }
 import ./duty_log { Account }
 import ./firm { Carried, Limits }
 import ./helpers { account, period }
+import ./next_week { next_week }
 import ./periods { Period }
 import ./resume { Resume }
 import ./review { review }
-import ./week { Status, week_minutes }
+import ./week { Span, Status, week_minutes }
 
 // The lengths lie on either side of each limit and each required rest.
 const lengths = [1, 29, 30, 31, 180, 269, 270, 271, 599, 600, 601, 2039, 2040]
@@ -32,17 +34,43 @@ fn shifts(seed: u64) -> List<Period> {
   found
 }
 
-data Tally { used: Int, minutes_over: Int = 0, rested: Int }
+// A whole week, entered backward, with some time carried in.
+pub fn generated_week(seed: Int) -> Account {
+  carried = Carried {
+    breaks: seed,
+    daily: seed * 3,
+    weekly: seed * 13,
+    rested: lengths[seed % 13] - 1,
+  }
 
-fn tally(week: [Period], rule: Rule, counts_work: Bool, used: Int, rested: Int) -> Tally {
+  Account { ..account(shifts(u64(seed)).reversed()), limits: strict, carried }
+}
+
+data Tally { used: Int, rested: Int, overruns: List<Overrun> = [], resets: List<Int> = [] }
+
+fn tally(week: [Period], clock: DutyClock, rule: Rule, used: Int, rested: Int) -> Tally {
   var sum = Tally { used: if rested < rule.reset { used } else { 0 }, rested }
   for shift in week {
-    length = shift.span.until - shift.span.from
-    sum.rested = if shift.status == :rest { sum.rested + length } else { 0 }
-    if sum.rested >= rule.reset { sum.used = 0 }
-    if shift.status == :driving or (shift.status == :work and counts_work) {
-      sum.used += length
-      sum.minutes_over += (sum.used - rule.limit).clamp(0, length)
+    (from, until) = (shift.span.from, shift.span.until)
+    sum.rested = if shift.status == :rest { sum.rested + until - from } else { 0 }
+    if sum.rested >= rule.reset and sum.used > 0 {
+      moment = until - (sum.rested - rule.reset)
+      sum.used = 0
+      sum.resets.push(moment)
+      for edit overrun in sum.overruns { overrun.reset_at = overrun.reset_at else moment }
+    }
+
+    if shift.status == :driving or (shift.status == :work and clock == :weekly) {
+      sum.used += until - from
+      var over_from = max(from, until - (sum.used - rule.limit))
+      if over_from >= until { continue }
+
+      // An overrun that goes on from one shift into the next is a single one.
+      if sum.overruns.last()?.span.until == over_from {
+        over_from = (sum.overruns.pop() else panic("it's there")).span.from
+      }
+
+      sum.overruns.push(Overrun { clock, span: Span { from: over_from, until }, reset_at: none })
     }
   }
 
@@ -62,29 +90,40 @@ fn first_chance(ends: [(Rule, Tally)]) -> Resume {
   panic("a week's rest resets every clock")
 }
 
-test "overruns and the time to resume agree with the model" {
+pub data Expected {
+  overruns: List<Overrun>,
+  resets: List<List<Int>>,
+  resume: Resume,
+  carried: Carried,
+}
+
+// What a generated week should come to.
+pub fn expected(entered: Account) -> Expected {
+  (week, limits, carried) = (entered.periods.reversed(), entered.limits, entered.carried)
+  breaks = tally(week, :breaks, limits.breaks, carried.breaks, carried.rested)
+  daily = tally(week, :daily, limits.daily, carried.daily, carried.rested)
+  weekly = tally(week, :weekly, limits.weekly, carried.weekly, carried.rested)
+  Expected {
+    overruns: (breaks.overruns + daily.overruns + weekly.overruns).sorted_by(it => it.span.from),
+    resets: [breaks.resets, daily.resets, weekly.resets],
+    resume: first_chance([(limits.breaks, breaks), (limits.daily, daily), (limits.weekly, weekly)]),
+    carried: Carried {
+      breaks: breaks.used,
+      daily: daily.used,
+      weekly: weekly.used,
+      rested: weekly.rested,
+    },
+  }
+}
+
+test "overruns, resets, the time to resume and the time carried on agree with the model" {
   set_time_limit(120s)
   for seed in 0..200 {
-    week = shifts(u64(seed))
-    carried = Carried {
-      breaks: seed,
-      daily: seed * 3,
-      weekly: seed * 13,
-      rested: lengths[seed % 13] - 1,
-    }
-
-    found = review(Account { ..account(week.reversed()), limits: strict, carried })
-    ends = [
-      (strict.breaks, tally(week, strict.breaks, false, carried.breaks, carried.rested)),
-      (strict.daily, tally(week, strict.daily, false, carried.daily, carried.rested)),
-      (strict.weekly, tally(week, strict.weekly, true, carried.weekly, carried.rested)),
-    ]
-
-    for i, clock in DutyClock.all {
-      overruns = found.overruns.filter(overrun => overrun.clock == clock)
-      expect overruns.sum(overrun => overrun.span.length()) == ends[i].1.minutes_over
-    }
-
-    expect found.resume == first_chance(ends)
+    entered = generated_week(seed)
+    (found, wanted) = (review(entered), expected(entered))
+    expect found.overruns == wanted.overruns
+    expect found.clocks.map(week => week.resets) == wanted.resets
+    expect found.resume == wanted.resume
+    expect next_week(entered)?.carried == wanted.carried
   }
 }
