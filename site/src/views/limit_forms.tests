@@ -20,6 +20,25 @@ test "the short night resets the daily clock if the firm asks no more than it la
     == "Daily driving: 11h, reset by 9h 40m of rest. 0h carried in."
 }
 
+test "each limit and each rest goes to its own clock" {
+  tab = open_form("Firm's limits")
+  for (clock, limit, rest) in [
+    ("Break", "4h 30m", "45m"), ("Daily driving", "9h", "11h"), ("Weekly work", "56h", "45h"),
+  ] {
+    tab.type("{clock} limit", limit)
+    tab.type("Rest that resets it: {clock}", rest)
+  }
+
+  tab.type("Leeway on a receipt's stamp", "0")
+  tab.click("Save")
+  expect tab.texts(css(".clock header .hint")) == [
+    "4h 30m of driving. A rest of 45m resets it.",
+    "9h of driving. A rest of 11h resets it.",
+    "56h of driving and other work. A rest of 45h resets it.",
+  ]
+  expect tab.texts(css(".settings li"))[4] == "Leeway on a receipt's stamp: 0m."
+}
+
 test "a limit with no unit, or of nothing at all, is refused" {
   tab = open_form("Firm's limits")
   tab.type("Break limit", "8")

@@ -1,6 +1,7 @@
 import test_tabs { css, open_tab }
 import ../rules/helpers { account, at, period }
-import ./steps { open_with, settle_example }
+import ../rules/receipts { Receipt }
+import ./steps { open_with, settle_example, sign }
 
 with test_tabs
 
@@ -19,6 +20,27 @@ test "the sheet lists periods in the order of the week" {
   tab.click("Log")
   expect tab.texts(css(".sheet .periods li"))
     == ["Mon 00:00 – Tue 06:00 Rest", "Thu 09:00 – 10:00 Other work"]
+}
+
+test "a signed sheet has every period and receipt, down to a single minute" {
+  periods = [period(:rest, 2, at(7, 0)), period(:work, 1, 2), period(:driving, 0, 1)]
+  receipts = [
+    Receipt { source: :toll, minute: at(6, 23, 59), explanation: "Not my truck." },
+    Receipt { source: :dock, minute: 1, place: "Joliet" },
+    Receipt { source: :toll, minute: 0 },
+  ]
+
+  tab = open_with(account(periods, receipts))
+  sign(tab)
+  expect tab.texts(css(".stamp")) == ["Signed"]
+  expect tab.texts(css(".sheet .week-totals dd")) == ["167h 58m", "1m", "1m"]
+  expect tab.texts(css(".sheet .periods li"))
+    == ["Mon 00:00 – 00:01 Driving", "Mon 00:01 – 00:02 Other work", "Mon 00:02 – Sun 24:00 Rest"]
+  expect tab.texts(css(".sheet .receipts li")) == [
+    "Mon 00:00 Toll. Agrees with the log.",
+    "Mon 00:01 Loading dock, Joliet. Agrees with the log.",
+    "Sun 23:59 Toll. Disagrees: the log has rest. The driver says: Not my truck.",
+  ]
 }
 
 test "an explained receipt is shown to disagree, with the driver's words" {

@@ -1,5 +1,6 @@
 import test_tabs { css, open_tab }
 import ../rules/helpers { account, at, period }
+import ../rules/receipts { Receipt }
 import ./steps { open_with, settle_example, totals }
 
 with test_tabs
@@ -50,4 +51,28 @@ test "a double click answers one gap, and not the next as well" {
   tab = open_with(account([period(:driving, at(0, 6), at(0, 8))]))
   tab.double_click("Rest, Mon 00:00 – 06:00")
   expect tab.texts(css(".problems h4")) == ["Mon 08:00 – Sun 24:00"]
+}
+
+test "every problem is listed and counted, however many there are and however brief" {
+  var entered = account([]), listed = List<Text>()
+  for day, name in ["Mon", "Tue", "Wed", "Thu", "Fri", "Sat", "Sun"] {
+    entered.periods.push(period(:rest, at(day, 0, 1), at(day + 1, 0)))
+    entered.periods.push(period(:work, at(day, 6), at(day, 6, 1)))
+    entered.receipts.push(Receipt { source: :toll, minute: at(day, 23, 59) })
+    listed += ["{name} 00:00 – 00:01", "{name} 06:00 – 06:01", "{name} 23:59"]
+  }
+
+  tab = open_with(entered)
+  expect tab.texts(css(".problems h4")) == listed
+  tab.click("Log")
+  expect tab.has_text(css("#signing"), "You have 21 things to settle first.")
+  expect tab.count(css("#signing form")) == 0
+}
+
+test "a clash of all three statuses offers each, and is settled by one answer" {
+  periods = [period(:rest, 0, at(7, 0)), period(:driving, 60, 120), period(:work, 60, 120)]
+  tab = open_with(account(periods))
+  expect tab.texts(css(".problems .answers button")) == ["Rest", "Driving", "Other work"]
+  tab.click("Driving, Mon 01:00 – 02:00")
+  expect tab.count(css(".problems li")) == 0 and totals(tab, 0) == ["23h", "1h", "0h"]
 }

@@ -1,7 +1,10 @@
-import test_tabs { css, open_tab }
+import json
+import test_tabs { BrowserTab, css, open_tab }
+import ../rules/duty_log { DutyLog, Signature }
 import ../rules/helpers { account, at, period }
 import ../rules/receipts { Receipt }
-import ./steps { open_with, settle_example, sign }
+import ../rules/shelf { Shelf }
+import ./steps { add_period, open_with, settle_example, sign }
 
 with test_tabs
 
@@ -23,6 +26,7 @@ test "under a leeway of nothing, a stamp a minute off is listed, and stops the s
   tab = open_with(entered)
   expect tab.texts(css(".problems h4")) == ["Mon 05:59"]
   tab.click("Log")
+  expect tab.texts(css(".sheet .disagrees")) == ["Mon 05:59 Toll. Disagrees: the log has rest."]
   expect tab.has_text(css("#signing"), "You have 1 thing to settle first.")
   tab.click("Back to the week")
   tab.click("Correct the log at Mon 05:59")
@@ -96,6 +100,43 @@ test "a form in another tab closes when the log is signed" {
   expect second.count(css("dialog")) == 1
   sign(first)
   expect second.count(css("dialog")) == 0 and second.is_disabled("Add period")
+}
+
+test "two tabs that both say yes to reopening count it once" {
+  first = open_with(account([period(:rest, 0, at(7, 0))]))
+  sign(first)
+  second = open_tab("/")
+  second.click("Log")
+  for tab in [first, second] { tab.click("Reopen to correct") }
+  for tab in [first, second] { tab.click("Reopen") }
+  for tab in [first, second] { expect tab.is_visible("Reopened 1 time after signing") }
+}
+
+// The tab hasn't heard of the other's save yet, as can happen for a moment.
+fn save_unheard(tab: BrowserTab, take log: DutyLog) {
+  tab.store(:local, "duty-logs", json.encode(Shelf(log)), is_heard: false)
+}
+
+test "a signature doesn't land on a change that the driver hasn't seen" {
+  tab = open_with(account([period(:rest, 0, at(7, 0))]))
+  save_unheard(tab, DutyLog(account([period(:driving, 0, at(7, 0))])))
+  sign(tab)
+  tab.reload()
+  tab.click("Log")
+  expect tab.texts(css(".stamp")) == ["Draft"] and tab.count(css(".overruns li")) == 3
+}
+
+test "a tab that hasn't heard of a signature neither edits the log nor signs over it" {
+  restful = account([period(:rest, 0, at(7, 0))])
+  var signed = DutyLog(restful)
+  expect signed.sign(Signature { name: "Ana Reyes", signed_at: Clock.now() })
+  tab = open_with(restful)
+  save_unheard(tab, signed)
+  if each(true, false) { sign(tab) } else { add_period(tab, "Driving", "Mon, Feb 22", "6", "8") }
+  tab.reload()
+  tab.click("Log")
+  expect tab.texts(css(".signature")) == ["Ana Reyes"]
+  expect tab.texts(css(".sheet .periods li")) == ["Mon 00:00 – Sun 24:00 Rest"]
 }
 
 test "a week that isn't over gets a warning" {
