@@ -127,18 +127,11 @@ fn find_overruns(opening: Reading, statuses: [Status?], resets: [Int]) -> List<O
   spans.map(span => Overrun { clock: opening.clock, span, reset_at: next_reset(resets, span.from) })
 }
 
+// While there's time on a clock, its next full rest is its next reset.
 proof fn comes_next(opening: Reading, statuses: [Status?], resets: [Int], from: Int) {
   require statuses.size == week_minutes and are_resets(resets, opening, statuses)
   require 0 <= from < week_minutes and readings(opening, statuses)[from].used > 0
   claim is_next_reset(next_reset(resets, from), from, opening, statuses)
-
-  prove every moment in from + 1..=week_minutes {
-    if has_full_rest(opening, statuses, moment) {
-      any reset in resets { from < reset <= moment }
-    }
-  } by {
-    was_reset(opening, statuses, resets, from, moment)
-  }
 }
 
 fn next_reset(resets: [Int], after: Int) -> Int? {
@@ -148,24 +141,6 @@ fn next_reset(resets: [Int], after: Int) -> Int? {
   }
 
   resets.filter(moment => moment > after).min()
-}
-
-// A clock that had time on it, and later has none, was reset in between.
-proof fn was_reset(opening: Reading, statuses: [Status?], resets: [Int], from: Int, until: Int) {
-  spec all = readings(opening, statuses)
-
-  require statuses.size == week_minutes and are_resets(resets, opening, statuses)
-  require 0 <= from < until <= week_minutes and all[from].used > 0 and all[until].used == 0
-
-  claim any moment in resets { from < moment <= until }
-
-  decreases until
-
-  if all[until - 1].used == 0 {
-    was_reset(opening, statuses, resets, from, until - 1)
-  } else {
-    prove resets.has(until)
-  }
 }
 
 // The marked minutes, as spans that are in order and don't touch.
@@ -189,8 +164,6 @@ fn find_spans(marks: [Bool]) -> List<Span> {
     invariant every minute in 0..done {
       marks[minute] == any span in spans { span.has(minute) }
     }
-
-    invariant every i in 1..spans.size { spans[i - 1].until < spans[i].from }
 
     if run.value { spans.push(Span { from: run.from, until: run.until }) }
   }

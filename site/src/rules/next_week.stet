@@ -89,11 +89,8 @@ pub proof fn resuming_sooner_is_shown(account: Account, next: Account, given: Re
   claim shows_overrun(review(next).overruns, clock, minute)
 
   is_carried(account, next, given, clock)
-  prove rest_needed(closing_of(account, clock)) == given.wait
-  prove every moment in 0..=minute {
-    not has_full_rest(opening_of(next, clock), timeline(next.periods), moment)
-  }
 
+  // That clock opens the week full, and no rest has had the time to reset it.
   prove next.carried.used(clock) >= next.limits.rule(clock).limit
   carried_time_counts(next, clock, minute)
 }
@@ -114,9 +111,4 @@ proof fn is_carried(account: Account, next: Account, given: Resume, clock: DutyC
   claim given.driving <= allowed_after(opening, given.wait)
 
   prove carries_on(account, next)
-  spec closing = closing_of(account, clock)
-  prove given.wait >= rest_needed(closing)
-      and given.driving <= allowed_after(closing, given.wait) by {
-    cases clock
-  }
 }

@@ -78,6 +78,7 @@ pub fn find_problems(account: Account) -> List<Problem> {
   found
 }
 
+// Any one real problem is enough to stop the signing.
 proof fn stops_signing(problem: Problem, account: Account) {
   require is_real(problem, account)
   claim not account.is_ready()

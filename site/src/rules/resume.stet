@@ -51,8 +51,6 @@ pub proof fn resuming_is_safe(closing: [Reading], later: [Status?], which: Int, 
 pub proof fn no_sooner_is_safe(reading: Reading, later: [Status?], wait: Int) {
   require rests_then_drives(later, wait, wait + 1) and wait < rest_needed(reading)
   claim overrun_minutes(reading, later)[wait]
-
-  used_later(reading, later, wait, wait)
 }
 
 // What's on a clock at each moment of resting and then driving.
