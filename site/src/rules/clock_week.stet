@@ -43,11 +43,15 @@ pub spec fn is_week_of(week: ClockWeek, opening: Reading, statuses: [Status?]) -
     and every rest in week.short_rests { fell_short(rest, opening, statuses) }
 }
 
+spec fn is_ascending(moments: [Int]) -> Bool {
+  every later in 0..moments.size {
+    every earlier in 0..later { moments[earlier] < moments[later] }
+  }
+}
+
 // Whether these are just the moments at which a full rest took time off the clock.
 spec fn are_resets(resets: [Int], opening: Reading, statuses: [Status?]) -> Bool {
-  (every later in 0..resets.size {
-    every earlier in 0..later { resets[earlier] < resets[later] }
-  })
+  is_ascending(resets)
     and (every moment in resets { 1 <= moment <= week_minutes })
     and every moment in 1..=week_minutes {
       resets.has(moment)
@@ -135,12 +139,13 @@ proof fn comes_next(opening: Reading, statuses: [Status?], resets: [Int], from: 
 }
 
 fn next_reset(resets: [Int], after: Int) -> Int? {
+  proved require is_ascending(resets)
   claim if result is some(at) { resets.has(at) and at > after }
   claim every moment in resets {
     if moment > after { result is some(at) and at <= moment }
   }
 
-  resets.filter(moment => moment > after).min()
+  resets.first_where(moment => moment > after)
 }
 
 // The marked minutes, as spans that are in order and don't touch.
@@ -172,10 +177,7 @@ fn find_spans(marks: [Bool]) -> List<Span> {
 }
 
 fn find_resets(used: [Int]) -> List<Int> {
-  claim every later in 0..result.size {
-    every earlier in 0..later { result[earlier] < result[later] }
-  }
-
+  claim is_ascending(result)
   claim every moment in result { 1 <= moment < used.size }
   claim every moment in 1..used.size {
     result.has(moment) == (used[moment] == 0 and used[moment - 1] != 0)
