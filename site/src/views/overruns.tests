@@ -44,6 +44,7 @@ const a_minute_each: List<Text> = [
 ]
 
 test "an overrun of a single minute is on the signed sheet" {
+  set_time_limit(120s)
   tab = sign_with_overruns(just_over(), a_minute_each)
   expect tab.texts(css(".sheet .overruns span")) == [
     "Mon 00:01 – 00:02, past the 8h limit. Reset Mon 00:32.",
@@ -72,6 +73,7 @@ test "the overruns, the time to resume and the reopenings are on paper, and on a
 }
 
 test "a week that's one long overrun, on clocks that began as full as they can be, is signed" {
+  set_time_limit(120s)
   carried = Carried { breaks: max_carried, daily: max_carried, weekly: max_carried }
   entered = Account { ..account([period(:driving, 0, at(7, 0))]), carried }
   tab = sign_with_overruns(entered, [

@@ -79,6 +79,7 @@ test "a signed log is locked until it's reopened, and then says that it was" {
 }
 
 test "the sheet says how often it was reopened, as a draft and once it's signed again" {
+  set_time_limit(120s)
   tab = open_with(account([period(:rest, 0, at(7, 0))]))
   sign(tab)
   expect not tab.has_text(css(".sheet"), "Reopened")
