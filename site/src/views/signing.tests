@@ -1,10 +1,8 @@
-import json
-import test_tabs { BrowserTab, css, open_tab }
+import test_tabs { css, open_tab }
 import ../rules/duty_log { DutyLog, Signature }
 import ../rules/helpers { account, at, period }
 import ../rules/receipts { Receipt }
-import ../rules/shelf { Shelf }
-import ./steps { add_period, open_with, settle_example, sign }
+import ./steps { add_period, open_with, save_unheard, settle_example, sign }
 
 with test_tabs
 
@@ -111,11 +109,6 @@ test "two tabs that both say yes to reopening count it once" {
   for tab in [first, second] { tab.click("Reopen to correct") }
   for tab in [first, second] { tab.click("Reopen") }
   for tab in [first, second] { expect tab.is_visible("Reopened 1 time after signing") }
-}
-
-// The tab hasn't heard of the other's save yet, as can happen for a moment.
-fn save_unheard(tab: BrowserTab, take log: DutyLog) {
-  tab.store(:local, "duty-logs", json.encode(Shelf(log)), is_heard: false)
 }
 
 test "a signature doesn't land on a change that the driver hasn't seen" {

@@ -12,6 +12,11 @@ pub fn open_with(take account: Account) -> BrowserTab {
   tab
 }
 
+// Saves as another tab would, without this one hearing of it. A tab that's frozen misses saves so.
+pub fn save_unheard(tab: BrowserTab, take log: DutyLog) {
+  tab.store(:local, "duty-logs", json.encode(Shelf(log)), is_heard: false)
+}
+
 // A day's totals of rest, driving and other work.
 pub fn totals(tab: BrowserTab, day: Int) -> List<Text> { tab.texts(css("#day-{day} dd")) }
 

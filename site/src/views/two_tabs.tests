@@ -1,0 +1,22 @@
+// Nothing that a driver enters in one tab is lost because of what's done in another.
+import test_tabs
+import ../rules/duty_log { DutyLog }
+import ../rules/helpers { account, at, period }
+import ./steps { add_period, open_with, save_unheard, totals }
+
+with test_tabs
+
+test "filling a gap doesn't erase driving that the tab hasn't heard of" {
+  tab = open_with(account([]))
+  save_unheard(tab, DutyLog(account([period(:driving, 0, at(0, 15))])))
+  tab.click("Rest, Mon 00:00 – Sun 24:00")
+  expect totals(tab, 0) == ["0h", "15h", "0h"]
+}
+
+test "Undo doesn't erase work that the tab hasn't heard of" {
+  tab = open_with(account([]))
+  add_period(tab, "Driving", "Mon, Feb 22", "6", "8")
+  save_unheard(tab, DutyLog(account([period(:driving, at(0, 6), at(0, 8)), period(:work, 0, 60)])))
+  tab.click("Undo")
+  expect totals(tab, 0) == ["0h", "2h", "1h"]
+}
