@@ -38,8 +38,8 @@ pub fn verdict_on(receipt: Receipt) -> Verdict {
 
 // Changes the open log's account, as one step that can be undone. A signed log is left as it is.
 pub fn change(make_change: pure fn(edit Account)) {
-  id = @open_id
-  if @store.change(shelf => shelf.revise(id, make_change)) is some(before) {
+  seen = copy @store.value.open
+  if @store.change(shelf => shelf.revise(seen, make_change)) is some(before) {
     @history.record(before)
   }
 }
@@ -55,8 +55,8 @@ pub fn redo_change() {
 }
 
 fn restore(restored: Account) {
-  id = @open_id
-  _ = @store.change(shelf => shelf.revise(id, (edit it) => it = copy restored))
+  seen = copy @store.value.open
+  _ = @store.change(shelf => shelf.revise(seen, (edit it) => it = copy restored))
 }
 
 pub fn sign(name: Str) {

@@ -24,15 +24,15 @@ pub fn Shelf.new(take first: DutyLog, is_example: Bool = false) -> Shelf {
 
 // Changes the open log's account, and returns what it was. That's none if nothing changed, as when
 // the log is signed, or another tab has opened a different one than the caller was looking at.
-pub fn Shelf.revise(edit self, id: Int, make_change: pure fn(edit Account)) -> Account? {
-  claim if old @open.id != id or old @open.log.signature is not none { result is none }
+pub fn Shelf.revise(edit self, seen: Filed, make_change: pure fn(edit Account)) -> Account? {
+  claim if old @open != seen or old @open.log.signature is not none { result is none }
   claim if result is some(before) {
     before == old @open.log.account
   } else {
     identical(self, old self)
   }
 
-  if @open.id != id { return none }
+  if @open.id != seen.id { return none }
   before = copy @open.log.account
   var after = copy before
   make_change(edit after)

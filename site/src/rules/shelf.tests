@@ -34,15 +34,17 @@ test "a tab that was looking at another log, or an older account, changes nothin
   restful = account([period(:rest, 0, week_minutes)])
   signature = Signature { name: "Ana Reyes", signed_at: Clock.now() }
   var shelf = Shelf(DutyLog(restful))
+  other = copy shelf.open
   shelf.add(DutyLog(restful))
-  expect shelf.revise(0, (edit it) => it.remarks = "Stale") is none
-  expect shelf.revise(1, (edit it) => it.remarks = "Fresh") == restful
+  older = copy shelf.open
+  expect shelf.revise(other, (edit it) => it.remarks = "Stale") is none
+  expect shelf.revise(older, (edit it) => it.remarks = "Fresh") == restful
   expect not shelf.sign(restful, signature)
   expect shelf.sign(Account { ..restful, remarks: "Fresh" }, signature)
 
   signed = copy shelf
   shelf.reopen(0)
   shelf.delete(0, DutyLog(restful))
-  expect shelf.revise(1, (edit it) => it.remarks = "Late") is none
+  expect shelf.revise(signed.open, (edit it) => it.remarks = "Late") is none
   expect shelf == signed
 }
