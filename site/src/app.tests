@@ -19,6 +19,18 @@ test "a save that fails is reported" {
   expect tab.has_text(css("main > .alert"), "couldn't save")
 }
 
+test "changes that couldn't be saved add up, and are saved with the first that can be" {
+  tab = open_tab("/")
+  tab.set_storage_full(true)
+  tab.click("Rest, Tue 12:10 – 13:00")
+  tab.click("Other work, Wed 10:00 – 10:30")
+  tab.set_storage_full(false)
+  tab.click("Correct the log at Fri 05:35")
+  tab.click("Save")
+  tab.reload()
+  expect tab.is_visible("Read it through and sign")
+}
+
 test "every tab fits a small phone" {
   set_time_limit(120s)
   tab = open_tab("/")

@@ -1,5 +1,6 @@
 // Which form is open over the page.
 import ./logbook
+import ./rules/duty_log { Account }
 import ./rules/periods { Period }
 import ./rules/receipts { Receipt }
 
@@ -22,6 +23,11 @@ pub fn open(take wanted: Form) {
 
 // A new week can be started whether or not the open one is signed.
 pub fn start_new_week() { @form = :new_week }
+
+// Makes the open form's change and closes it. If that's refused, it stays with what was typed.
+pub fn save(make_change: pure fn(edit Account)) {
+  if logbook.change(make_change) { close() }
+}
 
 pub fn close() { @form = none }
 

@@ -4,6 +4,7 @@ import locale
 import storage
 import time { Date }
 import extra/undo
+import widgets/toasts
 import ./rules/duty_log { Account, DutyLog, FirstDay, Signature }
 import ./rules/example { example_account }
 import ./rules/receipts { Receipt, Verdict }
@@ -36,27 +37,35 @@ pub fn verdict_on(receipt: Receipt) -> Verdict {
   receipt.check(@findings.statuses, @account.limits.leeway)
 }
 
-// Changes the open log's account, as one step that can be undone. A signed log is left as it is.
-pub fn change(make_change: pure fn(edit Account)) {
-  seen = copy @store.value.open
-  if @store.change(shelf => shelf.revise(seen, make_change)) is some(before) {
-    @history.record(before)
-  }
+// Changes the open log's account, as one step that can be undone. Returns false if that's refused.
+pub fn change(make_change: pure fn(edit Account)) -> ignorable Bool {
+  before = copy @account
+  var after = copy before
+  make_change(edit after)
+  if not revise(after) { return false }
+  if after != before { @history.record(before) }
+  true
 }
 
 pub fn undo_change() {
   var restored = copy @account
-  if @history.undo(edit restored) { restore(restored) }
+  if @history.undo(edit restored) { _ = revise(restored) }
 }
 
 pub fn redo_change() {
   var restored = copy @account
-  if @history.redo(edit restored) { restore(restored) }
+  if @history.redo(edit restored) { _ = revise(restored) }
 }
 
-fn restore(restored: Account) {
+// The page offers no way to change a signed log, so a refusal means that this tab was behind.
+fn revise(revised: Account) -> Bool {
   seen = copy @store.value.open
-  _ = @store.change(shelf => shelf.revise(seen, (edit it) => it = copy restored))
+  if @store.change(shelf => shelf.revise(seen, revised)) { return true }
+  toasts.show(
+    "That wasn't saved, since another tab had changed the log. Check it, and try again.",
+    kind: :warning,
+  )
+  false
 }
 
 pub fn sign(name: Str) {

@@ -22,21 +22,17 @@ pub fn Shelf.new(take first: DutyLog, is_example: Bool = false) -> Shelf {
   Shelf { open: Filed { id: 0, log: first, is_example } }
 }
 
-// Changes the open log's account, and returns what it was. That's none if nothing changed, as when
-// the log is signed, or another tab has opened a different one than the caller was looking at.
-pub fn Shelf.revise(edit self, seen: Filed, make_change: pure fn(edit Account)) -> Account? {
-  claim if old @open != seen or old @open.log.signature is not none { result is none }
-  claim if result is some(before) {
-    before == old @open.log.account
+// Replaces the open log's account, provided that it's unsigned and still as the driver saw it.
+// Another tab may have changed it, or opened a different one.
+pub fn Shelf.revise(edit self, seen: Filed, revised: Account) -> Bool {
+  claim result == (old @open == seen and seen.log.signature is none)
+  claim if result {
+    @open.log.account == revised and @open.log.signature is none
   } else {
     identical(self, old self)
   }
 
-  if @open.id != seen.id { return none }
-  before = copy @open.log.account
-  var after = copy before
-  make_change(edit after)
-  if after != before and @open.log.revise(after) { before } else { none }
+  @open == seen and @open.log.revise(revised)
 }
 
 // Signs the open log, provided that it's still the account that the driver read.

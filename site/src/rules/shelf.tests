@@ -37,14 +37,15 @@ test "a tab that was looking at another log, or an older account, changes nothin
   other = copy shelf.open
   shelf.add(DutyLog(restful))
   older = copy shelf.open
-  expect shelf.revise(other, (edit it) => it.remarks = "Stale") is none
-  expect shelf.revise(older, (edit it) => it.remarks = "Fresh") == restful
+  expect not shelf.revise(other, Account { ..restful, remarks: "Stale" })
+  expect shelf.revise(older, Account { ..restful, remarks: "Fresh" })
+  expect not shelf.revise(older, Account { ..restful, remarks: "Stale" })
   expect not shelf.sign(restful, signature)
   expect shelf.sign(Account { ..restful, remarks: "Fresh" }, signature)
 
   signed = copy shelf
   shelf.reopen(0)
   shelf.delete(0, DutyLog(restful))
-  expect shelf.revise(signed.open, (edit it) => it.remarks = "Late") is none
+  expect not shelf.revise(signed.open, Account { ..restful, remarks: "Late" })
   expect shelf == signed
 }

@@ -22,11 +22,9 @@ pub view DetailsForm() {
     }
 
     (typed_details, typed_remarks) = (copy @details, copy @remarks)
-    logbook.change(account => {
+    editing.save(account => {
       (account.first_day, account.details, account.remarks) = (day, typed_details, typed_remarks)
     })
-
-    editing.close()
   }
 
   <FormDialog title="Details and remarks" problem={@problem} on.submit={save()}>

@@ -45,8 +45,7 @@ pub view LimitsForm() {
       return
     }
 
-    logbook.change(account => account.limits = limits)
-    editing.close()
+    editing.save(account => account.limits = limits)
   }
 
   <FormDialog title="The firm's limits" problem={@problem} on.submit={save()}>
@@ -78,8 +77,7 @@ pub view CarriedForm() {
       return
     }
 
-    logbook.change(account => account.carried = carried)
-    editing.close()
+    editing.save(account => account.carried = carried)
   }
 
   <FormDialog title="Time carried in" problem={@problem} on.submit={save()}>

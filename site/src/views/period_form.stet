@@ -19,8 +19,8 @@ pub view PeriodForm(edited: Period? = none) {
     }
 
     before = copy edited
-    logbook.change(account => save_entry(edit account.periods, before, period))
-    period
+    is_saved = logbook.change(account => save_entry(edit account.periods, before, period))
+    if is_saved { period } else { none }
   }
 
   fn save_and_go_on() {
@@ -31,8 +31,7 @@ pub view PeriodForm(edited: Period? = none) {
   }
 
   fn remove(period: Period) {
-    logbook.change(account => remove_entry(edit account.periods, period))
-    editing.close()
+    editing.save(account => remove_entry(edit account.periods, period))
   }
 
   <FormDialog
@@ -64,8 +63,7 @@ pub view CorrectionForm(guess: Period) {
       return
     }
 
-    logbook.change(account => account.periods = overwrite(account.periods, correction))
-    editing.close()
+    editing.save(account => account.periods = overwrite(account.periods, correction))
   }
 
   <FormDialog title="What really happened?" problem={@problem} on.submit={save()}>

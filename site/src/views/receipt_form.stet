@@ -16,13 +16,11 @@ pub view ReceiptForm(edited: Receipt? = none) {
     }
 
     before = copy edited
-    logbook.change(account => save_entry(edit account.receipts, before, receipt))
-    editing.close()
+    editing.save(account => save_entry(edit account.receipts, before, receipt))
   }
 
   fn remove(receipt: Receipt) {
-    logbook.change(account => remove_entry(edit account.receipts, receipt))
-    editing.close()
+    editing.save(account => remove_entry(edit account.receipts, receipt))
   }
 
   <FormDialog

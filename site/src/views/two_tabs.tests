@@ -1,5 +1,5 @@
 // Nothing that a driver enters in one tab is lost because of what's done in another.
-import test_tabs
+import test_tabs { css }
 import ../rules/duty_log { DutyLog }
 import ../rules/helpers { account, at, period }
 import ./steps { add_period, open_with, save_unheard, totals }
@@ -19,4 +19,20 @@ test "Undo doesn't erase work that the tab hasn't heard of" {
   save_unheard(tab, DutyLog(account([period(:driving, at(0, 6), at(0, 8)), period(:work, 0, 60)])))
   tab.click("Undo")
   expect totals(tab, 0) == ["0h", "2h", "1h"]
+}
+
+test "a form that's refused for being behind says so, and saves at the second try" {
+  tab = open_with(account([]))
+  save_unheard(tab, DutyLog(account([period(:work, 0, 60)])))
+  if each(true, false) {
+    add_period(tab, "Driving", "Mon, Feb 22", "6", "8")
+  } else {
+    tab.click("Add receipt")
+    tab.type("Time stamped", "7")
+    tab.click("Save")
+  }
+
+  expect tab.has_text(css("body"), "That wasn't saved") and tab.count(css(".bar, .pin")) == 1
+  tab.click("Save")
+  expect tab.count(css("dialog")) == 0 and tab.count(css(".bar, .pin")) == 2
 }
