@@ -1,5 +1,5 @@
 // Nothing that a driver enters in one tab is lost because of what's done in another.
-import test_tabs { css }
+import test_tabs { css, open_tab }
 import ../rules/duty_log { DutyLog }
 import ../rules/helpers { account, at, period }
 import ./steps { add_period, open_with, save_unheard, totals }
@@ -35,4 +35,20 @@ test "a form that's refused for being behind says so, and saves at the second tr
   expect tab.has_text(css("body"), "That wasn't saved") and tab.count(css(".bar, .pin")) == 1
   tab.click("Save")
   expect tab.count(css("dialog")) == 0 and tab.count(css(".bar, .pin")) == 2
+}
+
+test "saving the truck's number doesn't erase remarks that another tab saved meanwhile" {
+  first = open_with(account([]))
+  second = open_tab("/")
+  for tab in [first, second] {
+    tab.click("Log")
+    tab.click("Details and remarks")
+  }
+
+  first.type("Remarks, such as why a clock ran over", "No parking for 40 miles.")
+  first.click("Save")
+  second.type("Truck", "77")
+  second.click("Save")
+  expect first.texts(css(".remarks")) == ["No parking for 40 miles."]
+  expect first.texts(css(".details dd"))[2] == "77"
 }
