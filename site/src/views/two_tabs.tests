@@ -52,3 +52,64 @@ test "saving the truck's number doesn't erase remarks that another tab saved mea
   expect first.texts(css(".remarks")) == ["No parking for 40 miles."]
   expect first.texts(css(".details dd"))[2] == "77"
 }
+
+// A form that changes settings, and a new value for each of its fields.
+data Settings { section: Text, form: Text, fields: List<(Text, Text)> }
+
+const all_settings: List<Settings> = [
+  Settings {
+    section: "Log",
+    form: "Details and remarks",
+    fields: [
+      ("Driver", "Ana Reyes"),
+      ("First day of the week", "2027-02-10"),
+      ("Carrier", "Prairie Line"),
+      ("Truck", "77"),
+      ("What happened to the logger", "It got wet."),
+      ("Remarks, such as why a clock ran over", "No parking."),
+    ],
+  },
+  Settings {
+    section: "Clocks",
+    form: "Firm's limits",
+    fields: [
+      ("Break limit", "4h"),
+      ("Rest that resets it: Break", "45m"),
+      ("Daily driving limit", "9h"),
+      ("Rest that resets it: Daily driving", "11h"),
+      ("Weekly work limit", "56h"),
+      ("Rest that resets it: Weekly work", "45h"),
+      ("Leeway on a receipt's stamp", "2m"),
+    ],
+  },
+  Settings {
+    section: "Clocks",
+    form: "Time carried in",
+    fields: [
+      ("On the break clock", "1h"),
+      ("On the daily clock", "2h"),
+      ("On the weekly clock", "3h"),
+      ("Resting for", "4m"),
+    ],
+  },
+]
+
+test "whichever field a form changes, it leaves the others as another tab saved them" {
+  set_time_limit(240s)
+  settings = all_settings[each(0..all_settings.size)]
+  changed_last = each(0..settings.fields.size)
+  first = open_with(account([]))
+  second = open_tab("/")
+  for tab in [first, second] {
+    tab.click(settings.section)
+    tab.click(settings.form)
+  }
+
+  for i, (label, typed) in settings.fields {
+    (if i == changed_last { second } else { first }).type(label, typed)
+  }
+
+  for tab in [first, second] { tab.click("Save") }
+  first.click(settings.form)
+  for (label, typed) in settings.fields { expect first.value(label) == typed }
+}
