@@ -1,6 +1,7 @@
 // Which form is open over the page.
 import ./logbook
 import ./rules/duty_log { Account }
+import ./rules/merging { merge_settings }
 import ./rules/periods { Period }
 import ./rules/receipts { Receipt }
 
@@ -27,6 +28,11 @@ pub fn start_new_week() { @form = :new_week }
 // Makes the open form's change and closes it. If that's refused, it stays with what was typed.
 pub fn save(make_change: pure fn(edit Account)) {
   if logbook.change(make_change) { close() }
+}
+
+// Saves the settings that differ from `opened`, which is the account that the form began with.
+pub fn save_settings(opened: Account, typed: Account) {
+  save(latest => latest = merge_settings(opened, typed, latest))
 }
 
 pub fn close() { @form = none }

@@ -10,9 +10,10 @@ import ./form_parts { FormDialog }
 const bad_day = "Give the week's first day, in the year 2000 or later."
 
 pub view DetailsForm() {
-  var first_day: Date? = logbook.account.first_day
-  var details = logbook.account.details
-  var remarks = logbook.account.remarks
+  var opened = logbook.account
+  var first_day: Date? = @opened.first_day
+  var details = @opened.details
+  var remarks = @opened.remarks
   var problem: Text? = none
 
   fn save() {
@@ -21,10 +22,8 @@ pub view DetailsForm() {
       return
     }
 
-    (typed_details, typed_remarks) = (copy @details, copy @remarks)
-    editing.save(account => {
-      (account.first_day, account.details, account.remarks) = (day, typed_details, typed_remarks)
-    })
+    typed = Account { ..@opened, first_day: day, details: @details, remarks: @remarks }
+    editing.save_settings(@opened, typed)
   }
 
   <FormDialog title="Details and remarks" problem={@problem} on.submit={save()}>
@@ -33,7 +32,7 @@ pub view DetailsForm() {
       "Remarks, such as why a clock ran over"
       <textarea value={edit @remarks} maxlength="2000"></textarea>
     </label>
-    if @first_day != logbook.account.first_day {
+    if @first_day != @opened.first_day {
       <p class="hint">"Your periods and receipts will move along with the first day."</p>
     }
   </FormDialog>

@@ -3,6 +3,7 @@ import icons
 import ../editing
 import ../logbook
 import ../rules/clocks { DutyClock }
+import ../rules/duty_log { Account }
 import ../rules/limit_drafts { CarriedDraft, LimitsDraft, RuleDraft }
 import ../rules/words { length_text }
 import ./form_parts { FormDialog, OpenButton }
@@ -36,7 +37,8 @@ pub view SettingsList() {
 }
 
 pub view LimitsForm() {
-  var draft = LimitsDraft.of(logbook.account.limits)
+  var opened = logbook.account
+  var draft = LimitsDraft.of(@opened.limits)
   var problem: Text? = none
 
   fn save() {
@@ -45,7 +47,7 @@ pub view LimitsForm() {
       return
     }
 
-    editing.save(account => account.limits = limits)
+    editing.save_settings(@opened, Account { ..@opened, limits })
   }
 
   <FormDialog title="The firm's limits" problem={@problem} on.submit={save()}>
@@ -68,7 +70,8 @@ view RuleFields(clock: DutyClock, edit rule: RuleDraft) {
 }
 
 pub view CarriedForm() {
-  var draft = CarriedDraft.of(logbook.account.carried)
+  var opened = logbook.account
+  var draft = CarriedDraft.of(@opened.carried)
   var problem: Text? = none
 
   fn save() {
@@ -77,7 +80,7 @@ pub view CarriedForm() {
       return
     }
 
-    editing.save(account => account.carried = carried)
+    editing.save_settings(@opened, Account { ..@opened, carried })
   }
 
   <FormDialog title="Time carried in" problem={@problem} on.submit={save()}>
