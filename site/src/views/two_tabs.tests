@@ -113,3 +113,17 @@ test "whichever field a form changes, it leaves the others as another tab saved 
   first.click(settings.form)
   for (label, typed) in settings.fields { expect first.value(label) == typed }
 }
+
+test "remarks that are being typed outlast a look at another week in a second tab" {
+  first = open_tab("/")
+  first.click("Start my own week")
+  first.click("Save")
+  first.click("Log")
+  first.click("Details and remarks")
+  first.type("Remarks, such as why a clock ran over", "No parking for 40 miles.")
+  second = open_tab("/")
+  second.click("Weeks")
+  second.click("Feb 22 – Feb 28, 2027 (example)")
+  expect first.count(css("dialog")) == 1
+  expect first.value("Remarks, such as why a clock ran over") == "No parking for 40 miles."
+}
