@@ -1,9 +1,10 @@
-// Which form is open over the page.
+// Which form is open over the page, and how it saves.
 import ./logbook
 import ./rules/duty_log { Account }
 import ./rules/merging { merge_settings }
 import ./rules/periods { Period }
 import ./rules/receipts { Receipt }
+import ./rules/shelf { Filed }
 
 pub type Form =
   | new_period
@@ -18,16 +19,38 @@ pub type Form =
 
 pub var form: Form? = none
 
+// The log that the form was opened on.
+var log_id = 0
+
+// Another tab can sign a form's log, delete it or open a different one. The form then stays, so
+// that what was typed isn't lost, but it can't be saved.
+pub type Obstacle = signed | deleted | put_away(Filed)
+
+pub live obstacle: Obstacle? = if @form is none or @form == :new_week {
+  none
+} else if logbook.open_id != @log_id {
+  logbook.all_logs.first_where(filed => filed.id == @log_id).map(filed => Obstacle.put_away(filed)) else Obstacle.deleted
+} else if logbook.log.is_signed() {
+  Obstacle.signed
+} else {
+  none
+}
+
 pub fn open(take wanted: Form) {
-  if not logbook.log.is_signed() { @form = wanted }
+  if not logbook.log.is_signed() { (@form, @log_id) = (wanted, logbook.open_id) }
 }
 
 // A new week can be started whether or not the open one is signed.
 pub fn start_new_week() { @form = :new_week }
 
-// Makes the open form's change and closes it. If that's refused, it stays with what was typed.
+// Changes the form's own log, and returns false if that's refused.
+pub fn change(make_change: pure fn(edit Account)) -> Bool {
+  @obstacle is none and logbook.change(make_change)
+}
+
+// Makes the form's change and closes it. If that's refused, it stays with what was typed.
 pub fn save(make_change: pure fn(edit Account)) {
-  if logbook.change(make_change) { close() }
+  if change(make_change) { close() }
 }
 
 // Saves the settings that differ from `opened`, which is the account that the form began with.
@@ -36,10 +59,3 @@ pub fn save_settings(opened: Account, typed: Account) {
 }
 
 pub fn close() { @form = none }
-
-// Another tab can open a different log or sign this one, and a form mustn't outlast that.
-task close_when_stale {
-  restart on logbook.open_id, logbook.log.is_signed()
-
-  close()
-}

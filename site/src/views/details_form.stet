@@ -47,6 +47,7 @@ pub view NewWeekForm() {
     Details { ..logbook.account.details, fault: "" }
   }
 
+  var limits = if logbook.is_example { usual_limits } else { logbook.account.limits }
   var problem: Text? = none
 
   fn save() {
@@ -55,8 +56,7 @@ pub view NewWeekForm() {
       return
     }
 
-    limits = if logbook.is_example { usual_limits } else { logbook.account.limits }
-    logbook.add(DutyLog(Account { first_day: day, details: @details, limits }))
+    logbook.add(DutyLog(Account { first_day: day, details: @details, limits: @limits }))
     navigation.go_to(:week)
     editing.close()
   }

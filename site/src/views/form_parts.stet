@@ -5,6 +5,7 @@ import ../editing
 import ../logbook
 import ../rules/drafts { Day }
 import ../rules/week { week_days }
+import ../rules/words { Calendar }
 
 // A stray click outside doesn't close it, since that would lose what has been typed.
 pub view FormDialog(
@@ -19,13 +20,29 @@ pub view FormDialog(
       <h2>{title}</h2>
       children()
       if problem is some(message) { <p class="alert danger" role="alert">{message}</p> }
+      if editing.obstacle is some(obstacle) { <ObstacleAlert obstacle={obstacle}/> }
       <footer>
-        extra_button()
+        if editing.obstacle is none { extra_button() }
         <button type="button" class="ghost" on.click={editing.close()}>"Cancel"</button>
-        <button class="primary">"Save"</button>
+        <button class="primary" disabled={editing.obstacle is not none}>"Save"</button>
       </footer>
     </form>
   </dialog.AlertDialog>
+}
+
+view ObstacleAlert(obstacle: editing.Obstacle) {
+  <p class="alert warning" role="alert">
+    match obstacle {
+      :signed => "This log has been signed in another tab. Reopen it there to save this."
+      :deleted => "This log has been deleted in another tab. Copy anything here that you need."
+      :put_away(_) => "Another tab has opened a different log."
+    }
+  </p>
+  if obstacle is :put_away(filed) {
+    <button type="button" on.click={logbook.switch_to(filed.id)}>
+      "Go back to {Calendar { first_day: filed.log.account.first_day }.week()}"
+    </button>
+  }
 }
 
 pub view OpenButton(form: editing.Form, icon: icons.Drawing, children: view()) {

@@ -19,7 +19,7 @@ pub view PeriodForm(edited: Period? = none) {
     }
 
     before = copy edited
-    is_saved = logbook.change(account => save_entry(edit account.periods, before, period))
+    is_saved = editing.change(account => save_entry(edit account.periods, before, period))
     if is_saved { period } else { none }
   }
 

@@ -92,12 +92,14 @@ test "the sheet says how often it was reopened, as a draft and once it's signed 
   }
 }
 
-test "a form in another tab closes when the log is signed" {
+test "a form in another tab can't be saved once the log is signed" {
   first = open_with(account([period(:rest, 0, at(7, 0))]))
   second = open_tab("/")
   second.click("Add period")
   expect second.count(css("dialog")) == 1
   sign(first)
+  expect second.is_disabled("Save")
+  second.click("Cancel")
   expect second.count(css("dialog")) == 0 and second.is_disabled("Add period")
 }
 
