@@ -25,6 +25,11 @@ test "a length needs its unit" {
   for typed in ["", "30", "h", "4h30", "1.5h", "-2h"] { expect read_length(typed) is none }
 }
 
+test "a space between two numbers doesn't join them into one" {
+  expect read_length("4 30m") != 430
+  expect read_time("1 5") != at(0, 15)
+}
+
 test "nothing that's typed makes a reader panic" (typed: Text) {
   expect (read_time(typed) else 0) <= day_minutes
   expect (read_length(typed) else 0) >= 0
