@@ -30,6 +30,22 @@ test "a space between two numbers doesn't join them into one" {
   expect read_time("1 5") != at(0, 15)
 }
 
+test "hours and minutes that are typed apart are read as just that, or refused" {
+  for hours in 0..=24 {
+    for minutes in 0..60 {
+      for past in ["{minutes}", minutes.zero_pad(2)] {
+        meant = at(0, hours, minutes)
+        for apart in [" ", "  ", ":", " : ", ".", ",", "h", "h ", " h "] {
+          typed = "{hours}{apart}{past}"
+          for read in [read_time(typed), read_length(typed), read_length("{typed}m")] {
+            expect read is none or read == meant
+          }
+        }
+      }
+    }
+  }
+}
+
 test "nothing that's typed makes a reader panic" (typed: Text) {
   expect (read_time(typed) else 0) <= day_minutes
   expect (read_length(typed) else 0) >= 0
