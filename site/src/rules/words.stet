@@ -17,9 +17,23 @@ pub fn length_text(minutes: Int) -> Text {
   }
 }
 
+// A space between two digits parts hours from minutes, as a colon does.
+fn without_spaces(typed: Str) -> Text {
+  var text = ""
+  for word in typed.lower_ascii().words() {
+    if not text.is_empty() and text[text.size - 1].is_digit() and word[0].is_digit() {
+      text.add(":")
+    }
+
+    text.add(word)
+  }
+
+  text
+}
+
 // Reads a time such as 6, 630, 06:30 or 6:30 pm, as minutes since midnight. 24:00 ends the day.
 pub fn read_time(typed: Str) -> Int? {
-  text = typed.lower_ascii().replace(" ", "")
+  text = without_spaces(typed)
   if text.strip_suffix("am") is some(morning) { return read_half_day(morning) }
   if text.strip_suffix("pm") is some(evening) { return 12 * 60 + (try read_half_day(evening)) }
   minutes = try read_digits(text)
@@ -49,7 +63,7 @@ fn read_number(text: Str) -> Int? {
 
 // Reads a length such as 8h, 30m, 4h 30m or 4:30. A bare 30 could be either unit, so it's refused.
 pub fn read_length(typed: Str) -> Int? {
-  text = typed.lower_ascii().replace(" ", "")
+  text = without_spaces(typed)
   if text == "0" { return 0 }
   if text.cut(':') is (hours, some(minutes)) { return read_hours_and_minutes(hours, minutes) }
   match text.cut('h') {

@@ -9,7 +9,10 @@ test "every length reads back as it's written" (minutes: u16) {
 }
 
 test "a time can be typed in the usual ways" {
-  for typed in ["6:30", "630", "0630", " 6:30 AM "] { expect read_time(typed) == at(0, 6, 30) }
+  for typed in ["6:30", "630", "0630", "6 30", " 6:30 AM "] {
+    expect read_time(typed) == at(0, 6, 30)
+  }
+
   expect read_time("18") == at(0, 18) and read_time("6pm") == at(0, 18)
   expect read_time("12am") == 0 and read_time("12:15pm") == at(0, 12, 15)
 }
