@@ -61,6 +61,15 @@ test "signing needs a name and a tick, and a change takes the tick away" {
   expect tab.texts(css(".stamp")) == ["Draft"]
 }
 
+test "a name that can't be seen isn't a signature" {
+  tab = open_with(account([period(:rest, 0, at(7, 0))]))
+  tab.click("Log")
+  tab.type("Your full name", " \u{200b}\u{2060}")
+  tab.click("This log is true and complete, as far as I know.")
+  tab.click("Sign the log")
+  expect tab.texts(css(".stamp")) == ["Draft"] and tab.is_visible("Type your name to sign.")
+}
+
 test "a signed log is locked until it's reopened, and then says that it was" {
   tab = open_tab("/")
   settle_example(tab)
