@@ -48,7 +48,7 @@ view SigningForm() {
 
   fn sign() {
     signer = unicode.trim(@name)
-    if signer.is_empty() {
+    if signer.is_blank() {
       @problem = "Type your name to sign."
     } else if not @is_certified {
       @problem = "Tick the box, if the log is true."
