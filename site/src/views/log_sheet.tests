@@ -1,4 +1,4 @@
-import test_tabs { css, open_tab }
+import test_tabs { css, open_blank_tab, open_tab }
 import ../rules/helpers { account, at, period }
 import ../rules/receipts { Receipt }
 import ./steps { open_with, settle_example, sign }
@@ -69,4 +69,14 @@ test "details and remarks go on the sheet, and the week needs a first day" {
   expect tab.texts(css(".sheet .details dd")) == ["Ana Reyes", "—", "77", "—"]
   expect tab.texts(css(".sheet .remarks")) == ["No parking for 40 miles."]
   expect tab.texts(css("#day-0 .day-name b")) == ["Wed"]
+}
+
+test "the time of the signature says which zone it's in" {
+  (zone, label) = each(("America/Chicago", "CST"), ("America/Los_Angeles", "PST"))
+  tab = open_blank_tab()
+  tab.set_time_zone(zone)
+  tab.visit("/")
+  settle_example(tab)
+  sign(tab)
+  expect tab.has_text(css(".sheet footer"), label)
 }
