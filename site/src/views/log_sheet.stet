@@ -106,7 +106,7 @@ view SignatureLine() {
     <p>"I rebuilt this log from memory and receipts. It is true and complete, as far as I know."</p>
     if logbook.log.signature is some(signature) {
       <p class="signature">{signature.name}</p>
-      <p class="hint">"Signed {locale.date_time(signature.signed_at)}"</p>
+      <p class="hint">"Signed {locale.date_time(signature.signed_at, time_style: :long)}"</p>
     } else {
       <p class="signature"></p>
       <p class="hint">"Not signed"</p>
