@@ -19,13 +19,11 @@ pub fn length_text(minutes: Int) -> Text {
 
 // A space between two digits parts hours from minutes, as a colon does.
 fn without_spaces(typed: Str) -> Text {
-  var text = ""
+  var text = "", is_after_digit = false
   for word in typed.lower_ascii().words() {
-    if not text.is_empty() and text[text.size - 1].is_digit() and word[0].is_digit() {
-      text.add(":")
-    }
-
+    if is_after_digit and word[0].is_digit() { text.add(":") }
     text.add(word)
+    is_after_digit = word[word.size - 1].is_digit()
   }
 
   text
