@@ -54,6 +54,17 @@ test "an explained receipt is shown to disagree, with the driver's words" {
   ]
 }
 
+test "a driver who changes a stamp to fit, and says why, has those words on the sheet" {
+  tab = open_tab("/")
+  tab.click("Explain the receipt at Fri 05:35")
+  tab.type("Why the receipt is wrong", "It says 05:35, but the booth was an hour slow.")
+  tab.type("Time stamped", "635")
+  tab.click("Save")
+  tab.click("Log")
+  expect tab.texts(css(".sheet .receipts li"))[5]
+    == "Fri 06:35 Toll, Muskogee Turnpike. Agrees with the log. The driver says: It says 05:35, but the booth was an hour slow."
+}
+
 test "details and remarks go on the sheet, and the week needs a first day" {
   tab = open_with(account([]))
   tab.click("Log")
