@@ -55,6 +55,9 @@ pub fn Receipt.name(self) -> Text {
 }
 
 pub fn Receipt.report(self, verdict: Verdict) -> Text {
+  // The form promises that the driver's words go on the log, however the receipt then stands.
+  claim if @is_explained() { result.ends_with(@explanation) }
+
   match verdict {
     :agrees => "Agrees with the log."
     :unchecked => "Not checked yet."
