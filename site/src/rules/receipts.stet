@@ -58,14 +58,13 @@ pub fn Receipt.report(self, verdict: Verdict) -> Text {
   // The form promises that the driver's words go on the log, however the receipt then stands.
   claim if @is_explained() { result.ends_with(@explanation) }
 
-  match verdict {
+  finding: Text = match verdict {
     :agrees => "Agrees with the log."
     :unchecked => "Not checked yet."
-    :contradicts(logged) => {
-      reason = if @is_explained() { " The driver says: {@explanation}" } else { "" }
-      "Disagrees: the log has {logged.label.lower_ascii()}.{reason}"
-    }
+    :contradicts(logged) => "Disagrees: the log has {logged.label.lower_ascii()}."
   }
+
+  if @is_explained() { "{finding} The driver says: {@explanation}" } else { finding }
 }
 
 pub fn Receipt.is_explained(self) -> Bool {
