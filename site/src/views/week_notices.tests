@@ -1,5 +1,10 @@
-import test_tabs { BrowserTab, css }
+import json
+import test_tabs { BrowserTab, css, open_blank_tab }
+import time { Date }
+import ../rules/duty_log { Account, Details, DutyLog }
+import ../rules/firm { Carried }
 import ../rules/helpers { account, at, period }
+import ../rules/shelf { Shelf }
 import ./steps { add_period, open_with, sign }
 
 with test_tabs
@@ -33,4 +38,80 @@ test "driving that's added to last week isn't left out of this week's clocks unn
   tab.click("Carry its clocks in")
   expect tab.texts(css(".overruns b")) == ["Break clock, 1h over"]
   expect not tab.is_visible(out_of_step)
+}
+
+// Ana's week ends with these times on its clocks.
+const left = Carried { breaks: 60, daily: 180, weekly: 240, rested: 10 }
+
+fn last_week() -> Account {
+  periods = [
+    period(:rest, 0, at(6, 19)),
+    period(:work, at(6, 19), at(6, 20)),
+    period(:driving, at(6, 20), at(6, 22)),
+    period(:rest, at(6, 22), at(6, 22, 50)),
+    period(:driving, at(6, 22, 50), at(6, 23, 50)),
+    period(:rest, at(6, 23, 50), at(7, 0)),
+  ]
+
+  Account { ..account(periods), details: Details { driver: "Ana Reyes" } }
+}
+
+fn this_week(carried: Carried, driver: Str = "ana reyes ", day: Int = 1) -> Account {
+  Account {
+    first_day: Date { year: 2027, month: 3, day },
+    details: Details { driver },
+    carried,
+    periods: [period(:rest, 0, at(7, 0))],
+  }
+}
+
+fn open_after(earlier: Account, later: Account) -> BrowserTab {
+  var shelf = Shelf(DutyLog(earlier))
+  shelf.add(DutyLog(later))
+  tab = open_blank_tab()
+  tab.store(:local, "duty-logs", json.encode(shelf))
+  tab.visit("/")
+  tab
+}
+
+test "any time carried in that isn't what last week left is pointed out, and can be put right" {
+  set_time_limit(120s)
+  carried = each(
+    Carried {},
+    Carried { ..left, breaks: 59 },
+    Carried { ..left, daily: 179 },
+    Carried { ..left, weekly: 241 },
+    Carried { ..left, rested: 11 },
+  )
+
+  tab = open_after(last_week(), this_week(carried))
+  expect tab.is_visible(out_of_step)
+  tab.click("Carry its clocks in")
+  expect not tab.is_visible(out_of_step)
+  tab.click("Clocks")
+  expect tab.texts(css(".settings li"))[0..4] == [
+    "Break: 8h, reset by 30m of rest. 1h carried in.",
+    "Daily driving: 11h, reset by 10h of rest. 3h carried in.",
+    "Weekly work: 60h, reset by 34h of rest. 4h carried in.",
+    "Rest under way at the start: 10m.",
+  ]
+}
+
+test "clocks aren't compared with another driver's, another week's or an unfinished week's" {
+  set_time_limit(120s)
+  (earlier, later) = each(
+    (last_week(), this_week(left)),
+    (last_week(), this_week(Carried {}, driver: "Bo Lind")),
+    (last_week(), this_week(Carried {}, day: 2)),
+    (Account { ..last_week(), periods: [period(:driving, 0, 60)] }, this_week(Carried {})),
+  )
+
+  expect not open_after(earlier, later).is_visible(out_of_step)
+}
+
+test "clocks that don't follow on never stop the signing, and are still pointed out after it" {
+  tab = open_after(last_week(), this_week(Carried {}))
+  sign(tab)
+  expect tab.texts(css(".stamp")) == ["Signed"]
+  expect tab.is_visible(out_of_step) and tab.is_disabled("Carry its clocks in")
 }
