@@ -17,6 +17,7 @@ import ./views/log_tab { LogTab }
 import ./views/period_form { CorrectionForm, PeriodForm }
 import ./views/receipt_form { ReceiptForm }
 import ./views/top_bar { TopBar }
+import ./views/week_notices { CarriedNotice }
 import ./views/week_tab { WeekTab }
 
 // No handler, on any screen, withdraws a signature or deletes a log without a yes.
@@ -29,6 +30,7 @@ view Page() {
     <main>
       <StorageAlerts/>
       if logbook.is_example { <ExampleNotice/> }
+      <CarriedNotice/>
       <Heading/>
       <tabs.Panel id="sections" class="sections">
         match navigation.tab {
