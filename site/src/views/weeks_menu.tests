@@ -93,3 +93,19 @@ test "the next week and a new one both keep the driver's name and the firm's lim
   expect tab.texts(css(".settings li"))[1]
     == "Daily driving: 9h, reset by 11h of rest. 0h carried in."
 }
+
+fn go_on_again(tab: BrowserTab) {
+  tab.click("Weeks")
+  tab.click("Feb 22 – Feb 28, 2027 (signed)")
+  tab.click("Log")
+  tab.click("Go on to the next week")
+}
+
+test "going on to the next week a second time finds what was entered there" {
+  tab = open_with(account([period(:rest, 0, at(7, 0))]))
+  sign(tab)
+  tab.click("Go on to the next week")
+  add_period(tab, "Driving", "Mon, Mar 1", "6", "8")
+  go_on_again(tab)
+  expect totals(tab, 0)[1] == "2h"
+}
