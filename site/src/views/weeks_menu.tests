@@ -109,3 +109,27 @@ test "going on to the next week a second time finds what was entered there" {
   go_on_again(tab)
   expect totals(tab, 0)[1] == "2h"
 }
+
+test "going on adds a log just when this driver has none for the next week" {
+  set_time_limit(240s)
+  (driver, first_day, is_signed, logs) = each(
+    ("", "2027-03-01", false, 2),
+    ("", "2027-03-01", true, 2),
+    ("Bo Lind", "2027-03-01", false, 3),
+    ("", "2027-03-08", false, 3),
+  )
+
+  tab = open_with(account([period(:rest, 0, at(7, 0))]))
+  sign(tab)
+  tab.click("Weeks")
+  tab.click("Start a new week…")
+  tab.type("Driver", driver)
+  tab.type("First day of the week", first_day)
+  tab.click("Save")
+  tab.click("Rest, Mon 00:00 – Sun 24:00")
+  if is_signed { sign(tab) }
+  go_on_again(tab)
+  expect tab.texts(css(".heading h2")) == ["Mar 1 – Mar 7, 2027"]
+  tab.click("Weeks")
+  expect tab.count(css("[role=menuitemradio]")) == logs
+}
