@@ -25,3 +25,8 @@ pub fn week_before(account: Account, logs: [Filed]) -> Account? {
   latest = try found.max_by(filed => filed.log.signature?.signed_at else Moment.epoch())
   latest.log.account
 }
+
+// The id of a log for the week after, if there is one. Of several, it's the last in the list.
+pub fn week_after(account: Account, logs: [Filed]) -> Int? {
+  logs.last_where(filed => are_consecutive(account, filed.log.account))?.id
+}

@@ -6,6 +6,7 @@ import widgets/dialog
 import ../logbook
 import ../navigation
 import ../rules/duty_log { Account, DutyLog }
+import ../rules/neighbors { week_after }
 import ../rules/next_week { next_week }
 import ../rules/week { week_days }
 
@@ -89,7 +90,11 @@ view Signed() {
   }
 
   fn go_on(next: Account) {
-    logbook.add(DutyLog(next))
+    match week_after(logbook.account, logbook.all_logs) {
+      some(id) => logbook.switch_to(id)
+      none => logbook.add(DutyLog(next))
+    }
+
     navigation.go_to(:week)
   }
 
