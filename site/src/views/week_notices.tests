@@ -115,3 +115,24 @@ test "clocks that don't follow on never stop the signing, and are still pointed 
   expect tab.texts(css(".stamp")) == ["Signed"]
   expect tab.is_visible(out_of_step) and tab.is_disabled("Carry its clocks in")
 }
+
+const time_changes = "Daylight saving time starts or ends during this log."
+
+fn open_in(zone: Str, entered: Account) -> BrowserTab {
+  tab = open_blank_tab()
+  tab.set_time_zone(zone)
+  tab.store(:local, "duty-logs", json.encode(Shelf(DutyLog(entered))))
+  tab.visit("/")
+  tab
+}
+
+// Chicago skips an hour on Sunday, March 14, so by the wall clock this rest is 10h, and really 9h.
+test "a driver is told how to enter the night on which an hour is skipped" {
+  night = account([period(:rest, at(5, 20), at(6, 6))])
+  tab = open_in("America/Chicago", Account {
+    ..night,
+    first_day: Date { year: 2027, month: 3, day: 8 },
+  })
+
+  expect tab.is_visible(time_changes)
+}
