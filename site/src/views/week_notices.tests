@@ -5,6 +5,7 @@ import ../rules/duty_log { Account, Details, DutyLog }
 import ../rules/firm { Carried }
 import ../rules/helpers { account, at, period }
 import ../rules/shelf { Shelf }
+import ../rules/week { Status }
 import ./steps { add_period, open_with, sign }
 
 with test_tabs
@@ -135,4 +136,25 @@ test "a driver is told how to enter the night on which an hour is skipped" {
   })
 
   expect tab.is_visible(time_changes)
+}
+
+test "the notice shows just when the time changes within the week, or before driving may resume" {
+  set_time_limit(240s)
+
+  // A week of driving needs 34 hours' rest after it, and a week of rest needs none.
+  (zone, first_day, status, is_shown) = each(
+    ("America/Chicago", "2027-03-07", Status.rest, false),
+    ("America/Chicago", "2027-03-07", Status.driving, true),
+    ("America/Chicago", "2027-03-06", Status.driving, true),
+    ("America/Chicago", "2027-03-05", Status.driving, false),
+    ("America/Chicago", "2027-03-14", Status.rest, true),
+    ("America/Chicago", "2027-03-15", Status.rest, false),
+    ("America/Chicago", "2027-11-01", Status.rest, true),
+    ("America/Phoenix", "2027-03-08", Status.rest, false),
+    ("Europe/Berlin", "2027-03-22", Status.rest, true),
+  )
+
+  day = Date.parse(first_day) else panic("that's a date")
+  tab = open_in(zone, Account { first_day: day, periods: [period(status, 0, at(7, 0))] })
+  expect tab.is_visible(time_changes) == is_shown
 }
