@@ -17,7 +17,7 @@ import ./views/log_tab { LogTab }
 import ./views/period_form { CorrectionForm, PeriodForm }
 import ./views/receipt_form { ReceiptForm }
 import ./views/top_bar { TopBar }
-import ./views/week_notices { CarriedNotice }
+import ./views/week_notices { CarriedNotice, DaylightSavingNotice }
 import ./views/week_tab { WeekTab }
 
 // No handler, on any screen, withdraws a signature or deletes a log without a yes.
@@ -31,6 +31,7 @@ view Page() {
       <StorageAlerts/>
       if logbook.is_example { <ExampleNotice/> }
       <CarriedNotice/>
+      <DaylightSavingNotice/>
       <Heading/>
       <tabs.Panel id="sections" class="sections">
         match navigation.tab {

@@ -34,7 +34,7 @@ view Letterhead() {
   <header>
     <hgroup>
       <h3>"Driver's Replacement Duty Log"</h3>
-      <p>"{logbook.calendar.week()}, in the home terminal's time"</p>
+      <p>"{logbook.calendar.week()}, in the home terminal's time as the week began"</p>
     </hgroup>
     <span class="stamp" class.signed={logbook.log.is_signed()}>
       if logbook.log.is_signed() { "Signed" } else { "Draft" }

@@ -1,8 +1,11 @@
 // Notices of what could make the open week's clocks wrong, though nothing in it is left to settle.
+import locale
+import time { Date, TimeOfDay }
 import ../logbook
 import ../rules/firm { Carried }
 import ../rules/neighbors { week_before }
 import ../rules/next_week { next_week }
+import ../rules/week { week_minutes }
 
 // Time carried in is a copy, since a signed log can't change when the week before it does.
 pub view CarriedNotice() {
@@ -23,4 +26,24 @@ pub view CarriedNotice() {
       </button>
     </div>
   }
+}
+
+// The log doesn't know the home terminal's zone, so this goes by the device's.
+pub view DaylightSavingNotice() {
+  live minutes = week_minutes + (logbook.findings.resume?.wait else 0)
+
+  if does_time_change(logbook.account.first_day, @minutes) {
+    <div class="notice" role="status">
+      <p>
+        <b>"Daylight saving time starts or ends during this log."</b>
+        " Enter every time, and read the time to resume, as if it hadn't. Otherwise a rest can count as an hour longer or shorter than it was."
+      </p>
+    </div>
+  }
+}
+
+fn does_time_change(first_day: Date, minutes: Int) -> Bool {
+  start = locale.moment_at(first_day, TimeOfDay.from_ms_since_midnight(0))
+    else panic("the device knows its own zone")
+  locale.utc_offset(start) != locale.utc_offset(start + 1m * minutes)
 }
