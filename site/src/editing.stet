@@ -26,14 +26,12 @@ var log_id = 0
 // that what was typed isn't lost, but it can't be saved.
 pub type Obstacle = signed | deleted | put_away(Filed)
 
-pub live obstacle: Obstacle? = if @form is none or @form == :new_week {
-  none
-} else if logbook.open_id != @log_id {
-  logbook.all_logs.first_where(filed => filed.id == @log_id).map(filed => Obstacle.put_away(filed)) else Obstacle.deleted
-} else if logbook.log.is_signed() {
-  Obstacle.signed
-} else {
-  none
+pub live obstacle = if @form is none or @form == :new_week { none } else { find_obstacle() }
+
+fn find_obstacle() -> Obstacle? {
+  own = logbook.all_logs.first_where(filed => filed.id == @log_id) else return :deleted
+  if own.id != logbook.open_id { return :put_away(own) }
+  if own.log.is_signed() { :signed } else { none }
 }
 
 pub fn open(take wanted: Form) {

@@ -1,4 +1,4 @@
-// Another tab can save while a form is open, so a form saves just the fields that were changed in it.
+// Another tab can save while a form is open, so a form saves just the fields that it changed.
 import ./clocks { Rule }
 import ./duty_log { Account, Details }
 import ./firm { Carried, Limits }
@@ -7,10 +7,12 @@ import ./firm { Carried, Limits }
 pub fn merge_settings(opened: Account, typed: Account, latest: Account) -> Account {
   claim result.periods == latest.periods and result.receipts == latest.receipts
   claim if typed == opened { result == latest }
-  claim if latest == opened { result == Account { ..typed, periods: latest.periods, receipts: latest.receipts } }
+  claim if latest == opened {
+    result == Account { ..typed, periods: latest.periods, receipts: latest.receipts }
+  }
 
   Account {
-    ..latest,
+    ..copy latest,
     first_day: merge(opened.first_day, typed.first_day, latest.first_day),
     details: merge_details(opened.details, typed.details, latest.details),
     limits: merge_limits(opened.limits, typed.limits, latest.limits),

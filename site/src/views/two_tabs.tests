@@ -19,6 +19,7 @@ test "Undo doesn't erase work that the tab hasn't heard of" {
   save_unheard(tab, DutyLog(account([period(:driving, at(0, 6), at(0, 8)), period(:work, 0, 60)])))
   tab.click("Undo")
   expect totals(tab, 0) == ["0h", "2h", "1h"]
+  expect tab.is_disabled("Undo") and tab.is_disabled("Redo")
 }
 
 test "a form that's refused for being behind says so, and saves at the second try" {
