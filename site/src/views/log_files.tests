@@ -1,6 +1,6 @@
-import test_tabs { BrowserTab, css, open_tab }
+import test_tabs { css, open_tab }
 import ../rules/model { generated_week }
-import ./steps { open_with, settle_example, sign }
+import ./steps { open_in_office, open_with, settle_example, sign }
 
 with test_tabs
 
@@ -12,14 +12,6 @@ fn signed_file() -> Text {
   download = tab.downloads()[0]
   expect download.name == "duty-log-2027-02-22.json"
   download.text()
-}
-
-fn open_in_office(text: Str) -> BrowserTab {
-  office = open_tab("/", browser: "office")
-  office.click("Log")
-  office.add_file("log.json", "application/json", text.bytes)
-  office.type(css("input[type=file]"), "log.json")
-  office
 }
 
 test "a signed log opens in another browser, with its signature and overruns" {

@@ -1,6 +1,6 @@
 // Steps that the page tests share.
 import json
-import test_tabs { BrowserTab, css, open_blank_tab }
+import test_tabs { BrowserTab, css, open_blank_tab, open_tab }
 import ../rules/duty_log { Account, DutyLog }
 import ../rules/shelf { Shelf }
 
@@ -46,6 +46,43 @@ pub fn sign(tab: BrowserTab) {
   tab.type("Your full name", "Dana Kowalski")
   tab.click("This log is true and complete, as far as I know.")
   tab.click("Sign the log")
+}
+
+pub fn reopen(tab: BrowserTab) {
+  tab.click("Log")
+  tab.click("Reopen to correct")
+  tab.click("Reopen")
+}
+
+pub fn switch_to(tab: BrowserTab, week: Str) {
+  tab.click("Weeks")
+  tab.click(week)
+}
+
+pub fn start_week(tab: BrowserTab, first_day: Str) {
+  tab.click("Weeks")
+  tab.click("Start a new week…")
+  tab.type("First day of the week", first_day)
+  tab.click("Save")
+}
+
+pub fn delete_week(tab: BrowserTab, answer: Str) {
+  tab.click("Weeks")
+  tab.click("Delete this week…")
+  tab.click(answer)
+}
+
+pub fn open_file(tab: BrowserTab, text: Str) {
+  tab.click("Log")
+  tab.add_file("log.json", "application/json", text.bytes)
+  tab.type(css("input[type=file]"), "log.json")
+}
+
+// Opens a log's file in a browser that has nothing saved.
+pub fn open_in_office(text: Str) -> BrowserTab {
+  office = open_tab("/", browser: "office")
+  open_file(office, text)
+  office
 }
 
 // Where a mark begins and ends on a drawing that's so many minutes wide, to the nearest five.

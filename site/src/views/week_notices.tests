@@ -6,16 +6,11 @@ import ../rules/firm { Carried }
 import ../rules/helpers { account, at, period }
 import ../rules/shelf { Shelf }
 import ../rules/week { Status }
-import ./steps { add_period, open_with, sign }
+import ./steps { add_period, open_with, sign, switch_to }
 
 with test_tabs
 
 const out_of_step = "The clocks don't follow on from last week."
-
-fn switch_to(tab: BrowserTab, week: Str) {
-  tab.click("Weeks")
-  tab.click(week)
-}
 
 test "driving that's added to last week isn't left out of this week's clocks unnoticed" {
   set_time_limit(120s)

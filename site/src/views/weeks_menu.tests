@@ -3,7 +3,7 @@ import ../rules/clocks { Rule }
 import ../rules/duty_log { Account, Details }
 import ../rules/firm { Limits, usual_limits }
 import ../rules/helpers { account, at, period }
-import ./steps { add_period, open_with, settle_example, sign, totals }
+import ./steps { add_period, delete_week, open_with, settle_example, sign, totals }
 
 with test_tabs
 
@@ -12,12 +12,6 @@ fn start_own_week(tab: BrowserTab) {
   tab.type("Driver", "Ana Reyes")
   tab.type("First day of the week", "2027-02-10")
   tab.click("Save")
-}
-
-fn delete_week(tab: BrowserTab, answer: Str) {
-  tab.click("Weeks")
-  tab.click("Delete this week…")
-  tab.click(answer)
 }
 
 test "a driver's own week starts empty, and takes nothing from the example" {
