@@ -1,8 +1,10 @@
 // The office sees only the sheet or its file, so the page's warnings have to be in both.
+import json
 import test_tabs { BrowserTab, css }
 import time { Date }
-import ../rules/duty_log { Account, Details }
+import ../rules/duty_log { Account, Details, DutyLog }
 import ../rules/helpers { at, period }
+import ../rules/shelf { Filed, Shelf }
 import ./steps {
   add_period, delete_week, open_in_office, open_with, reopen, sign, start_week, switch_to,
 }
@@ -79,4 +81,99 @@ test "a change to last week gets a notice on the screen, and leaves the signed s
   switch_to(tab, "Feb 15 – Feb 21, 2027 (signed)")
   tab.click("Log")
   expect tab.is_visible(notice) and tab.texts(css(".sheet")) == signed
+}
+
+// February 8 ends with a different time on each clock, and each grows with `hours`.
+fn last_week(hours: Int) -> Account {
+  start = at(6, 18 - hours)
+  periods = [
+    period(:rest, 0, start),
+    period(:work, start, start + 60),
+    period(:driving, start + 60, at(6, 20)),
+    period(:rest, at(6, 20), at(6, 23 - hours)),
+    period(:driving, at(6, 23 - hours), at(6, 23, 50)),
+    period(:rest, at(6, 23, 50), at(7, 0)),
+  ]
+
+  Account { first_day: Date { year: 2027, month: 2, day: 8 }, periods }
+}
+
+fn warning_after(hours: Int) -> Text {
+  times = "Break {hours}h 50m, Daily driving {2 * hours + 1}h 50m, Weekly work {2 * hours + 2}h 50m"
+  "These clocks don't follow on from the week before, which ended with {times} and 10m of rest. The overruns may be incomplete."
+}
+
+// Saves February 8 as another tab would, or deletes it, and leaves the open log as it is.
+fn save_last_week(tab: BrowserTab, hours: Int?, is_heard: Bool = true) {
+  saved = json.decode<Shelf>(tab.stored(:local, "duty-logs") else "")
+  others: List<Filed> = if hours is some(some_hours) {
+    [Filed { id: 1, log: DutyLog(last_week(some_hours)) }]
+  } else {
+    []
+  }
+
+  text = json.fill(`{"open": ?, "others": ?, "last_id": 1}`, saved.open, others)
+  tab.store(:local, "duty-logs", text, is_heard: is_heard)
+}
+
+fn open_restful_week() -> BrowserTab {
+  open_with(Account {
+    first_day: Date { year: 2027, month: 2, day: 15 },
+    periods: [period(:rest, 0, at(7, 0))],
+  })
+}
+
+type Hours = Int where 1 <= it <= 2
+type Event = last_week_becomes(Hours?) | carry_in | sign_or_reopen | reload
+type Events = List<Event> where it.size <= 8
+
+test "a draft's sheet follows the week before, and a signed one stays as it was signed" (
+  events: Events,
+) {
+  set_time_limit(240s)
+  tab = open_restful_week()
+  var earlier: Int? = none, carried: Int? = none, signed: List<Text>? = none
+  var expected = List<Text>()
+  for event in [Event.last_week_becomes(1)] + events {
+    match event {
+      :last_week_becomes(hours) => {
+        save_last_week(tab, hours)
+        earlier = hours
+      }
+      :carry_in => if signed is none and not expected.is_empty() {
+        tab.click("Carry its clocks in")
+        carried = earlier
+      }
+      :sign_or_reopen => if signed is none {
+        sign(tab)
+        signed = tab.texts(css(".sheet"))
+      } else {
+        reopen(tab)
+        signed = none
+      }
+      :reload => tab.reload()
+    }
+
+    as_things_stand: List<Text> = if earlier is some(hours) and earlier != carried {
+      [warning_after(hours)]
+    } else {
+      []
+    }
+
+    if signed is none { expected = as_things_stand }
+    expect clock_warnings(tab) == expected
+    expect tab.is_visible(notice) == not as_things_stand.is_empty()
+    if signed is some(sheet) { expect tab.texts(css(".sheet")) == sheet }
+  }
+}
+
+test "a tab that missed a change to last week signs with the warning that's true by then" {
+  set_time_limit(120s)
+  tab = open_restful_week()
+  save_last_week(tab, each(none, some(1)))
+  hours = each(none, some(2))
+  save_last_week(tab, hours, is_heard: false)
+  sign(tab)
+  expect tab.texts(css(".stamp")) == ["Signed"]
+  expect clock_warnings(tab) == if hours is none { [] } else { [warning_after(2)] }
 }
