@@ -5,8 +5,9 @@ import storage
 import time { Date }
 import extra/undo
 import widgets/toasts
-import ./rules/duty_log { Account, DutyLog, FirstDay, Signature }
+import ./rules/duty_log { Account, DutyLog, FirstDay }
 import ./rules/example { example_account }
+import ./rules/neighbors
 import ./rules/receipts { Receipt, Verdict }
 import ./rules/review { review }
 import ./rules/shelf { Shelf }
@@ -28,6 +29,7 @@ pub live log = @store.value.open.log
 pub live account = @log.account
 pub live calendar = Calendar { first_day: @account.first_day }
 pub live findings = review(@account)
+pub live missed_clocks = neighbors.missed_clocks(@account, @all_logs)
 pub live is_unreadable = @store.is_unreadable
 pub live has_save_failed = @store.has_failed
 pub live can_undo = @history.can_undo()
@@ -69,8 +71,8 @@ fn revise(revised: Account) -> Bool {
 }
 
 pub fn sign(name: Str) {
-  (seen, signature) = (copy @account, Signature { name, signed_at: Clock.now() })
-  if @store.change(shelf => shelf.sign(seen, signature)) { @history.clear() }
+  (seen, now) = (copy @account, Clock.now())
+  if @store.change(shelf => shelf.sign(seen, name, now)) { @history.clear() }
 }
 
 pub fn reopen(id: Int) { @store.change(shelf => shelf.reopen(id)) }

@@ -44,7 +44,15 @@ pub fn Account.is_ready(self) -> Bool {
     and @receipts.all(it => it.is_explained() or it.check(statuses, @limits.leeway) == :agrees)
 }
 
-pub data Signature is Json { name: Text, signed_at: Moment }
+// The sheet's warnings are kept with the signature, so that they last just as long as it does.
+pub data Signature {
+  name: Text,
+  signed_at: Moment,
+  // What the week before ended with, if that isn't what was carried in.
+  missed_clocks: Carried? = none,
+}
+
+pub Signature is Json
 
 // Other files can't write these fields, and saved text that breaks the claim isn't loaded.
 pub type DutyLog {

@@ -1,6 +1,8 @@
 // A driver's logs for the weeks on either side of one. The shelf may hold other drivers' logs too.
 import unicode
 import ./duty_log { Account }
+import ./firm { Carried }
+import ./next_week { next_week }
 import ./shelf { Filed }
 import ./week { week_days }
 
@@ -24,6 +26,26 @@ pub fn week_before(account: Account, logs: [Filed]) -> Account? {
   )
   latest = try found.max_by(filed => filed.log.signature?.signed_at else Moment.epoch())
   latest.log.account
+}
+
+// The clocks that the week before ended with, if they aren't the ones that are carried in.
+pub fn missed_clocks(account: Account, logs: [Filed]) -> Carried? {
+  // There's a warning only if a complete week before ended with those clocks, and not with these.
+  claim if result is some(left) {
+    left != account.carried and any filed in logs { ended_with(filed.log.account, account, left) }
+  }
+
+  // If there's a complete week before, there's no warning only if the clocks follow on from one.
+  claim if result is none and week_before(account, logs) is not none {
+    any filed in logs { ended_with(filed.log.account, account, account.carried) }
+  }
+
+  left = (try next_week(try week_before(account, logs))).carried
+  if left == account.carried { none } else { left }
+}
+
+spec fn ended_with(earlier: Account, later: Account, left: Carried) -> Bool {
+  are_consecutive(earlier, later) and earlier.is_ready() and next_week(earlier)?.carried == left
 }
 
 // The id of a log for the week after, if there is one. Of several, it's the last in the list.

@@ -1,6 +1,7 @@
 // All the logs that this browser keeps, and which of them is open.
 import json { Json }
 import ./duty_log { Account, DutyLog, Signature, is_above_board }
+import ./neighbors { missed_clocks }
 
 pub data Filed is Json { key id: Int, log: DutyLog, is_example: Bool = false }
 
@@ -35,16 +36,22 @@ pub fn Shelf.revise(edit self, seen: Filed, revised: Account) -> Bool {
   @open == seen and @open.log.revise(revised)
 }
 
-// Signs the open log, provided that it's still the account that the driver read.
-pub fn Shelf.sign(edit self, seen: Account, signature: Signature) -> Bool {
+// Signs the open log, provided that it's still the account that the driver read. Its warnings
+// are worked out here, since another tab may have changed the week before.
+pub fn Shelf.sign(edit self, seen: Account, name: Str, signed_at: Moment) -> Bool {
   claim result
     == (old @open.log.account == seen and old @open.log.signature is none and seen.is_ready())
   claim if result {
-    @open.log.account == seen and @open.log.signature == signature
+    @open.log.account == seen
+      and @open.log.signature is some(signed)
+      and signed.name == name
+      and signed.signed_at == signed_at
+      and signed.missed_clocks == missed_clocks(seen, old @all())
   } else {
     identical(self, old self)
   }
 
+  signature = Signature { name, signed_at, missed_clocks: missed_clocks(seen, @all()) }
   @open.log.account == seen and @open.log.sign(signature)
 }
 

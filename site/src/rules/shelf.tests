@@ -32,7 +32,6 @@ test "saved text that breaks a rule is refused" {
 
 test "a tab that was looking at another log, or an older account, changes nothing" {
   restful = account([period(:rest, 0, week_minutes)])
-  signature = Signature { name: "Ana Reyes", signed_at: Clock.now() }
   var shelf = Shelf(DutyLog(restful))
   other = copy shelf.open
   shelf.add(DutyLog(restful))
@@ -40,8 +39,8 @@ test "a tab that was looking at another log, or an older account, changes nothin
   expect not shelf.revise(other, Account { ..restful, remarks: "Stale" })
   expect shelf.revise(older, Account { ..restful, remarks: "Fresh" })
   expect not shelf.revise(older, Account { ..restful, remarks: "Stale" })
-  expect not shelf.sign(restful, signature)
-  expect shelf.sign(Account { ..restful, remarks: "Fresh" }, signature)
+  expect not shelf.sign(restful, "Ana Reyes", Clock.now())
+  expect shelf.sign(Account { ..restful, remarks: "Fresh" }, "Ana Reyes", Clock.now())
 
   signed = copy shelf
   shelf.reopen(0)

@@ -41,6 +41,7 @@ dd { margin: 0; }
 .remarks { white-space: pre-wrap; font-size: 0.9rem; }
 .periods { display: block; columns: 2 17rem; column-gap: 2rem; }
 .periods li { margin-bottom: 0.15rem; }
+.caution { padding-left: 0.7rem; border-left: 4px solid var(--unknown); font-size: 0.86rem; font-weight: 600; line-height: 1.35; break-inside: avoid; }
 .disagrees { color: var(--clash); }
 
 footer { display: grid; gap: 0.2rem; padding-top: 0.8rem; border-top: 3px double var(--foreground); break-inside: avoid; }

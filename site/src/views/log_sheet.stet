@@ -1,6 +1,7 @@
 // The log as the safety office gets it, on the screen or on paper.
 import locale
 import ../logbook
+import ../rules/clocks { DutyClock }
 import ../rules/week { Status }
 import ../rules/words { length_text }
 import ./grid { Legend, WeekGrid }
@@ -13,7 +14,7 @@ pub view LogSheet() {
     <div class="grid"><WeekGrid/></div>
     <Legend/>
     <div class="halves">
-      <section><h4>"Overruns"</h4><OverrunList/></section>
+      <section><h4>"Overruns"</h4><ClocksWarning/><OverrunList/></section>
       <section><ResumeSign/><WeekTotals/></section>
     </div>
     if not logbook.account.remarks.is_blank() {
@@ -55,6 +56,20 @@ view Detail(name: Str, text: Str) {
       if text.is_blank() { "—" } else { "{text}" }
     </dd>
   </div>
+}
+
+view ClocksWarning() {
+  live missed = match logbook.log.signature {
+    some(signature) => signature.missed_clocks
+    none => logbook.missed_clocks
+  }
+
+  if @missed is some(left) {
+    times = DutyClock.all.map(clock => "{clock.label} {length_text(left.used(clock))}").join(", ")
+    <p class="caution">
+      "These clocks don't follow on from the week before, which ended with {times} and {length_text(left.rested)} of rest. The overruns may be incomplete."
+    </p>
+  }
 }
 
 view WeekTotals() {

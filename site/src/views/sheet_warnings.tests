@@ -123,18 +123,24 @@ fn open_restful_week() -> BrowserTab {
   })
 }
 
-type Hours = Int where 1 <= it <= 2
-type Event = last_week_becomes(Hours?) | carry_in | sign_or_reopen | reload
-type Events = List<Event> where it.size <= 8
+type Event = last_week_becomes(hours: Int?) | carry_in | sign_or_reopen | reload
 
-test "a draft's sheet follows the week before, and a signed one stays as it was signed" (
-  events: Events,
-) {
+test "a draft's sheet follows the week before, and a signed one stays as it was signed" {
   set_time_limit(240s)
+  events: List<Event> = [
+    :last_week_becomes(each(none, some(1))),
+    each(Event.carry_in, Event.reload),
+    :sign_or_reopen,
+    :last_week_becomes(each(none, some(1), some(2))),
+    :reload,
+    :sign_or_reopen,
+    :sign_or_reopen,
+  ]
+
   tab = open_restful_week()
   var earlier: Int? = none, carried: Int? = none, signed: List<Text>? = none
   var expected = List<Text>()
-  for event in [Event.last_week_becomes(1)] + events {
+  for event in events {
     match event {
       :last_week_becomes(hours) => {
         save_last_week(tab, hours)

@@ -3,18 +3,13 @@ import locale
 import time { Date, TimeOfDay }
 import ../logbook
 import ../rules/firm { Carried }
-import ../rules/neighbors { week_before }
-import ../rules/next_week { next_week }
 import ../rules/week { week_minutes }
 
 // Time carried in is a copy, since a signed log can't change when the week before it does.
 pub view CarriedNotice() {
-  live earlier = week_before(logbook.account, logbook.all_logs)
-  live left = if @earlier is some(account) { next_week(account)?.carried } else { none }
-
   fn carry_in(carried: Carried) { logbook.change(account => account.carried = carried) }
 
-  if @left is some(carried) and carried != logbook.account.carried {
+  if logbook.missed_clocks is some(carried) {
     <div class="notice" role="status">
       <p>
         <b>"The clocks don't follow on from last week."</b>
