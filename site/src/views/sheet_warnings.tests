@@ -1,9 +1,9 @@
 // The office sees only the sheet or its file, so the page's warnings have to be in both.
 import json
-import test_tabs { BrowserTab, css }
+import test_tabs { BrowserTab, css, wait }
 import time { Date }
 import ../rules/duty_log { Account, Details, DutyLog }
-import ../rules/helpers { at, period }
+import ../rules/helpers { at, period, restful_week }
 import ../rules/shelf { Filed, Shelf }
 import ./steps {
   add_period, delete_week, open_in_office, open_with, reopen, sign, start_week, switch_to,
@@ -116,13 +116,6 @@ fn save_last_week(tab: BrowserTab, hours: Int?, is_heard: Bool = true) {
   tab.store(:local, "duty-logs", text, is_heard: is_heard)
 }
 
-fn open_restful_week() -> BrowserTab {
-  open_with(Account {
-    first_day: Date { year: 2027, month: 2, day: 15 },
-    periods: [period(:rest, 0, at(7, 0))],
-  })
-}
-
 type Event = last_week_becomes(hours: Int?) | carry_in | sign_or_reopen | reload
 
 test "a draft's sheet follows the week before, and a signed one stays as it was signed" {
@@ -137,7 +130,7 @@ test "a draft's sheet follows the week before, and a signed one stays as it was 
     :sign_or_reopen,
   ]
 
-  tab = open_restful_week()
+  tab = open_with(restful_week("2027-02-15"))
   var earlier: Int? = none, carried: Int? = none, signed: List<Text>? = none
   var expected = List<Text>()
   for event in events {
@@ -175,11 +168,37 @@ test "a draft's sheet follows the week before, and a signed one stays as it was 
 
 test "a tab that missed a change to last week signs with the warning that's true by then" {
   set_time_limit(120s)
-  tab = open_restful_week()
+  tab = open_with(restful_week("2027-02-15"))
   save_last_week(tab, each(none, some(1)))
   hours = each(none, some(2))
   save_last_week(tab, hours, is_heard: false)
   sign(tab)
   expect tab.texts(css(".stamp")) == ["Signed"]
   expect clock_warnings(tab) == if hours is none { [] } else { [warning_after(2)] }
+}
+
+const early = "Signed before the week was over."
+
+// The warnings that stand by the sheet's signature.
+fn signature_warnings(tab: BrowserTab) -> List<Text> {
+  tab.click("Log")
+  tab.texts(css(".sheet footer .caution"))
+}
+
+test "a week that's signed on its first morning says so, and still does once it's over" {
+  set_time_limit(120s)
+  tab = open_with(restful_week("2027-03-01"))
+  expect signature_warnings(tab).is_empty()
+  sign(tab)
+  expect tab.texts(css(".stamp")) == ["Signed"] and signature_warnings(tab) == [early]
+  wait(8 * 24h)
+  tab.reload()
+  expect signature_warnings(tab) == [early]
+}
+
+test "a week that ends today is signed early, and one that ended yesterday isn't" {
+  (first_day, is_early) = each(("2027-02-23", true), ("2027-02-22", false))
+  tab = open_with(restful_week(first_day))
+  sign(tab)
+  expect tab.texts(css(".stamp")) == ["Signed"] and tab.is_visible(early) == is_early
 }
