@@ -1,6 +1,6 @@
 // The office sees only the sheet or its file, so the page's warnings have to be in both.
 import json
-import test_tabs { BrowserTab, css, wait }
+import test_tabs { BrowserTab, css, open_blank_tab, wait }
 import time { Date }
 import ../rules/duty_log { Account, Details, DutyLog }
 import ../rules/helpers { at, period, restful_week }
@@ -201,4 +201,70 @@ test "a week that ends today is signed early, and one that ended yesterday isn't
   tab = open_with(restful_week(first_day))
   sign(tab)
   expect tab.texts(css(".stamp")) == ["Signed"] and tab.is_visible(early) == is_early
+}
+
+test "it goes by the device's date at the moment of signing, wherever and whenever it's read" {
+  set_time_limit(240s)
+
+  // The form opens at 23:00, on February 28 in Honolulu and on March 1 in Kiritimati.
+  (zone, first_day, minutes_later, is_early) = each(
+    ("Pacific/Honolulu", "2027-02-21", 0, false),
+    ("Pacific/Honolulu", "2027-02-22", 59, true),
+    ("Pacific/Honolulu", "2027-02-22", 60, false),
+    ("Pacific/Kiritimati", "2027-02-23", 59, true),
+    ("Pacific/Kiritimati", "2027-02-23", 60, false),
+    ("Pacific/Kiritimati", "2999-12-31", 0, true),
+  )
+
+  tab = open_blank_tab()
+  tab.set_time_zone(zone)
+  tab.store(:local, "duty-logs", json.encode(Shelf(DutyLog(restful_week(first_day)))))
+  tab.visit("/")
+  tab.click("Log")
+  wait(1m * minutes_later)
+  sign(tab)
+  expect tab.texts(css(".stamp")) == ["Signed"] and tab.is_visible(early) == is_early
+
+  tab.click("Download as a file")
+  wait(each(0h, 48h))
+  office = open_in_office(tab.downloads()[0].text())
+  expect office.texts(css(".stamp")) == ["Signed"] and office.is_visible(early) == is_early
+}
+
+test "reopening takes the line off, and signing again once the week is over leaves it off" {
+  set_time_limit(120s)
+  tab = open_with(restful_week("2027-02-23"))
+  sign(tab)
+  expect signature_warnings(tab) == [early]
+  reopen(tab)
+  expect signature_warnings(tab).is_empty()
+  wait(24h)
+  sign(tab)
+  expect tab.texts(css(".stamp")) == ["Signed"] and signature_warnings(tab).is_empty()
+}
+
+test "both warnings are on paper, and neither stops the signing of a week with overruns" {
+  set_time_limit(120s)
+  tab = open_with(Account { ..restful_week("2027-02-22"), periods: last_week(1).periods })
+  start_week(tab, "2027-03-01")
+  tab.click("Driving, Mon 00:00 – Sun 24:00")
+  sign(tab)
+  tab.set_printing(true)
+  expect tab.texts(css(".stamp")) == ["Signed"] and tab.count(css(".sheet .overruns li")) == 3
+  expect tab.is_visible(warning_after(1)) and tab.is_visible(early)
+}
+
+test "a log that was signed before sheets had warnings gets neither" {
+  saved = json.fill(
+    `{"open": {"id": 0, "log": {"account": ?, "signature": {"name": "Ann", "signed_at": ?}}}}`,
+    restful_week("2027-02-15"),
+    "2027-02-15T09:00:00.000Z",
+  )
+  tab = open_blank_tab()
+  tab.store(:local, "duty-logs", saved)
+  tab.visit("/")
+  save_last_week(tab, 1)
+  tab.click("Log")
+  expect tab.texts(css(".signature")) == ["Ann"] and tab.is_visible(notice)
+  expect tab.count(css(".sheet .caution")) == 0
 }
