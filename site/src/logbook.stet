@@ -72,7 +72,8 @@ fn revise(revised: Account) -> Bool {
 
 pub fn sign(name: Str) {
   (seen, now) = (copy @account, Clock.now())
-  if @store.change(shelf => shelf.sign(seen, name, now)) { @history.clear() }
+  today = locale.local_date(now) else panic("the device knows its own zone")
+  if @store.change(shelf => shelf.sign(seen, name, now, today)) { @history.clear() }
 }
 
 pub fn reopen(id: Int) { @store.change(shelf => shelf.reopen(id)) }

@@ -4,7 +4,7 @@ import time { Date }
 import ./firm { Carried, Limits, usual_limits }
 import ./periods { Period, says_only, timeline }
 import ./receipts { Leeway, Receipt, is_borne_out }
-import ./week { Status, week_minutes }
+import ./week { Status, week_days, week_minutes }
 
 pub type FirstDay = Date where 2000 <= it.year <= 2999, "must be in this millennium"
 
@@ -44,15 +44,21 @@ pub fn Account.is_ready(self) -> Bool {
     and @receipts.all(it => it.is_explained() or it.check(statuses, @limits.leeway) == :agrees)
 }
 
+pub fn Account.is_over(self, today: Date) -> Bool {
+  today.day_number() - @first_day.day_number() >= week_days
+}
+
 // The sheet's warnings are kept with the signature, so that they last just as long as it does.
 pub data Signature {
   name: Text,
   signed_at: Moment,
   // What the week before ended with, if that isn't what was carried in.
   missed_clocks: Carried? = none,
+  // Whether the week wasn't over yet, by the signer's own date.
+  is_early: Bool = false,
 }
 
-pub Signature is Json
+pub Signature is Json { omits_defaults = true }
 
 // Other files can't write these fields, and saved text that breaks the claim isn't loaded.
 pub type DutyLog {

@@ -1,5 +1,6 @@
 // All the logs that this browser keeps, and which of them is open.
 import json { Json }
+import time { Date }
 import ./duty_log { Account, DutyLog, Signature, is_above_board }
 import ./neighbors { missed_clocks }
 
@@ -38,7 +39,7 @@ pub fn Shelf.revise(edit self, seen: Filed, revised: Account) -> Bool {
 
 // Signs the open log, provided that it's still the account that the driver read. Its warnings
 // are worked out here, since another tab may have changed the week before.
-pub fn Shelf.sign(edit self, seen: Account, name: Str, signed_at: Moment) -> Bool {
+pub fn Shelf.sign(edit self, seen: Account, name: Str, signed_at: Moment, today: Date) -> Bool {
   claim result
     == (old @open.log.account == seen and old @open.log.signature is none and seen.is_ready())
   claim if result {
@@ -47,11 +48,18 @@ pub fn Shelf.sign(edit self, seen: Account, name: Str, signed_at: Moment) -> Boo
       and signed.name == name
       and signed.signed_at == signed_at
       and signed.missed_clocks == missed_clocks(seen, old @all())
+      and signed.is_early == (today.day_number() <= seen.first_day.day_number() + 6)
   } else {
     identical(self, old self)
   }
 
-  signature = Signature { name, signed_at, missed_clocks: missed_clocks(seen, @all()) }
+  signature = Signature {
+    name,
+    signed_at,
+    missed_clocks: missed_clocks(seen, @all()),
+    is_early: not seen.is_over(today),
+  }
+
   @open.log.account == seen and @open.log.sign(signature)
 }
 

@@ -32,6 +32,7 @@ test "saved text that breaks a rule is refused" {
 
 test "a tab that was looking at another log, or an older account, changes nothing" {
   restful = account([period(:rest, 0, week_minutes)])
+  (now, today) = (Clock.now(), Date { year: 2027, month: 3, day: 1 })
   var shelf = Shelf(DutyLog(restful))
   other = copy shelf.open
   shelf.add(DutyLog(restful))
@@ -39,8 +40,8 @@ test "a tab that was looking at another log, or an older account, changes nothin
   expect not shelf.revise(other, Account { ..restful, remarks: "Stale" })
   expect shelf.revise(older, Account { ..restful, remarks: "Fresh" })
   expect not shelf.revise(older, Account { ..restful, remarks: "Stale" })
-  expect not shelf.sign(restful, "Ana Reyes", Clock.now())
-  expect shelf.sign(Account { ..restful, remarks: "Fresh" }, "Ana Reyes", Clock.now())
+  expect not shelf.sign(restful, "Ana Reyes", now, today)
+  expect shelf.sign(Account { ..restful, remarks: "Fresh" }, "Ana Reyes", now, today)
 
   signed = copy shelf
   shelf.reopen(0)

@@ -122,6 +122,7 @@ view SignatureLine() {
     if logbook.log.signature is some(signature) {
       <p class="signature">{signature.name}</p>
       <p class="hint">"Signed {locale.date_time(signature.signed_at, time_style: :long)}"</p>
+      if signature.is_early { <p class="caution">"Signed before the week was over."</p> }
     } else {
       <p class="signature"></p>
       <p class="hint">"Not signed"</p>

@@ -8,7 +8,6 @@ import ../navigation
 import ../rules/duty_log { Account, DutyLog }
 import ../rules/neighbors { week_after }
 import ../rules/next_week { next_week }
-import ../rules/week { week_days }
 
 pub view SigningPanel() {
   <section class="panel" id="signing" tabindex="-1">
@@ -65,7 +64,7 @@ view SigningForm() {
         "The log shows {@overruns.with_noun("overrun", "overruns")}. If that's what happened, sign it as it is."
       </p>
     }
-    if @today is some(day) and day < logbook.calendar.date(week_days) {
+    if @today is some(day) and not logbook.account.is_over(day) {
       <p class="alert warning">"This week isn't over yet. Check its dates before you sign."</p>
     }
     <label>"Your full name" <input value={edit @name} maxlength="80" autocomplete="name"/></label>
