@@ -59,6 +59,14 @@ pub fn switch_to(tab: BrowserTab, week: Str) {
   tab.click(week)
 }
 
+// The logs that the Weeks menu lists.
+pub fn listed_weeks(tab: BrowserTab) -> List<Text> {
+  tab.click("Weeks")
+  weeks = tab.texts(css("[role=menuitemradio]"))
+  tab.press("escape")
+  weeks
+}
+
 pub fn start_week(tab: BrowserTab, first_day: Str) {
   tab.click("Weeks")
   tab.click("Start a new week…")

@@ -3,14 +3,16 @@ import ../rules/clocks { Rule }
 import ../rules/duty_log { Account, Details }
 import ../rules/firm { Limits, usual_limits }
 import ../rules/helpers { account, at, period }
-import ./steps { add_period, delete_week, open_with, settle_example, sign, totals }
+import ./steps {
+  add_period, delete_week, listed_weeks, open_with, settle_example, sign, switch_to, totals,
+}
 
 with test_tabs
 
-fn start_own_week(tab: BrowserTab) {
+fn start_own_week(tab: BrowserTab, first_day: Str = "2027-02-10") {
   tab.click("Start my own week")
   tab.type("Driver", "Ana Reyes")
-  tab.type("First day of the week", "2027-02-10")
+  tab.type("First day of the week", first_day)
   tab.click("Save")
 }
 
@@ -34,6 +36,18 @@ test "each week keeps its own entries, and Undo doesn't reach from one into anot
   tab.click("Weeks")
   tab.click("Feb 10 – Feb 16, 2027 (draft)")
   expect totals(tab, 0)[1] == "2h"
+}
+
+test "starting from the example a second time keeps the first week, and the example" {
+  tab = open_tab("/")
+  start_own_week(tab, first_day: "2027-02-08")
+  switch_to(tab, "Feb 22 – Feb 28, 2027 (example)")
+  start_own_week(tab, first_day: "2027-02-15")
+  expect listed_weeks(tab) == [
+    "Feb 22 – Feb 28, 2027 (example)",
+    "Feb 15 – Feb 21, 2027 (draft)",
+    "Feb 8 – Feb 14, 2027 (draft)",
+  ]
 }
 
 test "a week is deleted only after a yes, and deleting the last leaves an empty one" {
