@@ -24,6 +24,9 @@ import ./views/week_tab { WeekTab }
 claim before Shelf.reopen(_, _) { dialog.confirm returned true }
 claim before Shelf.delete(_, _, _) { dialog.confirm returned true }
 
+// Nor can one go round the shelf's rules by saving something else in its place.
+claim never uses Storage.set except [logbook.save]
+
 view Page() {
   <div class="app" on.keydown={help.press(event)}>
     <TopBar/>

@@ -10,7 +10,7 @@ import ./rules/example { example_account }
 import ./rules/neighbors
 import ./rules/receipts { Receipt, Verdict }
 import ./rules/review { review }
-import ./rules/shelf { Shelf }
+import ./rules/shelf { Change, Shelf }
 import ./rules/week { week_days }
 import ./rules/words { Calendar }
 
@@ -39,6 +39,9 @@ pub fn verdict_on(receipt: Receipt) -> Verdict {
   receipt.check(@findings.statuses, @account.limits.leeway)
 }
 
+// This is the only way to the saved shelf, as app.stet claims.
+fn save(wanted: Change) -> ignorable Bool { @store.change(shelf => shelf.apply(wanted)) }
+
 // Changes the open log's account, as one step that can be undone. Returns false if that's refused.
 pub fn change(make_change: pure fn(edit Account)) -> ignorable Bool {
   before = copy @account
@@ -61,8 +64,7 @@ pub fn redo_change() {
 
 // The page offers no way to change a signed log, so a refusal means that this tab was behind.
 fn revise(revised: Account) -> Bool {
-  seen = copy @store.value.open
-  if @store.change(shelf => shelf.revise(seen, revised)) { return true }
+  if save(:revise(@store.value.open, revised)) { return true }
   toasts.show(
     "That wasn't saved, since another tab had changed the log. Check it, and try again.",
     kind: :warning,
@@ -71,27 +73,27 @@ fn revise(revised: Account) -> Bool {
 }
 
 pub fn sign(name: Str) {
-  (seen, now) = (copy @account, Clock.now())
+  now = Clock.now()
   today = locale.local_date(now) else panic("the device knows its own zone")
-  if @store.change(shelf => shelf.sign(seen, name, now, today)) { @history.clear() }
+  if save(:sign(@account, name, now, today)) { @history.clear() }
 }
 
-pub fn reopen(id: Int) { @store.change(shelf => shelf.reopen(id)) }
+pub fn reopen(id: Int) { save(:reopen(id)) }
 
 pub fn add(added: DutyLog) {
-  @store.change(shelf => shelf.add(added))
+  save(:add(added))
   @history.clear()
 }
 
 pub fn switch_to(id: Int) {
   if id == @open_id { return }
-  @store.change(shelf => shelf.switch_to(id))
+  save(:switch_to(id))
   @history.clear()
 }
 
 pub fn delete(id: Int) {
   blank = DutyLog(Account { first_day: a_week_ago() })
-  @store.change(shelf => shelf.delete(id, blank))
+  save(:delete(id, blank))
   @history.clear()
 }
 

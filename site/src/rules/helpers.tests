@@ -1,5 +1,5 @@
 import time { Date }
-import ./duty_log { Account }
+import ./duty_log { Account, DutyLog, Signature }
 import ./periods { Period }
 import ./receipts { Receipt }
 import ./week { Span, Status, day_minutes, week_minutes }
@@ -20,4 +20,10 @@ pub fn account(take periods: List<Period>, take receipts: List<Receipt> = []) ->
 pub fn restful_week(first_day: Str) -> Account {
   day = Date.parse(first_day) else panic("that isn't a date")
   Account { first_day: day, periods: [period(:rest, 0, week_minutes)] }
+}
+
+pub fn signed_week(first_day: Str) -> DutyLog {
+  var log = DutyLog(restful_week(first_day))
+  expect log.sign(Signature { name: "Ana Reyes", signed_at: Clock.now() })
+  log
 }

@@ -9,7 +9,7 @@ pub data Filed is Json { key id: Int, log: DutyLog, is_example: Bool = false }
 // The open log is kept apart from the rest, so that there always is one. Other files can't write
 // these fields, so they can't go round a signed log's lock by putting another in its place.
 pub type Shelf { pub readonly open: Filed, others: List<Filed> = [], last_id: Int = 0 }
-  claim every method except [delete] { keeps_every_log(old self, self) }
+  claim every method except [delete, apply] { keeps_every_log(old self, self) }
 
 pub Shelf is Json
 
@@ -107,3 +107,47 @@ pub fn Shelf.delete(edit self, id: Int, take blank: DutyLog) {
   @last_id += 1
   @open = @others.pop() else Filed { id: @last_id, log: blank }
 }
+
+// All that the page can do to the saved shelf. It's data, since a closure could do anything.
+pub type Change =
+  | revise(seen: Filed, revised: Account)
+  | sign(seen: Account, name: Text, signed_at: Moment, today: Date)
+  | reopen(id: Int)
+  | add(DutyLog)
+  | switch_to(id: Int)
+  | delete(id: Int, blank: DutyLog)
+
+// Returns false if an edit or a signature is refused.
+pub fn Shelf.apply(edit self, change: Change) -> Bool {
+  claim every filed in old @others { holds(self, filed) }
+
+  // The open log goes only if it was to be deleted, and if it's signed, only reopening changes it.
+  claim holds(self, old @open) or match change {
+    :revise(_, _) | :sign(_, _, _, _) =>
+      @open.id == old @open.id and old @open.log.signature is none
+    :reopen(id) => @open.id == id and @open.log.account == old @open.log.account
+    :delete(id, _) => old @open.id == id
+    :add(_) | :switch_to(_) => false
+  }
+
+  // Nothing is refused here that the method itself would take.
+  claim result == match change {
+    :revise(seen, _) => old @open == seen and seen.log.signature is none
+    :sign(seen, _, _, _) =>
+      old @open.log.account == seen and old @open.log.signature is none and seen.is_ready()
+    else => true
+  }
+
+  match change {
+    :revise(seen, revised) => return @revise(seen, revised)
+    :sign(seen, name, signed_at, today) => return @sign(seen, name, signed_at, today)
+    :reopen(id) => @reopen(id)
+    :add(log) => @add(log)
+    :switch_to(id) => @switch_to(id)
+    :delete(id, blank) => @delete(id, blank)
+  }
+
+  true
+}
+
+spec fn holds(shelf: Shelf, filed: Filed) -> Bool { shelf.open == filed or shelf.others.has(filed) }

@@ -6,7 +6,8 @@ import ../rules/duty_log { Account, Details, DutyLog }
 import ../rules/helpers { at, period, restful_week }
 import ../rules/shelf { Filed, Shelf }
 import ./steps {
-  add_period, delete_week, open_in_office, open_with, reopen, sign, start_week, switch_to,
+  add_period, delete_week, open_in_office, open_saved, open_with, reopen, sign, start_week,
+  switch_to,
 }
 
 with test_tabs
@@ -260,9 +261,7 @@ test "a log that was signed before sheets had warnings gets neither" {
     restful_week("2027-02-15"),
     "2027-02-15T09:00:00.000Z",
   )
-  tab = open_blank_tab()
-  tab.store(:local, "duty-logs", saved)
-  tab.visit("/")
+  tab = open_saved(saved)
   save_last_week(tab, 1)
   tab.click("Log")
   expect tab.texts(css(".signature")) == ["Ann"] and tab.is_visible(notice)

@@ -4,12 +4,16 @@ import test_tabs { BrowserTab, css, open_blank_tab, open_tab }
 import ../rules/duty_log { Account, DutyLog }
 import ../rules/shelf { Shelf }
 
-// Opens the page in a browser that has saved just this account.
-pub fn open_with(take account: Account) -> BrowserTab {
+pub fn open_saved(text: Str) -> BrowserTab {
   tab = open_blank_tab()
-  tab.store(:local, "duty-logs", json.encode(Shelf(DutyLog(account))))
+  tab.store(:local, "duty-logs", text)
   tab.visit("/")
   tab
+}
+
+// Opens the page in a browser that has saved just this account.
+pub fn open_with(take account: Account) -> BrowserTab {
+  open_saved(json.encode(Shelf(DutyLog(account))))
 }
 
 // Saves as another tab would, without this one hearing of it. A tab that's frozen misses saves so.
