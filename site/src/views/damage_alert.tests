@@ -1,6 +1,6 @@
 // Damage to the saved text costs only the logs that it touched, and their text is kept.
 import json
-import test_tabs { BrowserTab, css }
+import test_tabs { BrowserTab, css, open_blank_tab, open_tab }
 import ../rules/duty_log { Account, DutyLog }
 import ../rules/helpers { period, restful_week, signed_week }
 import ../rules/shelf { Shelf }
@@ -64,4 +64,86 @@ test "text that's cut off before any log ends opens the example, and is kept" {
   start_week(tab, "2027-02-08")
   tab.reload()
   expect losses(tab) == [no_logs] and download(tab) == cut_off
+}
+
+const weeks: List<Text> = [february_1, february_8, "Feb 15 – Feb 21, 2027 (draft)"]
+const first_days: List<Text> = ["2027-02-01", "2027-02-08", "2027-02-15"]
+
+test "whichever logs are damaged, the rest open, and the open one or else the latest comes first" {
+  set_time_limit(240s)
+  is_damaged = [each(false, true), each(false, true), each(false, true)]
+  open_id = each(0, 2)
+  var shelf = json.decode<Shelf>(three_logs())
+  shelf.switch_to(open_id)
+  var text = json.encode(shelf), sound = List<Text>()
+  for i in reverse 0..3 {
+    if is_damaged[i] { text = text.replace(first_days[i], "day {i}") } else { sound.push(weeks[i]) }
+  }
+
+  tab = open_saved(text)
+  expect listed_weeks(tab) == if sound.is_empty() { [example] } else { sound }
+  opened = if is_damaged[open_id] { sound.first() else example } else { weeks[open_id] }
+  expect opened.starts_with(tab.texts(css(".heading h2"))[0])
+
+  lost = 3 - sound.size
+  if lost == 0 {
+    expect losses(tab).is_empty()
+  } else {
+    expect losses(tab) == ["{lost.with_noun("log", "logs")} couldn't be read."]
+    kept = download(tab)
+    for i in 0..3 { expect kept.contains("day {i}") == is_damaged[i] }
+  }
+}
+
+const broken = "The saved text was broken, so there may have been more logs than are listed."
+
+test "a log that breaks the text around it takes no other with it" {
+  tab = open_saved(three_logs().replace(`"until":777`, each(`"until":7"7`, `"until":]]`)))
+  expect listed_weeks(tab) == [february_8, february_1] and losses(tab) == [one_log, broken]
+}
+
+test "damage that a tab hasn't heard of isn't saved over" {
+  tab = open_saved(three_logs())
+  is_cut_off = each(false, true)
+  text = if is_cut_off { three_logs().first_bytes(40) } else { one_damaged() }
+  tab.store(:local, "duty-logs", text, is_heard: false)
+  start_week(tab, "2027-01-04")
+  tab.reload()
+  expect download(tab).contains(if is_cut_off { text } else { "99999" })
+  expect listed_weeks(tab).size == if is_cut_off { 2 } else { 3 }
+}
+
+test "the damaged text outlasts a time when nothing could be saved" {
+  tab = open_blank_tab()
+  tab.store(:local, "duty-logs", one_damaged())
+  tab.set_storage_full(true)
+  tab.visit("/")
+  add_period(tab, "Driving", "Mon, Feb 8", "6", "8")
+  expect tab.has_text(css("main"), "couldn't save") and losses(tab) == [one_log]
+  tab.set_storage_full(false)
+  add_period(tab, "Driving", "Mon, Feb 8", "9", "10")
+  tab.reload()
+  expect totals(tab, 0)[1] == "3h" and download(tab).contains("99999")
+}
+
+test "a yes discards only what the driver was asked about, and every tab hears of it" {
+  first = open_saved(one_damaged())
+  second = open_tab("/")
+  first.click("Discard it…")
+  add_period(second, "Driving", "Mon, Feb 8", "6", "8")
+  saved = second.stored(:local, "duty-logs") else ""
+  second.store(:local, "duty-logs", saved.replace("2027-02-01", "no day"))
+  first.click("Discard")
+  for tab in [first, second] {
+    kept = download(tab)
+    expect losses(tab) == [one_log] and kept.contains("no day") and not kept.contains("99999")
+  }
+}
+
+test "the alert isn't printed with a sheet" {
+  tab = open_saved(one_damaged())
+  tab.click("Log")
+  expect tab.is_visible(one_log)
+  tab.set_printing(true)
+  expect not tab.is_visible(one_log)
 }
