@@ -9,6 +9,7 @@ import ./logbook
 import ./navigation { Tab }
 import ./rules/shelf { Shelf }
 import ./views/clocks_tab { ClocksTab }
+import ./views/damage_alert { DamageAlert }
 import ./views/details_form { DetailsForm, NewWeekForm }
 import ./views/entries_tab { EntriesTab }
 import ./views/help
@@ -20,9 +21,11 @@ import ./views/top_bar { TopBar }
 import ./views/week_notices { CarriedNotice, DaylightSavingNotice }
 import ./views/week_tab { WeekTab }
 
-// No handler, on any screen, withdraws a signature or deletes a log without a yes.
+// No handler, on any screen, withdraws a signature, or deletes a log or damaged text, without a
+// yes.
 claim before Shelf.reopen(_, _) { dialog.confirm returned true }
 claim before Shelf.delete(_, _, _) { dialog.confirm returned true }
+claim before Shelf.discard(_, _) { dialog.confirm returned true }
 
 // Nor can one go round the shelf's rules by saving something else in its place.
 claim never uses Storage.set except [logbook.save]
@@ -54,11 +57,7 @@ view Page() {
 }
 
 view StorageAlerts() {
-  if logbook.is_unreadable {
-    <p class="alert danger" role="alert">
-      "The logs that this browser had saved couldn't be read. If you have one as a file, open it under Log."
-    </p>
-  }
+  <DamageAlert/>
   if logbook.has_save_failed {
     <p class="alert danger" role="alert">
       "This browser couldn't save your last change. Download the log as a file, under Log, before you leave."

@@ -8,7 +8,9 @@ test "saved text that can't be read is reported, and isn't thrown away" {
   tab.visit("/")
   expect tab.has_text(css("main > .alert"), "couldn't be read")
   tab.click("Rest, Tue 12:10 – 13:00")
-  expect tab.stored(:local, "duty-logs.unread") == "not a log"
+  tab.reload()
+  tab.click("Download the damaged text")
+  expect tab.downloads()[0].text() == "not a log"
 }
 
 test "a save that fails is reported" {

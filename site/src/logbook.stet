@@ -10,6 +10,7 @@ import ./rules/example { example_account }
 import ./rules/neighbors
 import ./rules/receipts { Receipt, Verdict }
 import ./rules/review { review }
+import ./rules/salvage { Damage, read_shelf }
 import ./rules/shelf { Change, Shelf }
 import ./rules/week { week_days }
 import ./rules/words { Calendar }
@@ -20,7 +21,7 @@ var history = undo.History<Account>.new(max_steps: 200)
 
 // Undoing after another tab's change would erase that tab's work.
 live store =
-  storage.slot("duty-logs", @first_visit, shows_notice: false, on.outside_change: @history.clear())
+  storage.slot("duty-logs", @first_visit, from_text: text => read_shelf(text, @first_visit.open.log), shows_notice: false, on.outside_change: @history.clear())
 
 pub live open_id = @store.value.open.id
 pub live all_logs = @store.value.all()
@@ -30,7 +31,7 @@ pub live account = @log.account
 pub live calendar = Calendar { first_day: @account.first_day }
 pub live findings = review(@account)
 pub live missed_clocks = neighbors.missed_clocks(@account, @all_logs)
-pub live is_unreadable = @store.is_unreadable
+pub live damaged = @store.value.damaged
 pub live has_save_failed = @store.has_failed
 pub live can_undo = @history.can_undo()
 pub live can_redo = @history.can_redo()
@@ -96,6 +97,8 @@ pub fn delete(id: Int) {
   save(:delete(id, blank))
   @history.clear()
 }
+
+pub fn discard(seen: List<Damage>) { save(:discard(seen)) }
 
 // What a device whose clock is far out gets in place of a recent date.
 const first_monday: FirstDay = Date { year: 2000, month: 1, day: 3 }

@@ -3,13 +3,21 @@ import json { Json }
 import time { Date }
 import ./duty_log { Account, DutyLog, Signature, is_above_board }
 import ./neighbors { missed_clocks }
+import ./salvage { Damage, Salvage }
 
 pub data Filed is Json { key id: Int, log: DutyLog, is_example: Bool = false }
 
 // The open log is kept apart from the rest, so that there always is one. Other files can't write
 // these fields, so they can't go round a signed log's lock by putting another in its place.
-pub type Shelf { pub readonly open: Filed, others: List<Filed> = [], last_id: Int = 0 }
+pub type Shelf {
+  pub readonly open: Filed,
+  others: List<Filed> = [],
+  last_id: Int = 0,
+  // This is here so that no save can replace damaged text without also keeping it.
+  pub readonly damaged: List<Damage> = [],
+}
   claim every method except [delete, apply] { keeps_every_log(old self, self) }
+  claim every method except [discard, apply] { @damaged == old @damaged }
 
 pub Shelf is Json
 
@@ -22,6 +30,26 @@ spec fn keeps_every_log(before: Shelf, after: Shelf) -> Bool {
 
 pub fn Shelf.new(take first: DutyLog, is_example: Bool = false) -> Shelf {
   Shelf { open: Filed { id: 0, log: first, is_example } }
+}
+
+// If the open log was lost, the latest week opens, though the driver's own come before the example.
+pub fn Shelf.salvaged(found: Salvage, example: DutyLog) -> Shelf {
+  claim every filed in found.others { holds(result, filed) }
+  claim if found.open is some(open) { result.open == open }
+  claim result.damaged == found.damaged
+
+  var others = copy found.others
+  Salvage { last_id, damaged, .. } = found
+  if found.open is some(open) { return Shelf { open, others, last_id, damaged } }
+  others.sort_by(filed => (not filed.is_example, filed.log.account.first_day.day_number()))
+  open = others.pop() else Filed { id: last_id + 1, log: example, is_example: true }
+  Shelf { open, others, last_id: max(last_id, open.id), damaged }
+}
+
+// Two logs with one id would hide each other, and so would a new one if `last_id` is too low.
+pub fn Shelf.has_sound_ids(self) -> Bool {
+  ids = @others.map(filed => filed.id) + [@open.id]
+  Set.of(ids).size == ids.size and ids.all(id => id <= @last_id)
 }
 
 // Replaces the open log's account, provided that it's unsigned and still as the driver saw it.
@@ -108,6 +136,13 @@ pub fn Shelf.delete(edit self, id: Int, take blank: DutyLog) {
   @open = @others.pop() else Filed { id: @last_id, log: blank }
 }
 
+// Damage that has come since the driver was asked stays.
+pub fn Shelf.discard(edit self, seen: [Damage]) {
+  claim @damaged == (old @damaged).filter(damage => not seen.has(damage))
+
+  @damaged.retain(damage => not seen.has(damage))
+}
+
 // All that the page can do to the saved shelf. It's data, since a closure could do anything.
 pub type Change =
   | revise(seen: Filed, revised: Account)
@@ -116,10 +151,14 @@ pub type Change =
   | add(DutyLog)
   | switch_to(id: Int)
   | delete(id: Int, blank: DutyLog)
+  | discard(seen: List<Damage>)
 
 // Returns false if an edit or a signature is refused.
 pub fn Shelf.apply(edit self, change: Change) -> Bool {
   claim every filed in old @others { holds(self, filed) }
+  claim every damage in old @damaged {
+    @damaged.has(damage) or (change is :discard(seen) and seen.has(damage))
+  }
 
   // The open log goes only if it was to be deleted, and if it's signed, only reopening changes it.
   claim holds(self, old @open) or match change {
@@ -127,7 +166,7 @@ pub fn Shelf.apply(edit self, change: Change) -> Bool {
       @open.id == old @open.id and old @open.log.signature is none
     :reopen(id) => @open.id == id and @open.log.account == old @open.log.account
     :delete(id, _) => old @open.id == id
-    :add(_) | :switch_to(_) => false
+    :add(_) | :switch_to(_) | :discard(_) => false
   }
 
   // Nothing is refused here that the method itself would take.
@@ -145,6 +184,7 @@ pub fn Shelf.apply(edit self, change: Change) -> Bool {
     :add(log) => @add(log)
     :switch_to(id) => @switch_to(id)
     :delete(id, blank) => @delete(id, blank)
+    :discard(seen) => @discard(seen)
   }
 
   true

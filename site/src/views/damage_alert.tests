@@ -27,7 +27,7 @@ fn one_damaged() -> Text { three_logs().replace(`"until":777`, `"until":99999`) 
 // What the alert says was lost.
 fn losses(tab: BrowserTab) -> List<Text> { tab.texts(css("#damage[role=alert] b")) }
 
-fn download(tab: BrowserTab) -> Text {
+fn damaged_text(tab: BrowserTab) -> Text {
   tab.click("Download the damaged text")
   (tab.downloads().last() else panic("nothing was downloaded")).text()
 }
@@ -46,7 +46,7 @@ test "the good logs outlive a damaged one, whose text stays until it's discarded
   add_period(tab, "Driving", "Mon, Feb 8", "6", "8")
   tab.reload()
   expect totals(tab, 0)[1] == "2h" and losses(tab) == [one_log]
-  expect download(tab).contains("99999")
+  expect damaged_text(tab).contains("99999")
 
   discard(tab, "Cancel")
   tab.reload()
@@ -63,7 +63,7 @@ test "text that's cut off before any log ends opens the example, and is kept" {
   expect listed_weeks(tab) == [example] and losses(tab) == [no_logs]
   start_week(tab, "2027-02-08")
   tab.reload()
-  expect losses(tab) == [no_logs] and download(tab) == cut_off
+  expect losses(tab) == [no_logs] and damaged_text(tab) == cut_off
 }
 
 const weeks: List<Text> = [february_1, february_8, "Feb 15 – Feb 21, 2027 (draft)"]
@@ -90,7 +90,7 @@ test "whichever logs are damaged, the rest open, and the open one or else the la
     expect losses(tab).is_empty()
   } else {
     expect losses(tab) == ["{lost.with_noun("log", "logs")} couldn't be read."]
-    kept = download(tab)
+    kept = damaged_text(tab)
     for i in 0..3 { expect kept.contains("day {i}") == is_damaged[i] }
   }
 }
@@ -109,7 +109,7 @@ test "damage that a tab hasn't heard of isn't saved over" {
   tab.store(:local, "duty-logs", text, is_heard: false)
   start_week(tab, "2027-01-04")
   tab.reload()
-  expect download(tab).contains(if is_cut_off { text } else { "99999" })
+  expect damaged_text(tab).contains(if is_cut_off { text } else { "99999" })
   expect listed_weeks(tab).size == if is_cut_off { 2 } else { 3 }
 }
 
@@ -123,7 +123,7 @@ test "the damaged text outlasts a time when nothing could be saved" {
   tab.set_storage_full(false)
   add_period(tab, "Driving", "Mon, Feb 8", "9", "10")
   tab.reload()
-  expect totals(tab, 0)[1] == "3h" and download(tab).contains("99999")
+  expect totals(tab, 0)[1] == "3h" and damaged_text(tab).contains("99999")
 }
 
 test "a yes discards only what the driver was asked about, and every tab hears of it" {
@@ -135,7 +135,7 @@ test "a yes discards only what the driver was asked about, and every tab hears o
   second.store(:local, "duty-logs", saved.replace("2027-02-01", "no day"))
   first.click("Discard")
   for tab in [first, second] {
-    kept = download(tab)
+    kept = damaged_text(tab)
     expect losses(tab) == [one_log] and kept.contains("no day") and not kept.contains("99999")
   }
 }
