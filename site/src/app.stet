@@ -4,6 +4,7 @@ import widgets/dialog
 import widgets/tabs
 import widgets/toasts
 import widgets/tooltips
+import ./damage
 import ./editing
 import ./logbook
 import ./navigation { Tab }
@@ -28,7 +29,7 @@ claim before Shelf.delete(_, _, _) { dialog.confirm returned true }
 claim before Shelf.discard(_, _) { dialog.confirm returned true }
 
 // Nor can one go round the shelf's rules by saving something else in its place.
-claim never uses Storage.set except [logbook.save]
+claim never uses Storage.set except [logbook.save, damage.change_copies]
 
 view Page() {
   <div class="app" on.keydown={help.press(event)}>

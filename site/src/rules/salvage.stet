@@ -112,3 +112,11 @@ fn Salvage.mend_ids(edit self) {
 pub fn read_damage(text: Str) -> List<Damage> {
   json.try_decode<List<Damage>>(text) else [Damage { loss: :some_logs, text }]
 }
+
+// The earlier damage, and then any that's new.
+pub fn joined(earlier: [Damage], later: [Damage]) -> List<Damage> {
+  claim every damage in earlier { result.has(damage) }
+  claim every damage in later { result.has(damage) }
+
+  earlier + later.filter(damage => not earlier.has(damage))
+}

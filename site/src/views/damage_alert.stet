@@ -2,13 +2,13 @@
 import browser
 import icons { Icon }
 import widgets/dialog
-import ../logbook
+import ../damage
 import ../rules/salvage { Loss }
 
 pub view DamageAlert() {
-  fn count(loss: Loss) -> Int { logbook.damaged.count(damage => damage.loss == loss) }
+  fn count(loss: Loss) -> Int { damage.all.count(it => it.loss == loss) }
 
-  if not logbook.damaged.is_empty() {
+  if not damage.all.is_empty() {
     <div class="alert danger" id="damage" role="alert">
       <p>
         if count(:one_log) > 0 {
@@ -29,20 +29,20 @@ pub view DamageAlert() {
 }
 
 fn download() {
-  text = logbook.damaged.map(damage => copy damage.text).join("\n\n")
+  text = damage.all.map(it => copy it.text).join("\n\n")
   Files.download(File([text], "damaged-duty-logs.txt"))
 }
 
 action ask_to_discard() {
   skip if running
 
-  seen = copy logbook.damaged
+  seen = copy damage.all
   if await dialog.confirm(
     "Discard the damaged text?",
     detail: "It may be all that's left of a log. This can't be undone.",
     accept: "Discard",
     is_destructive: true,
   ) {
-    logbook.discard(seen)
+    damage.discard(seen)
   }
 }

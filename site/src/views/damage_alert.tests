@@ -122,8 +122,15 @@ test "the damaged text outlasts a time when nothing could be saved" {
   expect tab.has_text(css("main"), "couldn't save") and losses(tab) == [one_log]
   tab.set_storage_full(false)
   add_period(tab, "Driving", "Mon, Feb 8", "9", "10")
-  tab.reload()
-  expect totals(tab, 0)[1] == "3h" and damaged_text(tab).contains("99999")
+  if each(false, true) {
+    tab.reload()
+    expect totals(tab, 0)[1] == "3h"
+  } else {
+    tab.store(:local, "duty-logs", "further damage", is_heard: false)
+    tab.reload()
+  }
+
+  expect damaged_text(tab).contains("99999")
 }
 
 test "a yes discards only what the driver was asked about, and every tab hears of it" {
@@ -146,4 +153,45 @@ test "the alert isn't printed with a sheet" {
   expect tab.is_visible(one_log)
   tab.set_printing(true)
   expect not tab.is_visible(one_log)
+}
+
+type Mishap = bad_log | cut_short | cut_late | overwritten | removed
+
+test "damaged text outlasts further damage, whether or not anything was saved in between" {
+  set_time_limit(240s)
+  tab = open_saved(one_damaged())
+  if each(false, true) { add_period(tab, "Driving", "Mon, Feb 8", "6", "8") }
+  saved = tab.stored(:local, "duty-logs") else ""
+  mishap = Mishap.all[each(0..Mishap.all.size)]
+  further: Text? = match mishap {
+    :bad_log => saved.replace("2027-02-01", "no day")
+    :cut_short => saved.first_bytes(40)
+    :cut_late => saved.first_bytes(saved.size * 2 / 3)
+    :overwritten => "[]"
+    :removed => none
+  }
+
+  tab.store(:local, "duty-logs", further, is_heard: false)
+  tab.reload()
+  start_week(tab, "2027-01-04")
+  tab.reload()
+  kept = damaged_text(tab)
+  expect kept.contains(`"until":99999`)
+  if mishap == :bad_log {
+    expect losses(tab) == ["2 logs couldn't be read."] and kept.contains("no day")
+  } else {
+    expect kept.contains(further else "")
+  }
+
+  discard(tab, "Discard")
+  tab.reload()
+  expect losses(tab).is_empty()
+}
+
+test "if the second copy of the damaged text is damaged, that's kept too" {
+  tab = open_saved(one_damaged())
+  tab.store(:local, "damaged-duty-logs", "[scraps")
+  tab.reload()
+  kept = damaged_text(tab)
+  expect kept.contains("[scraps") and kept.contains("99999")
 }
