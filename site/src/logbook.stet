@@ -10,7 +10,7 @@ import ./rules/example { example_account }
 import ./rules/neighbors
 import ./rules/receipts { Receipt, Verdict }
 import ./rules/review { review }
-import ./rules/salvage { Damage, read_shelf }
+import ./rules/salvage { Damage, read_shelf, salvage }
 import ./rules/shelf { Change, Shelf }
 import ./rules/week { week_days }
 import ./rules/words { Calendar }
@@ -99,6 +99,17 @@ pub fn delete(id: Int) {
 }
 
 pub fn discard(seen: List<Damage>) { save(:discard(seen)) }
+
+// Earlier releases moved the whole saved text here if any of it was damaged, good logs and all.
+const set_aside_key = "duty-logs.unread"
+
+task recover_set_aside {
+  text = Storage.get(:local, set_aside_key) else return
+  save(:recover(salvage(text)))
+  if not @has_save_failed { forget_set_aside() }
+}
+
+fn forget_set_aside() { _ = Storage.set(:local, set_aside_key, none) }
 
 // What a device whose clock is far out gets in place of a recent date.
 const first_monday: FirstDay = Date { year: 2000, month: 1, day: 3 }

@@ -69,3 +69,10 @@ test "the driver's own week opens before a later example, which opens before a n
   expect read(text).open.id == 1
   expect read(text.replace("2027-02-01", "")).all() == three_logs().all()[..1]
 }
+
+test "recovering a text adds each of its logs that isn't on the shelf, and only once" {
+  var shelf = Shelf(signed_week("2027-02-01"))
+  for _ in 0..2 { shelf.recover(salvage(json.encode(three_logs()))) }
+  expect shelf.all().map(filed => copy filed.log) == three_logs().all().map(filed => copy filed.log)
+  expect shelf.has_sound_ids()
+}

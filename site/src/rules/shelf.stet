@@ -3,7 +3,7 @@ import json { Json }
 import time { Date }
 import ./duty_log { Account, DutyLog, Signature, is_above_board }
 import ./neighbors { missed_clocks }
-import ./salvage { Damage, Salvage }
+import ./salvage { Damage, Salvage, joined }
 
 pub data Filed is Json { key id: Int, log: DutyLog, is_example: Bool = false }
 
@@ -17,7 +17,7 @@ pub type Shelf {
   pub readonly damaged: List<Damage> = [],
 }
   claim every method except [delete, apply] { keeps_every_log(old self, self) }
-  claim every method except [discard, apply] { @damaged == old @damaged }
+  claim every method except [discard, apply] { every damage in old @damaged { @damaged.has(damage) } }
 
 pub Shelf is Json
 
@@ -136,6 +136,19 @@ pub fn Shelf.delete(edit self, id: Int, take blank: DutyLog) {
   @open = @others.pop() else Filed { id: @last_id, log: blank }
 }
 
+// Takes in what was found in another saved text, apart from any log that's here already.
+pub fn Shelf.recover(edit self, found: Salvage) {
+  claim @open == old @open
+
+  var logs = copy found.others
+  if found.open is some(open) { logs.push(open) }
+  logs.retain(filed => filed.log != @open.log and not @others.any(it => it.log == filed.log))
+  for i, edit filed in logs { filed.id = @last_id + 1 + i }
+  @last_id += logs.size
+  @others.append(logs)
+  @damaged = joined(@damaged, found.damaged)
+}
+
 // Damage that has come since the driver was asked stays.
 pub fn Shelf.discard(edit self, seen: [Damage]) {
   claim @damaged == (old @damaged).filter(damage => not seen.has(damage))
@@ -151,6 +164,7 @@ pub type Change =
   | add(DutyLog)
   | switch_to(id: Int)
   | delete(id: Int, blank: DutyLog)
+  | recover(Salvage)
   | discard(seen: List<Damage>)
 
 // Returns false if an edit or a signature is refused.
@@ -166,7 +180,7 @@ pub fn Shelf.apply(edit self, change: Change) -> Bool {
       @open.id == old @open.id and old @open.log.signature is none
     :reopen(id) => @open.id == id and @open.log.account == old @open.log.account
     :delete(id, _) => old @open.id == id
-    :add(_) | :switch_to(_) | :discard(_) => false
+    :add(_) | :switch_to(_) | :recover(_) | :discard(_) => false
   }
 
   // Nothing is refused here that the method itself would take.
@@ -184,6 +198,7 @@ pub fn Shelf.apply(edit self, change: Change) -> Bool {
     :add(log) => @add(log)
     :switch_to(id) => @switch_to(id)
     :delete(id, blank) => @delete(id, blank)
+    :recover(found) => @recover(found)
     :discard(seen) => @discard(seen)
   }
 

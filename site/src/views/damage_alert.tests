@@ -4,7 +4,7 @@ import test_tabs { BrowserTab, css, open_blank_tab, open_tab }
 import ../rules/duty_log { Account, DutyLog }
 import ../rules/helpers { period, restful_week, signed_week }
 import ../rules/shelf { Shelf }
-import ./steps { add_period, listed_weeks, open_saved, start_week, totals }
+import ./steps { add_period, delete_week, listed_weeks, open_saved, start_week, switch_to, totals }
 
 with test_tabs
 
@@ -194,4 +194,25 @@ test "if the second copy of the damaged text is damaged, that's kept too" {
   tab.reload()
   kept = damaged_text(tab)
   expect kept.contains("[scraps") and kept.contains("99999")
+}
+
+test "logs that an earlier release set aside with a damaged one come back, once" {
+  set_time_limit(120s)
+  tab = open_blank_tab()
+  tab.store(:local, "duty-logs.unread", one_damaged())
+  tab.store(:local, "duty-logs", json.encode(Shelf(DutyLog(restful_week("2027-01-04")))))
+  tab.set_storage_full(each(false, true))
+  tab.visit("/")
+  tab.set_storage_full(false)
+  tab.reload()
+  january = "Jan 4 – Jan 10, 2027 (draft)"
+  expect tab.texts(css(".heading h2")) == ["Jan 4 – Jan 10, 2027"]
+  expect listed_weeks(tab) == [february_8, february_1, january]
+  expect losses(tab) == [one_log] and damaged_text(tab).contains("99999")
+
+  switch_to(tab, february_8)
+  delete_week(tab, "Delete")
+  discard(tab, "Discard")
+  tab.reload()
+  expect listed_weeks(tab) == [february_1, january] and losses(tab).is_empty()
 }
