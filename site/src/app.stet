@@ -29,7 +29,7 @@ claim before Shelf.delete(_, _, _) { dialog.confirm returned true }
 claim before Shelf.discard(_, _) { dialog.confirm returned true }
 
 // Nor can one go round the shelf's rules by saving something else in its place.
-claim never uses Storage.set except [logbook.save, logbook.forget_set_aside, damage.change_copies]
+claim never uses Storage.set except [logbook.save, logbook.forget_copy, damage.change_copies]
 
 view Page() {
   <div class="app" on.keydown={help.press(event)}>

@@ -98,18 +98,20 @@ pub fn delete(id: Int) {
   @history.clear()
 }
 
-pub fn discard(seen: List<Damage>) { save(:discard(seen)) }
-
-// Earlier releases moved the whole saved text here if any of it was damaged, good logs and all.
-const set_aside_key = "duty-logs.unread"
-
-task recover_set_aside {
-  text = Storage.get(:local, set_aside_key) else return
-  save(:recover(salvage(text)))
-  if not @has_save_failed { forget_set_aside() }
+pub fn discard(seen: List<Damage>) {
+  save(:discard(seen))
+  forget_copy("replaced")
 }
 
-fn forget_set_aside() { _ = Storage.set(:local, set_aside_key, none) }
+// Earlier releases moved the whole saved text here if any of it was damaged, good logs and all.
+task recover_set_aside {
+  text = Storage.get(:local, "duty-logs.unread") else return
+  save(:recover(salvage(text)))
+  if not @has_save_failed { forget_copy("unread") }
+}
+
+// The slot keeps a text that it saved over under a key like this, where it takes room from the logs.
+fn forget_copy(kind: Str) { _ = Storage.set(:local, "duty-logs.{kind}", none) }
 
 // What a device whose clock is far out gets in place of a recent date.
 const first_monday: FirstDay = Date { year: 2000, month: 1, day: 3 }

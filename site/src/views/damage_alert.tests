@@ -55,6 +55,9 @@ test "the good logs outlive a damaged one, whose text stays until it's discarded
   expect losses(tab).is_empty()
   tab.reload()
   expect losses(tab).is_empty() and listed_weeks(tab) == [february_8, february_1]
+  for key in tab.stored_keys(:local) {
+    expect not (tab.stored(:local, key) else "").contains("99999")
+  }
 }
 
 test "text that's cut off before any log ends opens the example, and is kept" {
