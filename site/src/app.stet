@@ -22,8 +22,7 @@ import ./views/top_bar { TopBar }
 import ./views/week_notices { CarriedNotice, DaylightSavingNotice }
 import ./views/week_tab { WeekTab }
 
-// No handler, on any screen, withdraws a signature, or deletes a log or damaged text, without a
-// yes.
+// No handler withdraws a signature, deletes a log or discards damaged text without a yes.
 claim before Shelf.reopen(_, _) { dialog.confirm returned true }
 claim before Shelf.delete(_, _, _) { dialog.confirm returned true }
 claim before Shelf.discard(_, _) { dialog.confirm returned true }

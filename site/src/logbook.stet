@@ -20,8 +20,13 @@ var first_visit = Shelf(example_log(), is_example: true)
 var history = undo.History<Account>.new(max_steps: 200)
 
 // Undoing after another tab's change would erase that tab's work.
-live store =
-  storage.slot("duty-logs", @first_visit, from_text: text => read_shelf(text, @first_visit.open.log), shows_notice: false, on.outside_change: @history.clear())
+live store = storage.slot(
+  "duty-logs",
+  @first_visit,
+  from_text: text => read_shelf(text, @first_visit.open.log),
+  shows_notice: false,
+  on.outside_change: @history.clear(),
+)
 
 pub live open_id = @store.value.open.id
 pub live all_logs = @store.value.all()
@@ -110,7 +115,7 @@ task recover_set_aside {
   if not @has_save_failed { forget_copy("unread") }
 }
 
-// The slot keeps a text that it saved over under a key like this, where it takes room from the logs.
+// The slot keeps text that it saved over under such keys, where it takes room from the logs.
 fn forget_copy(kind: Str) { _ = Storage.set(:local, "duty-logs.{kind}", none) }
 
 // What a device whose clock is far out gets in place of a recent date.

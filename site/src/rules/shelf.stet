@@ -17,7 +17,9 @@ pub type Shelf {
   pub readonly damaged: List<Damage> = [],
 }
   claim every method except [delete, apply] { keeps_every_log(old self, self) }
-  claim every method except [discard, apply] { every damage in old @damaged { @damaged.has(damage) } }
+  claim every method except [discard, apply] {
+    every damage in old @damaged { @damaged.has(damage) }
+  }
 
 pub Shelf is Json
 
