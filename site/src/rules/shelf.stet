@@ -185,6 +185,11 @@ pub fn Shelf.apply(edit self, change: Change) -> Bool {
     :add(_) | :switch_to(_) | :recover(_) | :discard(_) => false
   }
 
+  // The rules in app.stet rely on these, to tell which changes need a yes.
+  claim before Shelf.reopen(_, _) { change is :reopen(_) }
+  claim before Shelf.delete(_, _, _) { change is :delete(_, _) }
+  claim before Shelf.discard(_, _) { change is :discard(_) }
+
   // Nothing is refused here that the method itself would take.
   claim result == match change {
     :revise(seen, _) => old @open == seen and seen.log.signature is none
