@@ -27,3 +27,7 @@ pub fn signed_week(first_day: Str) -> DutyLog {
   expect log.sign(Signature { name: "Ana Reyes", signed_at: Clock.now() })
   log
 }
+
+// A file that the page wrote before a week could be signed in part. It has rest until Sunday 12:01,
+// and then driving but for the hour from 18:00.
+pub const earlier_file = `{"account":{"first_day":"2027-02-22","details":{"driver":"Ann","carrier":"","truck":"","fault":""},"limits":{"breaks":{"limit":480,"reset":30},"daily":{"limit":660,"reset":600},"weekly":{"limit":3600,"reset":2040},"leeway":5},"carried":{"breaks":0,"daily":0,"weekly":0,"rested":0},"periods":[{"status":"rest","span":{"from":0,"until":9361},"note":""},{"status":"driving","span":{"from":9361,"until":9720},"note":""},{"status":"rest","span":{"from":9720,"until":9780},"note":""},{"status":"driving","span":{"from":9780,"until":10080},"note":""}],"receipts":[{"source":"toll","minute":9800,"place":"Gary","explanation":""}],"remarks":"No parking."},"signature":{"name":"Ann","signed_at":"2027-03-01T09:00:00.000Z"},"times_reopened":0}`
