@@ -12,6 +12,7 @@ pub data Overrun { clock: DutyClock, span: Span, reset_at: Int? }
 pub data ShortRest { span: Span, length: Int, short_by: Int }
 
 // One clock's week. `used` has what was on it at the start of each minute, and then at the end.
+// `closing` is its reading where the log ends, which may be before the week does.
 pub data ClockWeek {
   key clock: DutyClock,
   rule: Rule,
@@ -27,12 +28,12 @@ pub spec fn shows_overrun(overruns: [Overrun], clock: DutyClock, minute: Int) ->
   any overrun in overruns { overrun.clock == clock and overrun.span.has(minute) }
 }
 
-// Whether this is the week of a clock that opens with this reading.
-pub spec fn is_week_of(week: ClockWeek, opening: Reading, statuses: [Status?]) -> Bool {
+// Whether this is the week of a clock that opens with this reading, in a log that stops at `end`.
+pub spec fn is_week_of(week: ClockWeek, opening: Reading, statuses: [Status?], end: Int) -> Bool {
   week.clock == opening.clock
     and week.rule == opening.rule
     and week.used == readings(opening, statuses).map(reading => reading.used)
-    and week.closing == readings(opening, statuses)[week_minutes]
+    and week.closing == readings(opening, statuses)[end]
     and are_resets(week.resets, opening, statuses)
     and (every overrun in week.overruns {
       is_next_reset(overrun.reset_at, overrun.span.from, opening, statuses)
@@ -80,9 +81,9 @@ spec fn fell_short(rest: ShortRest, opening: Reading, statuses: [Status?]) -> Bo
     and rest.short_by > 0
 }
 
-pub fn run_clock(opening: Reading, statuses: [Status?]) -> ClockWeek {
-  require statuses.size == week_minutes
-  claim is_week_of(result, opening, statuses)
+pub fn run_clock(opening: Reading, statuses: [Status?], end: Int) -> ClockWeek {
+  require statuses.size == week_minutes and 0 <= end <= week_minutes
+  claim is_week_of(result, opening, statuses, end)
   claim every clock: DutyClock {
     every minute in 0..week_minutes {
       shows_overrun(result.overruns, clock, minute)
@@ -94,12 +95,12 @@ pub fn run_clock(opening: Reading, statuses: [Status?]) -> ClockWeek {
   used = all.map(reading => reading.used)
   resets = find_resets(used)
   overruns = find_overruns(opening, statuses, resets)
-  short_rests = runs(statuses).filter_map(run => as_short_rest(run, all[run.until]))
+  short_rests = runs(statuses).filter_map(run => as_short_rest(run, all[run.until], end))
   ClockWeek {
     clock: opening.clock,
     rule: opening.rule,
     used,
-    closing: all[week_minutes],
+    closing: all[end],
     resets,
     overruns,
     short_rests,
@@ -192,10 +193,10 @@ fn find_resets(used: [Int]) -> List<Int> {
 }
 
 // A rest counts as close from three quarters of the required length. One that's still going on at
-// the end of the week hasn't fallen short yet.
-fn as_short_rest(run: Run<Status?>, at_end: Reading) -> ShortRest? {
+// the end of the log hasn't fallen short yet.
+fn as_short_rest(run: Run<Status?>, at_end: Reading, log_end: Int) -> ShortRest? {
   is_close = at_end.used > 0 and at_end.rested * 4 >= at_end.rule.reset * 3
-  if run.value != :rest or run.until == week_minutes or not is_close { return none }
+  if run.value != :rest or run.until >= log_end or not is_close { return none }
   ShortRest {
     span: Span { from: run.from, until: run.until },
     length: at_end.rested,

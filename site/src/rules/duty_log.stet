@@ -2,7 +2,7 @@
 import json { Json }
 import time { Date }
 import ./firm { Carried, Limits, usual_limits }
-import ./periods { Period, says_only, timeline }
+import ./periods { Period, latest_end, says_only, timeline }
 import ./receipts { Leeway, Receipt, is_borne_out }
 import ./week { Status, week_days, week_minutes }
 
@@ -26,7 +26,8 @@ pub data Account is Json {
   remarks: Text = "",
 }
 
-// All that signing asks of an account. It says nothing of the clocks, so an overrun can't stop it.
+// All that finishing asks of an account. It says nothing of the clocks, so an overrun can't stop
+// it.
 spec fn is_whole(periods: [Period], receipts: [Receipt], leeway: Leeway) -> Bool {
   (every minute in 0..week_minutes {
     any status: Status { says_only(periods, minute, status) }
@@ -36,12 +37,34 @@ spec fn is_whole(periods: [Period], receipts: [Receipt], leeway: Leeway) -> Bool
     }
 }
 
+// The same for the week so far, which stops where the latest period ends. Later receipts count too.
+spec fn is_whole_so_far(periods: [Period], receipts: [Receipt], leeway: Leeway) -> Bool {
+  not periods.is_empty()
+    and (every minute in 0..latest_end(periods) {
+      any status: Status { says_only(periods, minute, status) }
+    })
+    and every receipt in receipts {
+      receipt.is_explained() or is_borne_out(receipt, timeline(periods), leeway)
+    }
+}
+
+pub fn Account.end(self) -> Int { latest_end(@periods) }
+
+// Whether there's nothing to settle, as far as the account goes.
+pub fn Account.is_settled(self) -> Bool {
+  claim result == is_whole_so_far(@periods, @receipts, @limits.leeway)
+
+  statuses = timeline(@periods)
+  not @periods.is_empty()
+    and statuses[..@end()].all(status => status is not none)
+    and @receipts.all(it => it.is_explained() or it.check(statuses, @limits.leeway) == :agrees)
+}
+
+// Whether the week can be finished.
 pub fn Account.is_ready(self) -> Bool {
   claim result == is_whole(@periods, @receipts, @limits.leeway)
 
-  statuses = timeline(@periods)
-  statuses.all(status => status is not none)
-    and @receipts.all(it => it.is_explained() or it.check(statuses, @limits.leeway) == :agrees)
+  @end() == week_minutes and @is_settled()
 }
 
 pub fn Account.is_over(self, today: Date) -> Bool {

@@ -16,6 +16,20 @@ pub fn account(take periods: List<Period>, take receipts: List<Receipt> = []) ->
   Account { first_day: Date { year: 2027, month: 2, day: 22 }, periods, receipts }
 }
 
+// The driver has parked on Monday at 19:00, an hour over the daily limit.
+pub fn mondays_log(take later: List<Period> = [], take receipts: List<Receipt> = []) -> Account {
+  monday: List<Period> = [
+    period(:rest, 0, at(0, 6)),
+    period(:driving, at(0, 6), at(0, 12)),
+    period(:rest, at(0, 12), at(0, 13)),
+    period(:driving, at(0, 13), at(0, 19)),
+  ]
+
+  account(monday + later, receipts)
+}
+
+pub fn toll_at(minute: Int) -> Receipt { Receipt { source: :toll, minute } }
+
 // A week of nothing but rest, from a day such as "2027-02-15".
 pub fn restful_week(first_day: Str) -> Account {
   day = Date.parse(first_day) else panic("that isn't a date")

@@ -46,6 +46,12 @@ pub fn generated_week(seed: Int) -> Account {
   Account { ..account(shifts(u64(seed)).reversed()), limits: strict, carried }
 }
 
+// The same week as far as the end of one of its shifts.
+pub fn generated_week_so_far(seed: Int) -> Account {
+  week = generated_week(seed)
+  Account { ..week, periods: week.periods[1 + seed % (week.periods.size - 1)..] }
+}
+
 data Tally { used: Int, rested: Int, overruns: List<Overrun> = [], resets: List<Int> = [] }
 
 fn tally(week: [Period], clock: DutyClock, rule: Rule, used: Int, rested: Int) -> Tally {
@@ -125,5 +131,16 @@ test "overruns, resets, the time to resume and the time carried on agree with th
     expect found.clocks.map(week => week.resets) == wanted.resets
     expect found.resume == wanted.resume
     expect next_week(entered)?.carried == wanted.carried
+  }
+}
+
+test "a week so far agrees with the model too" {
+  set_time_limit(120s)
+  for seed in 0..200 {
+    entered = generated_week_so_far(seed)
+    (found, wanted) = (review(entered), expected(entered))
+    expect found.overruns == wanted.overruns
+    expect found.clocks.map(week => week.resets) == wanted.resets
+    expect found.resume == wanted.resume
   }
 }

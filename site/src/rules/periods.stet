@@ -73,6 +73,15 @@ pub fn timeline(periods: [Period]) -> List<Status?> {
   cover_week(periods).map(cover => cover.status())
 }
 
+// Where the latest period ends, or 0 if there are none.
+pub fn latest_end(periods: [Period]) -> Int {
+  claim 0 <= result <= week_minutes
+  claim every period in periods { period.span.until <= result }
+  claim if periods.is_empty() { result == 0 } else { any period in periods { period.span.until == result } }
+
+  periods.map(period => period.span.until).max() else 0
+}
+
 // The parts of a period that come before and after a span.
 fn Period.outside(self, span: Span) -> List<Period> {
   claim every minute in 0..week_minutes {

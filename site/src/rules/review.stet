@@ -13,6 +13,7 @@ pub data Review {
   problems: List<Problem>,
   clocks: List<ClockWeek>,
   overruns: List<Overrun>,
+  // Its wait is counted from where the account ends.
   resume: Resume?,
 }
 
@@ -26,13 +27,18 @@ pub spec fn closing_of(account: Account, clock: DutyClock) -> Reading {
   readings(opening_of(account, clock), timeline(account.periods))[week_minutes]
 }
 
+// How it stands where the account ends.
+pub spec fn latest_of(account: Account, clock: DutyClock) -> Reading {
+  readings(opening_of(account, clock), timeline(account.periods))[account.end()]
+}
+
 pub fn review(account: Account) -> Review {
   spec logged = timeline(account.periods)
   claim never panics
   claim terminates
   claim result.statuses == logged and result.problems == find_problems(account)
   claim result.clocks.size == 3 and every clock: DutyClock {
-    is_week_of(result.clocks[Int(clock)], opening_of(account, clock), logged)
+    is_week_of(result.clocks[Int(clock)], opening_of(account, clock), logged, account.end())
   }
 
   claim every clock: DutyClock {
@@ -43,28 +49,28 @@ pub fn review(account: Account) -> Review {
   }
 
   claim is_permutation(result.overruns, result.clocks.flat_map(week => week.overruns))
-  claim (result.resume is none) == logged.has(none)
+  claim (result.resume is none) == (logged.has(none) and not account.is_settled())
   claim if result.resume is some(given) {
     given == resume([
-      closing_of(account, :breaks),
-      closing_of(account, :daily),
-      closing_of(account, :weekly),
+      latest_of(account, :breaks),
+      latest_of(account, :daily),
+      latest_of(account, :weekly),
     ])
   }
 
   statuses = timeline(account.periods)
   clocks = DutyClock.all.map(clock => {
-    run_clock(opening_reading(clock, account.limits, account.carried), statuses)
+    run_clock(opening_reading(clock, account.limits, account.carried), statuses, account.end())
   })
 
   // A gap could hide more driving, so any time worked out around one might be too early.
-  is_covered = statuses.all(status => status is not none)
+  is_known = statuses.all(status => status is not none) or account.is_settled()
   Review {
     statuses,
     problems: find_problems(account),
     clocks,
     overruns: gather_overruns(clocks),
-    resume: if is_covered { resume(clocks.map(week => week.closing)) } else { none },
+    resume: if is_known { resume(clocks.map(week => week.closing)) } else { none },
   }
 }
 
@@ -84,8 +90,6 @@ fn gather_overruns(clocks: [ClockWeek]) -> List<Overrun> {
 
 // How many minutes of the week have exactly one status.
 pub fn Review.covered_minutes(self) -> Int { @statuses.count(status => status is not none) }
-
-pub fn Review.is_covered(self) -> Bool { @covered_minutes() == week_minutes }
 
 pub fn Review.day(self, day: Int) -> [Status?] {
   @statuses[day * day_minutes..(day + 1) * day_minutes]

@@ -1,7 +1,7 @@
 import ./clock_week { ShortRest }
 import ./example { example_account }
 import ./firm { Carried }
-import ./helpers { account, at, period }
+import ./helpers { account, at, mondays_log, period, toll_at }
 import ./receipts { Leeway, Receipt, Source }
 import ./week { Span }
 
@@ -65,6 +65,30 @@ test "a short rest includes the part before the week, and one still going on isn
 
   found = review(Account { ..account(periods), carried: Carried { daily: 100, rested: 500 } })
   expect found.clocks[1].short_rests == [ShortRest { span: span(0, 60), length: 560, short_by: 40 }]
+}
+
+test "a rest that's still going on where the week so far ends isn't short" {
+  night = period(:rest, at(0, 19), at(1, 4))
+  expect review(mondays_log([night])).clocks[1].short_rests.is_empty()
+  woken = mondays_log([night, period(:work, at(1, 4), at(1, 5))])
+  expect review(woken).clocks[1].short_rests.map(rest => rest.short_by) == [60]
+}
+
+test "a week so far has no time to resume while a minute or any receipt is unsettled" {
+  expect review(mondays_log()).resume == Resume { wait: 600, driving: 480 }
+  unsettled = each(
+    mondays_log([period(:rest, at(0, 19, 1), at(0, 20))]),
+    mondays_log([period(:rest, at(0, 18, 59), at(0, 20))]),
+    mondays_log(receipts: [toll_at(at(0, 3))]),
+    mondays_log(receipts: [toll_at(at(6, 23, 59))]),
+    account([period(:rest, 1, 60)]),
+  )
+
+  expect review(unsettled).resume is none
+}
+
+test "a whole week has its time to resume even while a receipt disagrees" {
+  expect review(account([period(:rest, 0, week_minutes)], [toll_at(60)])).resume is not none
 }
 
 // Generated periods come in whole days, so that they often cover the week or meet.

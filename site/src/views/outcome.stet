@@ -2,7 +2,6 @@
 import ../logbook
 import ../rules/clock_week { Overrun }
 import ../rules/resume { Resume, rest_needed }
-import ../rules/week { week_minutes }
 import ../rules/words { length_text }
 
 pub view OverrunList() {
@@ -15,7 +14,7 @@ pub view OverrunList() {
       for i, overrun in @overruns key i { <OverrunItem overrun={overrun}/> }
     </ol>
   }
-  if not logbook.findings.is_covered() {
+  if logbook.findings.resume is none {
     <p class="hint">
       "This may change. Time without a single status counts as neither duty nor rest."
     </p>
@@ -31,7 +30,13 @@ view OverrunItem(overrun: Overrun) {
     <span>
       "{logbook.calendar.span(overrun.span)}, past the {length_text(@limit)} limit. "
       <small>
-        if @reset is some(moment) { "Reset {moment}." } else { "Not reset this week." }
+        if @reset is some(moment) {
+          "Reset {moment}."
+        } else if logbook.end_so_far is none {
+          "Not reset this week."
+        } else {
+          "Not reset yet."
+        }
       </small>
     </span>
   </li>
@@ -41,8 +46,11 @@ pub view ResumeSign() {
   <section class="sign" class.unknown={logbook.findings.resume is none}>
     <h3>"Driving may resume"</h3>
     if logbook.findings.resume is some(resume) {
-      <strong>{logbook.calendar.dated_moment(week_minutes + resume.wait)}</strong>
+      <strong>{logbook.calendar.dated_moment(logbook.account.end() + resume.wait)}</strong>
       <p>{explain(resume)}</p>
+      if logbook.end_so_far is some(end) { <p>"Counted from {logbook.calendar.ending(end)}."</p> }
+    } else if logbook.end_so_far is not none {
+      <p>"This is worked out once the week so far has nothing to settle."</p>
     } else {
       <p>"This is worked out once every minute has one status."</p>
     }
@@ -52,7 +60,8 @@ pub view ResumeSign() {
 fn explain(resume: Resume) -> Text {
   driving = length_text(resume.driving)
   if resume.wait == 0 {
-    return "That's as soon as this week ends, for up to {driving}."
+    stretch = if logbook.end_so_far is none { "this week" } else { "the latest period" }
+    return "That's as soon as {stretch} ends, for up to {driving}."
   }
 
   last = logbook.findings.clocks.max_by(week => rest_needed(week.closing))

@@ -1,6 +1,7 @@
 import test_tabs { css, open_tab }
-import ../rules/helpers { account, at, period }
-import ./steps { open_with, settle_example }
+import ../rules/helpers { account, at, mondays_log, period, toll_at }
+import ../rules/week { week_minutes }
+import ./steps { add_period, open_with, settle_example }
 
 with test_tabs
 
@@ -33,4 +34,46 @@ test "a driver with time left may go on at once, for just that long" {
   expect tab.is_visible("No clock went over its limit.")
   expect tab.texts(css(".sign strong")) == ["Mon, Mar 1 at 00:00"]
   expect tab.texts(css(".sign p")) == ["That's as soon as this week ends, for up to 3h."]
+}
+
+test "a driver who parks on Monday an hour over is told when to go on, on the screen and the sheet" {
+  tab = open_with(mondays_log())
+  tab.click(each("Week", "Clocks", "Log"))
+  expect tab.texts(css(".overruns b")) == ["Daily driving clock, 1h over"]
+  expect tab.texts(css(".overruns span"))
+    == ["Mon 18:00 – 19:00, past the 11h limit. Not reset yet."]
+  expect tab.texts(css(".sign strong")) == ["Tue, Feb 23 at 05:00"]
+  expect tab.texts(css(".sign p")) == [
+    "Unbroken rest until then resets the daily driving clock. You may then drive for up to 8h.",
+    "Counted from Mon 19:00.",
+  ]
+}
+
+test "entering some of the rest leaves the time as it was" {
+  tab = open_with(mondays_log())
+  add_period(tab, "Rest", "Mon, Feb 22", "19", "23")
+  expect tab.texts(css(".sign strong")) == ["Tue, Feb 23 at 05:00"]
+  expect tab.is_visible("Counted from Mon 23:00.")
+}
+
+test "with time left in midweek, driving may resume where the log ends" {
+  tab = open_with(account([period(:rest, 0, at(0, 20)), period(:driving, at(0, 20), at(1, 0))]))
+  expect tab.texts(css(".sign strong")) == ["Tue, Feb 23 at 00:00"]
+  expect tab.texts(css(".sign p"))
+    == ["That's as soon as the latest period ends, for up to 4h.", "Counted from Mon 24:00."]
+}
+
+test "the overruns are provisional, and there's no time, until the week so far is settled" {
+  var entered = mondays_log()
+  entered.periods.remove(2)
+  tab = open_with(entered)
+  expect tab.count(css(".sign strong")) == 0 and tab.has_text(css("aside"), "This may change.")
+  tab.click("Rest, Mon 12:00 – 13:00")
+  expect tab.count(css(".sign strong")) == 1 and not tab.has_text(css("aside"), "This may change.")
+}
+
+test "a later toll leaves the time to resume only if it's within the leeway" {
+  (minute, times) = each((4, 1), (5, 0))
+  tab = open_with(mondays_log(receipts: [toll_at(at(0, 19, minute))]))
+  expect tab.count(css(".sign strong")) == times
 }

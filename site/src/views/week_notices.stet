@@ -25,7 +25,7 @@ pub view CarriedNotice() {
 
 // The log doesn't know the home terminal's zone, so this goes by the device's.
 pub view DaylightSavingNotice() {
-  live minutes = week_minutes + (logbook.findings.resume?.wait else 0)
+  live minutes = max(week_minutes, logbook.account.end() + (logbook.findings.resume?.wait else 0))
 
   if does_time_change(logbook.account.first_day, @minutes) {
     <div class="notice" role="status">
