@@ -13,6 +13,16 @@ pub fn allowed_after(reading: Reading, wait: Int) -> Int {
   max(0, reading.rule.limit - reading.used)
 }
 
+// A clock's time left, and how much more rest would reset it, unless there's nothing on it.
+pub data Outlook { left: Int, reset_after: Int? }
+
+pub fn outlook(reading: Reading) -> Outlook {
+  Outlook {
+    left: allowed_after(reading, 0),
+    reset_after: if reading.used == 0 { none } else { reading.rule.reset - reading.rested },
+  }
+}
+
 // After `wait` minutes of rest, the driver may drive for `driving` minutes without stopping.
 pub data Resume { wait: Int, driving: Int }
 
@@ -51,6 +61,24 @@ pub proof fn resuming_is_safe(closing: [Reading], later: [Status?], which: Int, 
 pub proof fn no_sooner_is_safe(reading: Reading, later: [Status?], wait: Int) {
   require rests_then_drives(later, wait, wait + 1) and wait < rest_needed(reading)
   claim overrun_minutes(reading, later)[wait]
+}
+
+// A driver who goes straight on overruns a clock just when its time left has gone.
+pub proof fn time_left_is_exact(reading: Reading, later: [Status?], minute: Int) {
+  require minute >= 0 and rests_then_drives(later, 0, minute + 1)
+  claim outlook(reading).left >= 0
+  claim overrun_minutes(reading, later)[minute] == (minute >= outlook(reading).left)
+
+  used_later(reading, later, 0, minute)
+}
+
+// For one who rests, a clock is empty from the time that's given for its reset, and no sooner.
+pub proof fn reset_is_exact(reading: Reading, later: [Status?], wait: Int) {
+  require rests_then_drives(later, wait, wait)
+  claim (outlook(reading).reset_after is none) == (reading.used == 0)
+  claim (readings(reading, later)[wait].used == 0) == (wait >= (outlook(reading).reset_after else 0))
+
+  used_later(reading, later, wait, wait)
 }
 
 // What's on a clock at each moment of resting and then driving.

@@ -1,6 +1,6 @@
 .overruns { display: grid; gap: 0.5rem; margin: 0; padding: 0; list-style: none; }
 
-li {
+.overruns li {
   display: grid;
   margin: 0;
   padding-left: 0.7rem;
@@ -10,8 +10,8 @@ li {
   break-inside: avoid;
 }
 
-li small { display: block; color: var(--muted-foreground); }
-li b { color: var(--over); }
+.overruns small { display: block; color: var(--muted-foreground); }
+.overruns b { color: var(--over); }
 
 /* It's drawn as a highway sign, with a white line just inside its edge. */
 .sign {
@@ -30,3 +30,5 @@ li b { color: var(--over); }
 .sign h3 { font-size: 0.78rem; letter-spacing: 0.09em; text-transform: uppercase; }
 .sign strong { font-size: 1.6rem; line-height: 1.2; }
 .sign p { font-size: 0.86rem; line-height: 1.35; }
+
+.time-left { padding: 0.7rem 1rem; font-size: 0.82rem; }

@@ -1,7 +1,7 @@
 // What the clocks make of the week: its overruns, and when driving may resume.
 import ../logbook
-import ../rules/clock_week { Overrun }
-import ../rules/resume { Resume, rest_needed }
+import ../rules/clock_week { ClockWeek, Overrun }
+import ../rules/resume { Resume, outlook, rest_needed }
 import ../rules/words { length_text }
 
 pub view OverrunList() {
@@ -67,4 +67,19 @@ fn explain(resume: Resume) -> Text {
   last = logbook.findings.clocks.max_by(week => rest_needed(week.closing))
     else panic("there are no clocks")
   "Unbroken rest until then resets the {last.clock.label.lower_ascii()} clock. You may then drive for up to {driving}."
+}
+
+pub view TimeLeft() {
+  <ul class="panel facts time-left" aria-label="Time left on the clocks">
+    for week in logbook.findings.clocks {
+      <li><b>"{week.clock.label}: "</b>{describe_outlook(week)}</li>
+    }
+  </ul>
+}
+
+fn describe_outlook(week: ClockWeek) -> Text {
+  ahead = outlook(week.closing)
+  left = "{length_text(ahead.left)} left"
+  wait = ahead.reset_after else return left
+  "{left}, resets {logbook.calendar.dated_moment(logbook.account.end() + wait)}"
 }

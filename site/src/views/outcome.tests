@@ -1,7 +1,7 @@
 import test_tabs { css, open_tab }
-import ../rules/helpers { account, at, mondays_log, period, toll_at }
+import ../rules/helpers { account, at, earlier_file, mondays_log, period, toll_at }
 import ../rules/week { week_minutes }
-import ./steps { add_period, open_with, settle_example }
+import ./steps { add_period, open_in_office, open_with, settle_example }
 
 with test_tabs
 
@@ -75,5 +75,27 @@ test "the overruns are provisional, and there's no time, until the week so far i
 test "a later toll leaves the time to resume only if it's within the leeway" {
   (minute, times) = each((4, 1), (5, 0))
   tab = open_with(mondays_log(receipts: [toll_at(at(0, 19, minute))]))
-  expect tab.count(css(".sign strong")) == times
+  expect tab.count(css(".sign strong")) == times and tab.count(css(".time-left")) == times
+}
+
+test "the Week tab lists each clock's time left and its reset, and the sheet doesn't" {
+  tab = open_with(mondays_log())
+  daily = "Daily driving: 0h left, resets Tue, Feb 23 at 05:00"
+  weekly = "Weekly work: 48h left, resets Wed, Feb 24 at 05:00"
+  expect tab.texts(css(".time-left li"))
+    == ["Break: 2h left, resets Mon, Feb 22 at 19:30", daily, weekly]
+  add_period(tab, "Rest", "Mon, Feb 22", "19", "23")
+  expect tab.texts(css(".time-left li")) == ["Break: 8h left", daily, weekly]
+  tab.click("Log")
+  expect tab.count(css(".time-left")) == 0
+}
+
+test "a week that an earlier release signed has that list too" {
+  tab = open_in_office(earlier_file)
+  tab.click("Week")
+  expect tab.texts(css(".time-left li")) == [
+    "Break: 3h left, resets Mon, Mar 1 at 00:30",
+    "Daily driving: 1m left, resets Mon, Mar 1 at 10:00",
+    "Weekly work: 49h 1m left, resets Tue, Mar 2 at 10:00",
+  ]
 }

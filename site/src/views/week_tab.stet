@@ -5,7 +5,7 @@ import ../rules/week { week_minutes }
 import ../rules/words { length_text }
 import ./form_parts { OpenButton }
 import ./grid { Legend, WeekGrid }
-import ./outcome { OverrunList, ResumeSign }
+import ./outcome { OverrunList, ResumeSign, TimeLeft }
 import ./problem_list { ProblemList }
 
 pub view WeekTab() {
@@ -29,7 +29,10 @@ pub view WeekTab() {
     <aside>
       <ProblemList/>
       <section class="panel"><h3>"Overruns"</h3><OverrunList/></section>
-      <ResumeSign/>
+      <div class="resume">
+        <ResumeSign/>
+        if logbook.findings.resume is not none { <TimeLeft/> }
+      </div>
     </aside>
   </div>
 }
