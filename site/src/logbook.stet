@@ -12,7 +12,7 @@ import ./rules/receipts { Receipt, Verdict }
 import ./rules/review { review }
 import ./rules/salvage { Damage, read_shelf, salvage }
 import ./rules/shelf { Change, Shelf }
-import ./rules/week { week_days, week_minutes }
+import ./rules/week { Span, week_days, week_minutes }
 import ./rules/words { Calendar }
 
 var first_visit = Shelf(example_log(), is_example: true)
@@ -36,6 +36,7 @@ pub live account = @log.account
 pub live calendar = Calendar { first_day: @account.first_day }
 // Where the week so far ends. An empty log has none, and nor has one that reaches the week's end.
 pub live end_so_far = if 0 < @account.end() < week_minutes { some(@account.end()) } else { none }
+pub live remaining = @end_so_far.map(end => Span { from: end, until: week_minutes })
 pub live findings = review(@account)
 pub live missed_clocks = neighbors.missed_clocks(@account, @all_logs)
 pub live damaged = @store.value.damaged

@@ -99,9 +99,10 @@ test "there's a problem to show just when the log can't be signed" (
   days: [(Status, Day)?; 2],
   stamps: [(Source, Day, Bool)?; 2],
   has_gap: Bool,
+  days_left: Day,
   leeway: Leeway,
 ) {
-  var entered = account([period(base, if has_gap { 1 } else { 0 }, week_minutes)])
+  var entered = account([period(base, if has_gap { 1 } else { 0 }, at(7 - days_left, 0))])
   entered.limits.leeway = leeway
   for (status, day) in days.filter_map(it => it) {
     entered.periods.push(period(status, at(day, 0), at(day + 1, 0)))
@@ -112,5 +113,6 @@ test "there's a problem to show just when the log can't be signed" (
     entered.receipts.push(Receipt { source, minute: at(day, 0), explanation })
   }
 
-  expect find_problems(entered).is_empty() == entered.is_ready()
+  expect find_problems(entered).is_empty() == entered.is_settled()
+  expect entered.is_ready() == (entered.is_settled() and not timeline(entered.periods).has(none))
 }

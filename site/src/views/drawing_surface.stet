@@ -85,6 +85,10 @@ fn open_form_at(minute: Int, lane: Status) {
     return editing.open(:period(period))
   }
 
+  if logbook.remaining is some(span) and span.has(minute) {
+    return editing.open(:correction(Period { status: lane, span }))
+  }
+
   for problem in logbook.findings.problems {
     if problem is :gap(span) and span.has(minute) {
       editing.open(:correction(Period { status: lane, span }))

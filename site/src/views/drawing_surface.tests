@@ -1,5 +1,6 @@
 import test_tabs { BrowserTab, css, open_blank_tab, open_tab }
-import ./steps { totals }
+import ../rules/helpers { mondays_log }
+import ./steps { open_with, totals }
 
 with test_tabs
 
@@ -68,6 +69,15 @@ test "a click in a gap offers to fill it with that lane's status" {
   tab.pointer_up()
   tab.click("Save")
   expect totals(tab, 1)[2] == "2h 5m"
+}
+
+test "so does a click in the time after the week so far" {
+  tab = open_with(mondays_log())
+  point(tab, 3, 12.0, rest_lane)
+  tab.pointer_down()
+  tab.pointer_up()
+  tab.click("Save")
+  expect totals(tab, 0) == ["12h", "12h", "0h"] and totals(tab, 6)[0] == "24h"
 }
 
 test "a bar is drawn at its times, in its status's lane" {

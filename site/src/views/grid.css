@@ -51,6 +51,9 @@
   border-block: 1px solid var(--pen);
 }
 
+/* The time after the week so far is no problem, so it's only dimmed. */
+.remaining { background: color-mix(in srgb, var(--muted-foreground) 8%, transparent); }
+
 .clash { background: var(--hatch-clash); }
 .overrun { background: color-mix(in srgb, var(--over) 30%, transparent); }
 .band.overrun { top: -4px; bottom: -4px; border-block: 4px solid var(--over); }

@@ -59,9 +59,10 @@ view Bands(day: Int) {
     match problem {
       :gap(span) => <Stretch span={span} day={day} class="band gap"/>
       :clash(span, _) => <Stretch span={span} day={day} class="band clash"/>
-      :contradiction(_, _) => {}
+      :contradiction(_, _) | :late_receipt(_) => {}
     }
   }
+  if logbook.remaining is some(span) { <Stretch span={span} day={day} class="band remaining"/> }
   for i, overrun in logbook.findings.overruns key i {
     <Stretch span={overrun.span} day={day} class="band overrun"/>
   }

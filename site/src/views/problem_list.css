@@ -28,5 +28,7 @@ h4 { font-size: 0.92rem; }
 .answers button { gap: 0.3rem; padding-inline: 0.45rem; }
 .answers button:not(.ghost, :hover) { background: var(--card); box-shadow: 0 0 0 1px var(--border); }
 
+.remaining-time { gap: 0.3rem; }
+
 .settled { display: flex; gap: 0.5rem; color: var(--success); font-size: 0.9rem; }
 .settled :global(svg) { flex: none; font-size: 1.2rem; }

@@ -11,13 +11,14 @@ import ../rules/words { length_text }
 
 pub view ProblemList() {
   live problems = logbook.findings.problems
+  live so_far = if logbook.end_so_far is none { "" } else { " so far" }
 
   <section class="panel" tabindex="-1" aria-label="To settle">
     <h3>"To settle before signing"</h3>
     if @problems.is_empty() {
       <p class="settled">
         <Icon name={icons.circle_check}/>
-        "Nothing. Every minute has one status, and every receipt agrees or is explained."
+        "Nothing. Every minute{@so_far} has one status, and every receipt agrees or is explained."
       </p>
       <button class="primary" on.click={navigation.go_to(:log)}>
         if logbook.log.is_signed() { "See the signed log" } else { "Read it through and sign" }
@@ -28,7 +29,14 @@ pub view ProblemList() {
           match problem {
             :gap(span) => <Gap span={span}/>
             :clash(span, statuses) => <Clash span={span} statuses={statuses}/>
-            :contradiction(receipt, logged) => <Contradiction receipt={receipt} logged={logged}/>
+            :contradiction(receipt, logged) => <UnsettledReceipt
+              receipt={receipt}
+              finding="the log has {logged.label.lower_ascii()}"
+            />
+            :late_receipt(receipt) => <UnsettledReceipt
+              receipt={receipt}
+              finding="the log stops before that"
+            />
           }
         }
       </ol>
@@ -36,29 +44,45 @@ pub view ProblemList() {
   </section>
 }
 
+// The time after the week so far can be filled as a gap can, but nothing waits for it.
+pub view RemainingTime(span: Span) {
+  <section class="panel remaining-time" tabindex="-1" aria-label="Still to enter">
+    <h3>"Still to enter"</h3>
+    <h4>{logbook.calendar.span(span)}</h4>
+    <p class="hint">
+      "Fill in the other {length_text(span.length())} to finish the week. You can sign so far without it."
+    </p>
+    <GapAnswers span={span}/>
+  </section>
+}
+
 view Gap(span: Span) {
+  <li class="gap">
+    <h4>{logbook.calendar.span(span)}</h4>
+    <p>"{length_text(span.length())} unaccounted for. What were you doing?"</p>
+    <Evidence span={span}/>
+    <GapAnswers span={span}/>
+  </li>
+}
+
+view GapAnswers(span: Span) {
   fn fill(status: Status) {
     filling = Period { status, span }
     logbook.change(account => account.periods = overwrite(account.periods, filling))
   }
 
-  <li class="gap">
-    <h4>{logbook.calendar.span(span)}</h4>
-    <p>"{length_text(span.length())} unaccounted for. What were you doing?"</p>
-    <Evidence span={span}/>
-    <div class="answers">
-      for status in Status.all {
-        <Answer status={status} span={span} on.choose={fill(status)}/>
-      }
-      <button
-        class="small ghost"
-        aria-label="Fill part of {logbook.calendar.span(span)}"
-        on.click={editing.open(:correction(Period { status: :rest, span }))}
-      >
-        "Part…"
-      </button>
-    </div>
-  </li>
+  <div class="answers">
+    for status in Status.all {
+      <Answer status={status} span={span} on.choose={fill(status)}/>
+    }
+    <button
+      class="small ghost"
+      aria-label="Fill part of {logbook.calendar.span(span)}"
+      on.click={editing.open(:correction(Period { status: :rest, span }))}
+    >
+      "Part…"
+    </button>
+  </div>
 }
 
 view Clash(span: Span, statuses: [Status]) {
@@ -105,13 +129,13 @@ view Evidence(span: Span) {
   }
 }
 
-view Contradiction(receipt: Receipt, logged: Status) {
+view UnsettledReceipt(receipt: Receipt, finding: Str) {
   live stamp = logbook.calendar.moment(receipt.minute)
   live shown = receipt.source.shows.label.lower_ascii()
 
   <li class="clash">
     <h4>{@stamp}</h4>
-    <p>"{receipt.name()} shows {@shown}, but the log has {logged.label.lower_ascii()}."</p>
+    <p>"{receipt.name()} shows {@shown}, but {finding}."</p>
     <div class="answers">
       <button
         class="small"

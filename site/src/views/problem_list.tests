@@ -1,5 +1,5 @@
 import test_tabs { css, open_tab }
-import ../rules/helpers { account, at, period }
+import ../rules/helpers { account, at, mondays_log, period, toll_at }
 import ../rules/receipts { Receipt }
 import ./steps { open_with, settle_example, totals }
 
@@ -50,7 +50,15 @@ test "explaining a receipt settles it, and leaves the week as it was" {
 test "a double click answers one gap, and not the next as well" {
   tab = open_with(account([period(:driving, at(0, 6), at(0, 8))]))
   tab.double_click("Rest, Mon 00:00 – 06:00")
-  expect tab.texts(css(".problems h4")) == ["Mon 08:00 – Sun 24:00"]
+  expect tab.texts(css("aside h4")) == ["Mon 08:00 – Sun 24:00"]
+}
+
+test "nor does it answer a gap that moves up the list" {
+  tab = open_with(account([
+    period(:driving, at(0, 6), at(0, 8)), period(:rest, at(0, 9), at(7, 0)),
+  ]))
+  tab.double_click("Rest, Mon 00:00 – 06:00")
+  expect tab.texts(css(".problems h4")) == ["Mon 08:00 – 09:00"]
 }
 
 test "every problem is listed and counted, however many there are and however brief" {
@@ -75,4 +83,33 @@ test "a clash of all three statuses offers each, and is settled by one answer" {
   expect tab.texts(css(".problems .answers button")) == ["Rest", "Driving", "Other work"]
   tab.click("Driving, Mon 01:00 – 02:00")
   expect tab.count(css(".problems li")) == 0 and totals(tab, 0) == ["23h", "1h", "0h"]
+}
+
+test "the remaining time is offered to fill, and isn't among the things to settle" {
+  tab = open_with(mondays_log())
+  expect tab.count(css(".problems li, .band.gap")) == 0 and tab.count(css(".settled")) == 1
+  tab.click("Fill part of Mon 19:00 – Sun 24:00")
+  tab.type("End day", "Mon, Feb 22")
+  tab.click("Save")
+  expect tab.texts(css(".remaining-time h4")) == ["Tue 00:00 – Sun 24:00"]
+  tab.click("Rest, Tue 00:00 – Sun 24:00")
+  expect tab.count(css(".remaining-time")) == 0 and tab.is_visible("168h of 168h accounted for")
+}
+
+test "a toll after the week so far is listed, until it's explained or the log reaches it" {
+  tab = open_with(mondays_log(receipts: [toll_at(at(0, 19, 5))]))
+  expect tab.texts(css(".problems p"))
+    == ["A toll receipt shows driving, but the log stops before that."]
+  is_explained = each(true, false)
+  if is_explained {
+    tab.click("Explain the receipt at Mon 19:05")
+    tab.type("Why the receipt is wrong", "The booth's clock was fast.")
+  } else {
+    tab.click("Correct the log at Mon 19:05")
+  }
+
+  tab.click("Save")
+  expect tab.count(css(".problems li")) == 0
+  expect tab.texts(css(".sign strong"))
+    == [if is_explained { "Tue, Feb 23 at 05:00" } else { "Tue, Feb 23 at 05:06" }]
 }

@@ -41,6 +41,9 @@ pub view ReceiptForm(edited: Receipt? = none) {
 
 view ReceiptFields(edit draft: ReceiptDraft, was_explained: Bool) {
   live verdict = @draft.receipt().map(receipt => logbook.verdict_on(receipt))
+  live is_late = @verdict == :unchecked
+    and @draft.receipt() is some(receipt)
+    and logbook.remaining?.has(receipt.minute) == true
 
   <div class="segmented choices" role="group" aria-label="Receipt from">
     for source in Source.all {
@@ -59,7 +62,10 @@ view ReceiptFields(edit draft: ReceiptDraft, was_explained: Bool) {
   </div>
   <p class="hint" role="status">{describe(@draft.source, @verdict)}</p>
   <label>"Place" <input value={edit @draft.place} maxlength="120"/></label>
-  if @verdict is some(:contradicts(_)) or was_explained or not @draft.explanation.is_empty() {
+  if @verdict is some(:contradicts(_))
+      or @is_late
+      or was_explained
+      or not @draft.explanation.is_empty() {
     <label>
       "Why the receipt is wrong"
       <textarea value={edit @draft.explanation} maxlength="500"></textarea>

@@ -6,7 +6,7 @@ import ../rules/words { length_text }
 import ./form_parts { OpenButton }
 import ./grid { Legend, WeekGrid }
 import ./outcome { OverrunList, ResumeSign, TimeLeft }
-import ./problem_list { ProblemList }
+import ./problem_list { ProblemList, RemainingTime }
 
 pub view WeekTab() {
   <div class="with-sidebar">
@@ -33,6 +33,7 @@ pub view WeekTab() {
         <ResumeSign/>
         if logbook.findings.resume is not none { <TimeLeft/> }
       </div>
+      if logbook.remaining is some(span) { <RemainingTime span={span}/> }
     </aside>
   </div>
 }
