@@ -2,7 +2,7 @@
 // by calling the functions here.
 import locale
 import storage
-import time { Date }
+import time { Date, TimeOfDay }
 import extra/undo
 import widgets/toasts
 import ./rules/duty_log { Account, DutyLog, FirstDay }
@@ -83,8 +83,15 @@ fn revise(revised: Account) -> Bool {
 
 pub fn sign(name: Str) {
   now = Clock.now()
-  today = locale.local_date(now) else panic("the device knows its own zone")
-  if save(:sign(@account, name, now, today)) { @history.clear() }
+  (today, time_of_day) = on_device(now)
+  if save(:sign(@account, name, now, today, time_of_day)) { @history.clear() }
+}
+
+// The date and time that the device shows at a moment.
+pub fn on_device(moment: Moment) -> (Date, TimeOfDay) {
+  shown = moment + (locale.utc_offset(moment) else panic("the device knows its own zone"))
+  day = time.date(shown)
+  (day, TimeOfDay.from_ms_since_midnight((shown - day.start_of_day()).ms()))
 }
 
 pub fn reopen(id: Int) { save(:reopen(id)) }

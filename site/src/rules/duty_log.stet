@@ -1,10 +1,10 @@
-// A driver's account of one week, and the signature that finishes it.
+// A driver's account of one week, and its signatures.
 import json { Json }
-import time { Date }
+import time { Date, TimeOfDay }
 import ./firm { Carried, Limits, usual_limits }
 import ./periods { Period, latest_end, says_only, timeline }
 import ./receipts { Leeway, Receipt, is_borne_out }
-import ./week { Status, week_days, week_minutes }
+import ./week { Status, day_minutes, week_days, week_minutes }
 
 pub type FirstDay = Date where 2000 <= it.year <= 2999, "must be in this millennium"
 
@@ -71,86 +71,192 @@ pub fn Account.is_over(self, today: Date) -> Bool {
   today.day_number() - @first_day.day_number() >= week_days
 }
 
+// Whether the account runs past this date and time.
+pub fn Account.is_ahead(self, today: Date, time_of_day: TimeOfDay) -> Bool {
+  days = today.day_number() - @first_day.day_number()
+  days * day_minutes + time_of_day.hour * 60 + time_of_day.minute < @end()
+}
+
+// The account without the periods that start at `end` or later, or the receipts from then on.
+fn Account.before(self, end: Int) -> Account {
+  Account {
+    ..copy self,
+    periods: @periods.filter(period => period.span.from < end),
+    receipts: @receipts.filter(receipt => receipt.minute < end),
+  }
+}
+
 // The sheet's warnings are kept with the signature, so that they last just as long as it does.
 pub data Signature {
   name: Text,
   signed_at: Moment,
   // What the week before ended with, if that isn't what was carried in.
   missed_clocks: Carried? = none,
-  // Whether the week wasn't over yet, by the signer's own date.
+  // Whether the time that's signed for wasn't over yet, by the signer's own clock.
   is_early: Bool = false,
 }
 
 pub Signature is Json { omits_defaults = true }
 
-// Other files can't write these fields, and saved text that breaks the claim isn't loaded.
+// A signature on the week so far, which then ended at `until` and had these remarks.
+pub data SignedPart is Json { signature: Signature, until: Int, remarks: Text }
+  where 0 < until < week_minutes
+
+// Whether the account has a settled part for this signature, which needs no later entry.
+fn SignedPart.fits(self, account: Account) -> Bool {
+  signed = account.before(@until)
+  signed.end() >= @until and signed.is_settled() and account.remarks.starts_with(@remarks)
+}
+
+// Whether a change leaves alone all that this signature locks.
+spec fn respects(part: SignedPart, before: Account, after: Account) -> Bool {
+  after.first_day == before.first_day
+    and after.details == before.details
+    and after.limits == before.limits
+    and after.carried == before.carried
+    and after.remarks.starts_with(part.remarks)
+    and after.periods.filter(period => period.span.from < part.until)
+      == before.periods.filter(period => period.span.from < part.until)
+    and after.receipts.filter(receipt => receipt.minute < part.until)
+      == before.receipts.filter(receipt => receipt.minute < part.until)
+}
+
+// Other files can't write these fields, and saved text that breaks the claims isn't loaded.
 pub type DutyLog {
   pub readonly account: Account,
+  // The signatures on the week so far, oldest first.
+  pub readonly parts: List<SignedPart> = [],
+  // The signature that finishes the week.
   pub readonly signature: Signature? = none,
   pub readonly times_reopened: u32 = 0,
 }
   claim @signature is none or @account.is_ready()
+  claim if @parts.last() is some(part) { part.fits(@account) }
+  claim every i in 1..@parts.size { @parts[i - 1].until < @parts[i].until }
   claim every method { is_above_board(old self, self) }
 
 // What was signed stays as it is, unless the log says that it was reopened once more. The count
 // changes in no other way, and stops at the most that it can hold.
 pub spec fn is_above_board(before: DutyLog, after: DutyLog) -> Bool {
-  if before.signature is none { return after.times_reopened == before.times_reopened }
-  identical(after, before)
-    or (after.signature is none
+  keeps_what_was_signed(before, after)
+    or (before.has_signature()
+      and not after.has_signature()
       and after.times_reopened == min(before.times_reopened + 1, u32.max_value()))
+}
+
+pub spec fn keeps_what_was_signed(before: DutyLog, after: DutyLog) -> Bool {
+  if before.signature is not none { return identical(after, before) }
+  after.times_reopened == before.times_reopened
+    and after.parts.starts_with(before.parts)
+    and after.signed_until() >= before.signed_until()
+    and if before.parts.last() is some(part) { respects(part, before.account, after.account) }
 }
 
 pub DutyLog is Json
 
 pub fn DutyLog.new(take account: Account) -> DutyLog {
   claim identical(result.account, old account)
-  claim result.signature is none and result.times_reopened == 0
+  claim result.signature is none and result.parts.is_empty() and result.times_reopened == 0
 
   DutyLog { account }
 }
 
+// Whether the whole week is signed.
 pub fn DutyLog.is_signed(self) -> Bool { @signature is not none }
 
-// Returns false, and changes nothing, if the log is signed.
+pub fn DutyLog.has_signature(self) -> Bool {
+  claim result == (@signature is not none or not @parts.is_empty())
+
+  @signed_until() > 0
+}
+
+pub fn DutyLog.latest_signature(self) -> Signature? {
+  if @is_signed() { @signature } else { @parts.last()?.signature }
+}
+
+// The minutes before this one are signed for.
+pub fn DutyLog.signed_until(self) -> Int {
+  if @is_signed() { week_minutes } else { @parts.last()?.until else 0 }
+}
+
+// Whether the signatures let this account take the place of the log's own.
+pub fn DutyLog.allows(self, revised: Account) -> Bool {
+  claim result
+    == (@signature is none and if @parts.last() is some(part) { respects(part, @account, revised) })
+
+  if @is_signed() { return false }
+  part = @parts.last() else return true
+  revised.remarks.starts_with(part.remarks)
+    and revised.before(part.until)
+      == Account { ..@account.before(part.until), remarks: revised.remarks }
+}
+
+// Returns false, and changes nothing, if any of what would change is signed.
 pub fn DutyLog.revise(edit self, take account: Account) -> Bool {
-  claim result == (old @signature is none)
+  claim result == (old self).allows(old account)
   claim identical(
     self,
     if result { DutyLog { ..old self, account: old account } } else { old self },
   )
 
-  if @is_signed() { return false }
+  if not @allows(account) { return false }
   @account = account
   true
 }
 
-// Returns false, and changes nothing, if the log isn't ready or is already signed.
-pub fn DutyLog.sign(edit self, signature: Signature) -> Bool {
+// Whether the log is settled, and reaches further than its signatures do.
+pub fn DutyLog.can_sign(self) -> Bool {
   claim result
-    == (old @signature is none
-      and is_whole(@account.periods, @account.receipts, @account.limits.leeway))
-  claim identical(self, if result { DutyLog { ..old self, signature } } else { old self })
+    == (@signature is none
+      and is_whole_so_far(@account.periods, @account.receipts, @account.limits.leeway)
+      and if @parts.last() is some(part) { latest_end(@account.periods) > part.until })
+  claim if @signature is none and @account.is_ready() { result }
 
-  if @is_signed() or not @account.is_ready() { return false }
-  @signature = signature
+  @account.end() > @signed_until() and @account.is_settled()
+}
+
+// Signs as far as the log reaches. Returns false, and changes nothing, if it can't be signed.
+pub fn DutyLog.sign(edit self, signature: Signature) -> Bool {
+  claim result == (old self).can_sign()
+  claim identical(@account, old @account) and @times_reopened == old @times_reopened
+  claim if not result {
+    identical(self, old self)
+  } else if @account.is_ready() {
+    identical(self, DutyLog { ..old self, signature })
+  } else {
+    @signature is none
+      and @parts
+        == old @parts + [SignedPart { signature, until: @account.end(), remarks: @account.remarks }]
+  }
+
+  claim if result { @signed_until() == @account.end() }
+
+  if not @can_sign() { return false }
+  until = @account.end()
+  if until == week_minutes {
+    @signature = signature
+  } else {
+    @parts.push(SignedPart { signature, until, remarks: @account.remarks })
+  }
+
   true
 }
 
-// Withdraws the signature, so that the log can be corrected. The log shows that this was done.
+// Withdraws every signature, so that the log can be corrected. The log shows that this was done.
 pub fn DutyLog.reopen(edit self) {
-  claim @signature is none and identical(@account, old @account)
+  claim not @has_signature() and identical(@account, old @account)
   claim @times_reopened
-    == min(old @times_reopened + if old @signature is none { 0 } else { 1 }, u32.max_value())
+    == min(old @times_reopened + if (old self).has_signature() { 1 } else { 0 }, u32.max_value())
 
-  if not @is_signed() { return }
+  if not @has_signature() { return }
+  @parts.clear()
   @signature = none
   @times_reopened = @times_reopened.checked_add(1) else @times_reopened
 }
 
-// A signed log has no minute that's unaccounted for, and none that's accounted for in two ways.
+// No minute that's signed for is unaccounted for, or accounted for in two ways.
 pub proof fn signed_minutes_have_one_status(log: DutyLog, minute: Int) {
-  require log.signature is not none and 0 <= minute < week_minutes
+  require 0 <= minute < log.signed_until()
 
   spec periods = log.account.periods
   claim any period in periods { period.span.has(minute) }
@@ -165,4 +271,5 @@ pub proof fn signed_minutes_have_one_status(log: DutyLog, minute: Int) {
 pub proof fn overruns_never_block_signing(account: Account, limits: Limits, carried: Carried) {
   require limits.leeway == account.limits.leeway
   claim Account { ..account, limits, carried }.is_ready() == account.is_ready()
+  claim Account { ..account, limits, carried }.is_settled() == account.is_settled()
 }

@@ -36,8 +36,10 @@ pub fn restful_week(first_day: Str) -> Account {
   Account { first_day: day, periods: [period(:rest, 0, week_minutes)] }
 }
 
-pub fn signed_week(first_day: Str) -> DutyLog {
-  var log = DutyLog(restful_week(first_day))
+pub fn signed_week(first_day: Str) -> DutyLog { signed_log(restful_week(first_day)) }
+
+pub fn signed_log(take entered: Account) -> DutyLog {
+  var log = DutyLog(entered)
   expect log.sign(Signature { name: "Ana Reyes", signed_at: Clock.now() })
   log
 }

@@ -1,9 +1,10 @@
 // All the logs that this browser keeps, and which of them is open.
 import json { Json }
-import time { Date }
-import ./duty_log { Account, DutyLog, Signature, is_above_board }
+import time { Date, TimeOfDay }
+import ./duty_log { Account, DutyLog, Signature, is_above_board, keeps_what_was_signed }
 import ./neighbors { missed_clocks }
 import ./salvage { Damage, Salvage, joined }
+import ./week { week_minutes }
 
 pub data Filed is Json { key id: Int, log: DutyLog, is_example: Bool = false }
 
@@ -23,7 +24,7 @@ pub type Shelf {
 
 pub Shelf is Json
 
-// No log is lost, only the open one changes, and a signed one changes only by a counted reopening.
+// No log is lost, only the open one changes, and what's signed changes only by a counted reopening.
 spec fn keeps_every_log(before: Shelf, after: Shelf) -> Bool {
   (every filed in before.others { after.open == filed or after.others.has(filed) })
     and (after.others.has(before.open)
@@ -54,12 +55,14 @@ pub fn Shelf.has_sound_ids(self) -> Bool {
   Set.of(ids).size == ids.size and ids.all(id => id <= @last_id)
 }
 
-// Replaces the open log's account, provided that it's unsigned and still as the driver saw it.
-// Another tab may have changed it, or opened a different one.
+// Replaces the open log's account, provided that its signatures allow that and it's still as the
+// driver saw it. Another tab may have changed it, or opened a different one.
 pub fn Shelf.revise(edit self, seen: Filed, revised: Account) -> Bool {
-  claim result == (old @open == seen and seen.log.signature is none)
+  claim result == (old @open == seen and seen.log.allows(revised))
   claim if result {
-    @open.log.account == revised and @open.log.signature is none
+    @open.log.account == revised
+      and @open.log.signature is none
+      and @open.log.parts == seen.log.parts
   } else {
     identical(self, old self)
   }
@@ -69,16 +72,30 @@ pub fn Shelf.revise(edit self, seen: Filed, revised: Account) -> Bool {
 
 // Signs the open log, provided that it's still the account that the driver read. Its warnings
 // are worked out here, since another tab may have changed the week before.
-pub fn Shelf.sign(edit self, seen: Account, name: Str, signed_at: Moment, today: Date) -> Bool {
-  claim result
-    == (old @open.log.account == seen and old @open.log.signature is none and seen.is_ready())
+pub fn Shelf.sign(
+  edit self,
+  seen: Account,
+  name: Str,
+  signed_at: Moment,
+  today: Date,
+  time_of_day: TimeOfDay,
+) -> Bool {
+  claim result == (old @open.log.account == seen and (old @open.log).can_sign())
   claim if result {
     @open.log.account == seen
-      and @open.log.signature is some(signed)
+      and @open.log.signed_until() == seen.end()
+      and @open.log.latest_signature() is some(signed)
       and signed.name == name
       and signed.signed_at == signed_at
       and signed.missed_clocks == missed_clocks(seen, old @all())
-      and signed.is_early == (today.day_number() <= seen.first_day.day_number() + 6)
+      and signed.is_early
+        == if seen.is_ready() {
+          today.day_number() <= seen.first_day.day_number() + 6
+        } else {
+          (today.day_number() - seen.first_day.day_number()) * 86_400_000
+              + time_of_day.ms_since_midnight()
+            < seen.end() * 60_000
+        }
   } else {
     identical(self, old self)
   }
@@ -87,7 +104,11 @@ pub fn Shelf.sign(edit self, seen: Account, name: Str, signed_at: Moment, today:
     name,
     signed_at,
     missed_clocks: missed_clocks(seen, @all()),
-    is_early: not seen.is_over(today),
+    is_early: if seen.end() == week_minutes {
+      not seen.is_over(today)
+    } else {
+      seen.is_ahead(today, time_of_day)
+    },
   }
 
   @open.log.account == seen and @open.log.sign(signature)
@@ -95,7 +116,7 @@ pub fn Shelf.sign(edit self, seen: Account, name: Str, signed_at: Moment, today:
 
 // Reopens the open log, if it has this id.
 pub fn Shelf.reopen(edit self, id: Int) {
-  claim if old @open.id == id { @open.log.signature is none } else { identical(self, old self) }
+  claim if old @open.id == id { not @open.log.has_signature() } else { identical(self, old self) }
   claim @open.log.account == old @open.log.account
 
   if @open.id == id { @open.log.reopen() }
@@ -161,7 +182,7 @@ pub fn Shelf.discard(edit self, seen: [Damage]) {
 // All that the page can do to the saved shelf. It's data, since a closure could do anything.
 pub type Change =
   | revise(seen: Filed, revised: Account)
-  | sign(seen: Account, name: Text, signed_at: Moment, today: Date)
+  | sign(seen: Account, name: Text, signed_at: Moment, today: Date, time_of_day: TimeOfDay)
   | reopen(id: Int)
   | add(DutyLog)
   | switch_to(id: Int)
@@ -176,10 +197,11 @@ pub fn Shelf.apply(edit self, change: Change) -> Bool {
     @damaged.has(damage) or (change is :discard(seen) and seen.has(damage))
   }
 
-  // The open log goes only if it was to be deleted, and if it's signed, only reopening changes it.
+  // The open log goes only if it was to be deleted, and only reopening changes what's signed in it.
   claim holds(self, old @open) or match change {
-    :revise(_, _) | :sign(_, _, _, _) =>
-      @open.id == old @open.id and old @open.log.signature is none
+    :revise(_, _) | :sign(_, _, _, _, _) => @open.id == old @open.id
+      and old @open.log.signature is none
+      and keeps_what_was_signed(old @open.log, @open.log)
     :reopen(id) => @open.id == id and @open.log.account == old @open.log.account
     :delete(id, _) => old @open.id == id
     :add(_) | :switch_to(_) | :recover(_) | :discard(_) => false
@@ -192,15 +214,15 @@ pub fn Shelf.apply(edit self, change: Change) -> Bool {
 
   // Nothing is refused here that the method itself would take.
   claim result == match change {
-    :revise(seen, _) => old @open == seen and seen.log.signature is none
-    :sign(seen, _, _, _) =>
-      old @open.log.account == seen and old @open.log.signature is none and seen.is_ready()
+    :revise(seen, revised) => old @open == seen and seen.log.allows(revised)
+    :sign(seen, _, _, _, _) => old @open.log.account == seen and (old @open.log).can_sign()
     else => true
   }
 
   match change {
     :revise(seen, revised) => return @revise(seen, revised)
-    :sign(seen, name, signed_at, today) => return @sign(seen, name, signed_at, today)
+    :sign(seen, name, signed_at, today, time_of_day) =>
+      return @sign(seen, name, signed_at, today, time_of_day)
     :reopen(id) => @reopen(id)
     :add(log) => @add(log)
     :switch_to(id) => @switch_to(id)
