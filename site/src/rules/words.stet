@@ -125,3 +125,9 @@ pub fn Calendar.span(self, span: Span) -> Text {
   is_one_day = end.day == start_at(span.from).day
   "{@moment(span.from)} – {if is_one_day { time_text(end.time) } else { @ending(span.until) }}"
 }
+
+// What a signature declares of the whole week, or else of the week as far as `end`.
+pub fn Calendar.declaration(self, end: Int?) -> Text {
+  reach = end.map(minute => " through {@ending(minute)}") else ""
+  "true and complete{reach}, as far as I know."
+}

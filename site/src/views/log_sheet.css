@@ -27,6 +27,7 @@ section { display: grid; gap: 0.5rem; align-content: start; }
 }
 
 .stamp.signed { color: var(--success); }
+.stamp.in-part { font-size: 0.9rem; letter-spacing: 0.06em; rotate: -2deg; }
 
 dl { display: flex; flex-wrap: wrap; gap: 0.5rem 2rem; margin: 0; }
 dl > div { display: block; }
@@ -45,6 +46,9 @@ dd { margin: 0; }
 .disagrees { color: var(--clash); }
 
 footer { display: grid; gap: 0.2rem; padding-top: 0.8rem; border-top: 3px double var(--foreground); break-inside: avoid; }
+
+.signatures { display: grid; grid-template-columns: repeat(auto-fit, minmax(min(22rem, 100%), 1fr)); gap: 0.4rem 2rem; }
+.signatures > div { display: grid; gap: 0.2rem; align-content: start; break-inside: avoid; }
 
 .signature {
   width: min(24rem, 100%);

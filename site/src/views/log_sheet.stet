@@ -2,7 +2,8 @@
 import locale
 import ../logbook
 import ../rules/clocks { DutyClock }
-import ../rules/week { Status }
+import ../rules/duty_log { Signature }
+import ../rules/week { Status, week_minutes }
 import ../rules/words { length_text }
 import ./grid { Legend, WeekGrid }
 import ./limit_forms { SettingsList }
@@ -25,7 +26,7 @@ pub view LogSheet() {
       <section><h4>"Receipts"</h4><ReceiptList/></section>
       <section><h4>"The firm's clocks"</h4><SettingsList/></section>
     </div>
-    <SignatureLine/>
+    <Signatures/>
   </article>
 }
 
@@ -37,8 +38,8 @@ view Letterhead() {
       <h3>"Driver's Replacement Duty Log"</h3>
       <p>"{logbook.calendar.week()}, in the home terminal's time as the week began"</p>
     </hgroup>
-    <span class="stamp" class.signed={logbook.log.is_signed()}>
-      if logbook.log.is_signed() { "Signed" } else { "Draft" }
+    <span class="stamp" class.signed={logbook.log.has_signature()} class.in-part={logbook.signed_part is not none}>
+      if logbook.signed_part is some(part) { "Signed through {logbook.calendar.ending(part.until)}" } else if logbook.log.is_signed() { "Signed" } else { "Draft" }
     </span>
   </header>
   <dl class="details">
@@ -59,7 +60,7 @@ view Detail(name: Str, text: Str) {
 }
 
 view ClocksWarning() {
-  live missed = match logbook.log.signature {
+  live missed = match logbook.log.latest_signature() {
     some(signature) => signature.missed_clocks
     none => logbook.missed_clocks
   }
@@ -116,21 +117,37 @@ view ReceiptList() {
   </ol>
 }
 
-view SignatureLine() {
+view Signatures() {
+  live declaration = logbook.calendar.declaration(logbook.signed_part?.until)
+
   <footer>
-    <p>"I rebuilt this log from memory and receipts. It is true and complete, as far as I know."</p>
-    if logbook.log.signature is some(signature) {
-      <p class="signature">{signature.name}</p>
-      <p class="hint">"Signed {locale.date_time(signature.signed_at, time_style: :long)}"</p>
-      if signature.is_early { <p class="caution">"Signed before the week was over."</p> }
-    } else {
-      <p class="signature"></p>
-      <p class="hint">"Not signed"</p>
-    }
+    <p>"I rebuilt this log from memory and receipts. It is {@declaration}"</p>
+    <div class="signatures">
+      for part in logbook.log.parts key part.until {
+        <SignatureLine signature={part.signature} until={part.until} warning="Signed ahead of time."/>
+      }
+      if logbook.log.signature is some(signature) {
+        <SignatureLine signature={signature} until={week_minutes} warning="Signed before the week was over."/>
+      }
+      if not logbook.log.has_signature() {
+        <div><p class="signature"></p><p class="hint">"Not signed"</p></div>
+      }
+    </div>
     if logbook.log.times_reopened > 0 {
       <p class="hint">
         "Reopened {Int(logbook.log.times_reopened).with_noun("time", "times")} after signing"
       </p>
     }
   </footer>
+}
+
+view SignatureLine(signature: Signature, until: Int, warning: Str) {
+  // A lone signature on the whole week needn't say how far it reaches.
+  live reach = if logbook.log.parts.is_empty() { "" } else { ", through {logbook.calendar.ending(until)}" }
+
+  <div>
+    <p class="signature">{signature.name}</p>
+    <p class="hint">"Signed {locale.date_time(signature.signed_at, time_style: :long)}{@reach}"</p>
+    if signature.is_early { <p class="caution">{warning}</p> }
+  </div>
 }

@@ -1,5 +1,6 @@
 import test_tabs { css, open_tab }
-import ../rules/helpers { account, at, earlier_file, mondays_log, period, toll_at }
+import ../rules/duty_log { Account }
+import ../rules/helpers { account, at, earlier_file, mondays_log, period, restful_week, toll_at }
 import ../rules/week { week_minutes }
 import ./steps { add_period, open_in_office, open_with, settle_example }
 
@@ -61,6 +62,13 @@ test "with time left in midweek, driving may resume where the log ends" {
   expect tab.texts(css(".sign strong")) == ["Tue, Feb 23 at 00:00"]
   expect tab.texts(css(".sign p"))
     == ["That's as soon as the latest period ends, for up to 4h.", "Counted from Mon 24:00."]
+}
+
+test "on this very morning, four hours in, there are four more" {
+  morning = account([period(:rest, 0, at(0, 5)), period(:driving, at(0, 5), at(0, 9))])
+  tab = open_with(Account { ..restful_week("2027-03-01"), periods: morning.periods })
+  expect tab.texts(css(".sign strong")) == ["Mon, Mar 1 at 09:00"]
+  expect tab.has_text(css(".sign"), "for up to 4h.")
 }
 
 test "the overruns are provisional, and there's no time, until the week so far is settled" {

@@ -6,8 +6,8 @@ import ../rules/duty_log { Account, Details, DutyLog }
 import ../rules/helpers { at, period, restful_week }
 import ../rules/shelf { Filed, Shelf }
 import ./steps {
-  add_period, delete_week, open_in_office, open_saved, open_with, reopen, sign, start_week,
-  switch_to,
+  add_period, delete_week, open_in_office, open_saved, open_with, reopen, sign, sign_through,
+  start_week, switch_to,
 }
 
 with test_tabs
@@ -22,7 +22,7 @@ fn clock_warnings(tab: BrowserTab) -> List<Text> {
 }
 
 // Ann drives from 17:00 on Sunday until 07:00 on Monday, and the second week is open.
-fn anns_two_weeks() -> BrowserTab {
+fn anns_monday() -> BrowserTab {
   tab = open_with(Account {
     first_day: Date { year: 2027, month: 2, day: 8 },
     details: Details { driver: "Ann" },
@@ -31,6 +31,11 @@ fn anns_two_weeks() -> BrowserTab {
 
   start_week(tab, "2027-02-15")
   add_period(tab, "Driving", "Mon, Feb 15", "0", "7")
+  tab
+}
+
+fn anns_two_weeks() -> BrowserTab {
+  tab = anns_monday()
   tab.click("Rest, Mon 07:00 – Sun 24:00")
   tab
 }
@@ -176,6 +181,41 @@ test "a tab that missed a change to last week signs with the warning that's true
   sign(tab)
   expect tab.texts(css(".stamp")) == ["Signed"]
   expect clock_warnings(tab) == if hours is none { [] } else { [warning_after(2)] }
+}
+
+test "signing so far fixes the warning, and the clocks can't be carried in until it's reopened" {
+  set_time_limit(120s)
+  tab = anns_monday()
+  sign_through(tab, "Mon 07:00")
+  expect clock_warnings(tab) == [seven_hours] and tab.is_disabled("Carry its clocks in")
+  expect tab.has_text(css(".notice"), "Reopen this log to put that right.")
+  reopen(tab)
+  tab.click("Carry its clocks in")
+  sign_through(tab, "Mon 07:00")
+  expect clock_warnings(tab).is_empty() and tab.texts(css(".stamp")) == ["Signed through Mon 07:00"]
+  expect tab.texts(css(".sheet .overruns b"))
+    == ["Break clock, 6h over", "Daily driving clock, 3h over"]
+  expect tab.texts(css(".sign strong")) == ["Mon, Feb 15 at 17:00"]
+  expect tab.has_text(css(".sign"), "for up to 8h.")
+}
+
+test "the latest signature decides the warning, or its absence" {
+  set_time_limit(120s)
+  tab = open_with(Account { ..restful_week("2027-02-15"), periods: [period(:rest, 0, 60)] })
+  sign_through(tab, "Mon 01:00")
+  save_last_week(tab, 1)
+  expect clock_warnings(tab).is_empty() and tab.is_visible(notice)
+
+  tab.click("Week")
+  add_period(tab, "Rest", "Mon, Feb 15", "1", "2")
+  sign_through(tab, "Mon 02:00")
+  save_last_week(tab, none)
+  expect clock_warnings(tab) == [warning_after(1)]
+
+  tab.click("Week")
+  tab.click("Rest, Mon 02:00 – Sun 24:00")
+  sign(tab)
+  expect clock_warnings(tab).is_empty() and tab.count(css(".signature")) == 3
 }
 
 const early = "Signed before the week was over."

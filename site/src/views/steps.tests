@@ -37,6 +37,16 @@ pub fn add_period(tab: BrowserTab, status: Str, day: Str, from: Str, until: Str)
   tab.click("Save")
 }
 
+// Goes on from Monday's log with a night's rest that's a minute short, and two hours of driving.
+pub fn add_short_night(tab: BrowserTab) {
+  tab.click("Week")
+  tab.click("Add period")
+  fill_period(tab, "Rest", "Mon, Feb 22", "19", "459")
+  tab.type("End day", "Tue, Feb 23")
+  tab.click("Save")
+  add_period(tab, "Driving", "Tue, Feb 23", "459", "659")
+}
+
 // Settles the example's three problems in the way that its receipts suggest.
 pub fn settle_example(tab: BrowserTab) {
   tab.click("Rest, Tue 12:10 – 13:00")
@@ -49,6 +59,14 @@ pub fn sign(tab: BrowserTab) {
   tab.click("Log")
   tab.type("Your full name", "Dana Kowalski")
   tab.click("This log is true and complete, as far as I know.")
+  tab.click("Sign the log")
+}
+
+// Signs the week so far, which ends at a time such as "Mon 19:00".
+pub fn sign_through(tab: BrowserTab, end: Str, name: Str = "Dana Kowalski") {
+  tab.click("Log")
+  tab.type("Your full name", name)
+  tab.click("This log is true and complete through {end}, as far as I know.")
   tab.click("Sign the log")
 }
 

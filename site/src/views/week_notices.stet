@@ -14,9 +14,9 @@ pub view CarriedNotice() {
       <p>
         <b>"The clocks don't follow on from last week."</b>
         " That log ends with other times than are carried in here, so this one's overruns may be wrong."
-        if logbook.log.is_signed() { " Reopen this log to put that right." }
+        if logbook.log.has_signature() { " Reopen this log to put that right." }
       </p>
-      <button disabled={logbook.log.is_signed()} on.click={carry_in(carried)}>
+      <button disabled={logbook.log.has_signature()} on.click={carry_in(carried)}>
         "Carry its clocks in"
       </button>
     </div>

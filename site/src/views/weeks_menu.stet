@@ -29,6 +29,8 @@ fn describe(filed: Filed) -> Text {
     "example"
   } else if filed.log.is_signed() {
     "signed"
+  } else if filed.log.has_signature() {
+    "signed in part"
   } else {
     "draft"
   }

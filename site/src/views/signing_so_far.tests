@@ -1,0 +1,173 @@
+// Signing the week so far, signing again, finishing and reopening.
+import json
+import test_tabs { css, open_blank_tab, wait }
+import ../rules/duty_log { Account, DutyLog }
+import ../rules/helpers { account, at, mondays_log, period, restful_week, signed_log, toll_at }
+import ../rules/periods { Period }
+import ../rules/shelf { Shelf }
+import ./steps {
+  add_period, add_short_night, listed_weeks, open_in_office, open_with, reopen, save_unheard, sign,
+  sign_through, switch_to,
+}
+
+with test_tabs
+
+test "Monday's log is signed through its end, with its overrun, and can't go on to the next week" {
+  tab = open_with(mondays_log())
+  tab.click("Read it through and sign")
+  sign_through(tab, "Mon 19:00")
+  if each(false, true) {
+    tab.reload()
+    tab.click("Log")
+  }
+
+  expect tab.texts(css(".stamp")) == ["Signed through Mon 19:00"]
+  expect tab.texts(css(".sheet .overruns b")) == ["Daily driving clock, 1h over"]
+  expect tab.texts(css(".sheet footer p")) == [
+    "I rebuilt this log from memory and receipts. It is true and complete through Mon 19:00, as far as I know.",
+    "Dana Kowalski",
+    "Signed Mar 1, 2027, 9:00:00 AM UTC, through Mon 19:00",
+  ]
+  expect tab.texts(css("#signing button")) == ["Reopen to correct"]
+  expect listed_weeks(tab) == ["Feb 22 – Feb 28, 2027 (signed in part)"]
+}
+
+test "signing so far needs a name and a tick" {
+  tab = open_with(mondays_log())
+  tab.click("Log")
+  tab.click("Sign the log")
+  expect tab.is_visible("Type your name to sign.")
+  tab.type("Your full name", "Dana")
+  tab.click("Sign the log")
+  expect tab.is_visible("Tick the box, if the log is true.")
+    and tab.texts(css(".stamp")) == ["Draft"]
+}
+
+test "an empty log, a gap or a later toll that's out of the leeway stops it" {
+  var no_lunch = mondays_log()
+  no_lunch.periods.remove(2)
+  tab = open_with(each(account([]), no_lunch, mondays_log(receipts: [toll_at(at(0, 19, 5))])))
+  tab.click("Log")
+  expect tab.has_text(css("#signing"), "You have 1 thing to settle first.")
+  expect tab.count(css("#signing form")) == 0
+}
+
+test "a later toll doesn't, if it's within the leeway or explained" {
+  minute = each(4, 5)
+  tab = open_with(mondays_log(receipts: [toll_at(at(0, 19, minute))]))
+  if minute == 5 {
+    tab.click("Explain the receipt at Mon 19:05")
+    tab.type("Why the receipt is wrong", "The booth's clock was fast.")
+    tab.click("Save")
+  }
+
+  sign_through(tab, "Mon 19:00")
+  expect tab.texts(css(".stamp")) == ["Signed through Mon 19:00"]
+}
+
+test "a log is signed day by day, finished, carried on and reopened" {
+  set_time_limit(120s)
+  tab = open_with(mondays_log())
+  sign_through(tab, "Mon 19:00", name: "Dana")
+  add_short_night(tab)
+  expect tab.texts(css(".overruns b"))
+    == ["Daily driving clock, 1h over", "Daily driving clock, 2h over"]
+  expect tab.texts(css(".overruns span")) == [
+    "Mon 18:00 – 19:00, past the 11h limit. Not reset yet.",
+    "Tue 04:59 – 06:59, past the 11h limit. Not reset yet.",
+  ]
+  expect tab.texts(css(".sign strong")) == ["Tue, Feb 23 at 16:59"]
+  expect tab.has_text(css(".sign"), "for up to 8h.")
+
+  wait(1h)
+  sign_through(tab, "Tue 06:59", name: "Dana K.")
+  expect tab.texts(css(".stamp")) == ["Signed through Tue 06:59"]
+  expect tab.texts(css(".signature")) == ["Dana", "Dana K."]
+
+  wait(1h)
+  tab.click("Week")
+  tab.click("Rest, Tue 06:59 – Sun 24:00")
+  tab.click("Log")
+  expect tab.texts(css(".stamp")) == ["Signed through Tue 06:59"]
+  expect not tab.is_visible("Go on to the next week")
+  sign(tab)
+  expect tab.texts(css(".stamp")) == ["Signed"]
+  expect tab.texts(css(".sheet footer p")) == [
+    "I rebuilt this log from memory and receipts. It is true and complete, as far as I know.",
+    "Dana",
+    "Signed Mar 1, 2027, 9:00:00 AM UTC, through Mon 19:00",
+    "Dana K.",
+    "Signed Mar 1, 2027, 10:00:00 AM UTC, through Tue 06:59",
+    "Dana Kowalski",
+    "Signed Mar 1, 2027, 11:00:00 AM UTC, through Sun 24:00",
+  ]
+
+  tab.click("Go on to the next week")
+  tab.click("Clocks")
+  settings = tab.texts(css(".settings li"))
+  expect settings[..3].all(line => line.ends_with(" 0h carried in."))
+  expect settings[3] == "Rest under way at the start: 137h 1m."
+
+  switch_to(tab, "Feb 22 – Feb 28, 2027 (signed)")
+  reopen(tab)
+  expect tab.texts(css(".stamp")) == ["Draft"]
+  expect tab.texts(css(".sheet footer .hint")) == ["Not signed", "Reopened 1 time after signing"]
+}
+
+test "a signature in part is withdrawn only with a yes, even while there's more to settle" {
+  tab = open_with(mondays_log())
+  sign_through(tab, "Mon 19:00")
+  tab.click("Week")
+  add_period(tab, "Driving", "Wed, Feb 24", "6", "8")
+  tab.click("Log")
+  tab.click("Reopen to correct")
+  tab.click("Cancel")
+  expect tab.texts(css(".stamp")) == ["Signed through Mon 19:00"]
+  reopen(tab)
+  expect tab.texts(css(".stamp")) == ["Draft"] and tab.is_visible("Reopened 1 time after signing")
+}
+
+test "it's ahead of time just if the device's clock was before its end, whenever it's read" {
+  set_time_limit(240s)
+
+  // It's 09:00 on March 1 in UTC, 03:00 in Chicago, 14:30 in Kolkata and February 28 in Honolulu.
+  (zone, until, end, later, is_ahead) = each(
+    ("UTC", at(0, 9), "Mon 09:00", 0s, false),
+    ("UTC", at(0, 9, 1), "Mon 09:01", 0s, true),
+    ("UTC", at(0, 9, 1), "Mon 09:01", 59s, true),
+    ("UTC", at(0, 9, 1), "Mon 09:01", 60s, false),
+    ("UTC", at(1, 6), "Tue 06:00", 0s, true),
+    ("America/Chicago", at(0, 9), "Mon 09:00", 0s, true),
+    ("Asia/Kolkata", at(0, 14, 30), "Mon 14:30", 0s, false),
+    ("Pacific/Honolulu", at(0, 9), "Mon 09:00", 0s, true),
+  )
+
+  periods: List<Period> = [period(:rest, 0, at(0, 5)), period(:driving, at(0, 5), until)]
+  tab = open_blank_tab()
+  tab.set_time_zone(zone)
+  tab.store(:local, "duty-logs", json.encode(Shelf(DutyLog(Account {
+    ..restful_week("2027-03-01"),
+    periods,
+  }))))
+
+  tab.visit("/")
+  tab.click("Log")
+  expect tab.count(css("#signing .warning")) == if is_ahead or later > 0s { 1 } else { 0 }
+  wait(later)
+  sign_through(tab, end)
+  warnings: List<Text> = if is_ahead { ["Signed ahead of time."] } else { [] }
+  expect tab.texts(css(".sheet .caution")) == warnings
+
+  wait(8 * 24h)
+  tab.reload()
+  tab.click("Log")
+  expect tab.texts(css(".stamp")) == ["Signed through {end}"]
+  expect tab.texts(css(".sheet .caution")) == warnings
+}
+
+test "two tabs that sign the same part leave one signature" {
+  tab = open_with(mondays_log())
+  save_unheard(tab, signed_log(mondays_log()))
+  sign_through(tab, "Mon 19:00")
+  expect tab.texts(css(".signature")) == ["Ana Reyes"]
+}
