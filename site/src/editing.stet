@@ -1,5 +1,7 @@
 // Which form is open over the page, and how it saves.
+import widgets/toasts
 import ./logbook
+import ./rules/drafts { Mistake }
 import ./rules/duty_log { Account }
 import ./rules/merging { merge_settings }
 import ./rules/periods { Period }
@@ -26,16 +28,36 @@ var log_id = 0
 // that what was typed isn't lost, but it can't be saved.
 pub type Obstacle = signed | deleted | put_away(Filed)
 
-pub live obstacle = if @form is none or @form == :new_week { none } else { find_obstacle() }
+pub live obstacle = if @form is some(form) and form != :new_week { find_obstacle(form) } else { none }
 
-fn find_obstacle() -> Obstacle? {
+fn find_obstacle(opened: Form) -> Obstacle? {
   own = logbook.all_logs.first_where(filed => filed.id == @log_id) else return :deleted
   if own.id != logbook.open_id { return :put_away(own) }
-  if own.log.is_signed() { :signed } else { none }
+  if is_locked(opened) { :signed } else { none }
+}
+
+// Whether the open log's signatures leave a form nothing that it could change.
+pub fn is_locked(wanted: Form) -> Bool {
+  match wanted {
+    :period(period) => period.span.from < logbook.log.signed_until()
+    :receipt(receipt) => receipt.minute < logbook.log.signed_until()
+    :limits | :carried => logbook.log.has_signature()
+    :new_period | :correction(_) | :new_receipt | :details => logbook.log.is_signed()
+    :new_week => false
+  }
+}
+
+// Fails if an entry that's typed for this minute would be in the signed part.
+pub fn check_unsigned(minute: Int) {
+  if minute < logbook.log.signed_until() { fail Mistake { message: logbook.locked_message } }
 }
 
 pub fn open(take wanted: Form) {
-  if not logbook.log.is_signed() { (@form, @log_id) = (wanted, logbook.open_id) }
+  if not is_locked(wanted) {
+    (@form, @log_id) = (wanted, logbook.open_id)
+  } else if logbook.signed_part is not none {
+    toasts.show(logbook.locked_message, kind: :warning)
+  }
 }
 
 // A new week can be started whether or not the open one is signed.

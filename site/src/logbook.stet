@@ -15,6 +15,9 @@ import ./rules/shelf { Change, Shelf }
 import ./rules/week { Span, week_days, week_minutes }
 import ./rules/words { Calendar }
 
+pub const locked_message = "What's signed can't be changed. Reopen the log first, under Log."
+const behind_message = "That wasn't saved, since another tab had changed the log. Check it, and try again."
+
 var first_visit = Shelf(example_log(), is_example: true)
 
 var history = undo.History<Account>.new(max_steps: 200)
@@ -73,13 +76,11 @@ pub fn redo_change() {
   if @history.redo(edit restored) { _ = revise(restored) }
 }
 
-// The page offers no way to change a signed log, so a refusal means that this tab was behind.
+// If the signatures allow a change, a refusal means that this tab was behind.
 fn revise(revised: Account) -> Bool {
+  is_allowed = @log.allows(revised)
   if save(:revise(@store.value.open, revised)) { return true }
-  toasts.show(
-    "That wasn't saved, since another tab had changed the log. Check it, and try again.",
-    kind: :warning,
-  )
+  toasts.show(if is_allowed { behind_message } else { locked_message }, kind: :warning)
   false
 }
 

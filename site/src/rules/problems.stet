@@ -161,16 +161,17 @@ fn late_receipts(account: Account) -> List<Problem> {
 // How far off a remembered period can be, for a receipt to be taken as part of it.
 const reach = 2 * 60
 
-// A first guess at what really happened, if a contradicted receipt is right. That's the nearest
+// A first guess at what really happened, if an unsettled receipt is right. That's the nearest
 // period of the receipt's status stretched to meet it, or else a quarter of an hour on its own.
-pub fn suggest_correction(receipt: Receipt, statuses: [Status?]) -> Period {
+// It never reaches back into the signed part.
+pub fn suggest_correction(receipt: Receipt, statuses: [Status?], signed_until: Int) -> Period {
   (stamp, status) = (receipt.minute, receipt.source.shows)
   for distance in 1..=reach {
     if stamp + distance < week_minutes and statuses[stamp + distance] == status {
       return Period { status, span: Span { from: stamp, until: stamp + distance } }
     }
 
-    if stamp >= distance and statuses[stamp - distance] == status {
+    if stamp - distance >= max(0, signed_until - 1) and statuses[stamp - distance] == status {
       return Period { status, span: Span { from: stamp - distance + 1, until: stamp + 1 } }
     }
   }

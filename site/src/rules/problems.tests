@@ -1,14 +1,19 @@
 import ./helpers { account, period }
 
-fn suggested(stamp: Int) -> Period {
+fn suggested(stamp: Int, signed_until: Int = 0) -> Period {
   statuses = timeline([period(:driving, 300, 400), period(:driving, 500, 600)])
-  suggest_correction(Receipt { source: :toll, minute: stamp }, statuses)
+  suggest_correction(Receipt { source: :toll, minute: stamp }, statuses, signed_until)
 }
 
 test "a correction stretches the nearest driving to take in a toll" {
   expect suggested(280) == period(:driving, 280, 300)
   expect suggested(420) == period(:driving, 400, 421)
   expect suggested(480) == period(:driving, 480, 500)
+}
+
+test "a correction may start where the signed part ends, and no sooner" {
+  expect suggested(420, signed_until: 400) == period(:driving, 400, 421)
+  expect suggested(420, signed_until: 401) == period(:driving, 420, 500)
 }
 
 test "far from any driving, a correction is a quarter of an hour within the week" {

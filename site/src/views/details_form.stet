@@ -14,6 +14,7 @@ pub view DetailsForm() {
   var first_day: Date? = @opened.first_day
   var details = @opened.details
   var remarks = @opened.remarks
+  var was_signed = logbook.log.has_signature()
   var problem: Text? = none
 
   fn save() {
@@ -27,7 +28,11 @@ pub view DetailsForm() {
   }
 
   <FormDialog title="Details and remarks" problem={@problem} on.submit={save()}>
-    <DetailsFields first_day={edit @first_day} details={edit @details}/>
+    is_locked = @was_signed and logbook.log.has_signature()
+    if is_locked {
+      <p class="hint">"You can add to the end of the signed remarks. To change anything else here, reopen the log."</p>
+    }
+    <DetailsFields first_day={edit @first_day} details={edit @details} is_locked={is_locked}/>
     <label>
       "Remarks, such as why a clock ran over"
       <textarea value={edit @remarks} maxlength="2000"></textarea>
@@ -71,12 +76,12 @@ pub view NewWeekForm() {
 
 fn as_first_day(day: Date?) -> FirstDay? { FirstDay.of(try day) }
 
-view DetailsFields(edit first_day: Date?, edit details: Details) {
+view DetailsFields(edit first_day: Date?, edit details: Details, is_locked: Bool = false) {
   <div class="pair">
-    <label>"Driver" <input value={edit @details.driver} maxlength="80" autocomplete="name"/></label>
-    <label>"First day of the week" <input type="date" value={edit @first_day}/></label>
-    <label>"Carrier" <input value={edit @details.carrier} maxlength="80"/></label>
-    <label>"Truck" <input value={edit @details.truck} maxlength="80"/></label>
+    <label>"Driver" <input value={edit @details.driver} disabled={is_locked} maxlength="80" autocomplete="name"/></label>
+    <label>"First day of the week" <input type="date" value={edit @first_day} disabled={is_locked}/></label>
+    <label>"Carrier" <input value={edit @details.carrier} disabled={is_locked} maxlength="80"/></label>
+    <label>"Truck" <input value={edit @details.truck} disabled={is_locked} maxlength="80"/></label>
   </div>
-  <label>"What happened to the logger" <input value={edit @details.fault} maxlength="200"/></label>
+  <label>"What happened to the logger" <input value={edit @details.fault} disabled={is_locked} maxlength="200"/></label>
 }

@@ -1,6 +1,6 @@
 import test_tabs { BrowserTab, css, open_blank_tab, open_tab }
 import ../rules/helpers { mondays_log }
-import ./steps { open_with, totals }
+import ./steps { open_with, sign_through, totals }
 
 with test_tabs
 
@@ -13,10 +13,10 @@ fn point(tab: BrowserTab, day: Int, hour: F64, lane: Int) {
   tab.point_at(surface, box.width * hour / 24.0, box.height * (F64(lane) + 0.5) / 3.0)
 }
 
-fn start_stroke(tab: BrowserTab, from: F64, to: F64) {
-  point(tab, 0, from, work_lane)
+fn start_stroke(tab: BrowserTab, from: F64, to: F64, lane: Int = work_lane) {
+  point(tab, 0, from, lane)
   tab.pointer_down()
-  point(tab, 0, to, work_lane)
+  point(tab, 0, to, lane)
 }
 
 test "a stroke shows its times as it's drawn, and replaces what was there" {
@@ -78,6 +78,19 @@ test "so does a click in the time after the week so far" {
   tab.pointer_up()
   tab.click("Save")
   expect totals(tab, 0) == ["12h", "12h", "0h"] and totals(tab, 6)[0] == "24h"
+}
+
+test "a stroke that touches the signed part is refused whole, and one from its end is drawn" {
+  tab = open_with(mondays_log())
+  sign_through(tab, "Mon 19:00")
+  if each(false, true) { tab.reload() }
+  tab.click("Week")
+  start_stroke(tab, 18.0, 20.0, lane: rest_lane)
+  tab.pointer_up()
+  expect totals(tab, 0) == ["7h", "12h", "0h"] and tab.has_text(css("body"), "Reopen the log first")
+  start_stroke(tab, 19.0, 21.0, lane: rest_lane)
+  tab.pointer_up()
+  expect totals(tab, 0) == ["9h", "12h", "0h"]
 }
 
 test "a bar is drawn at its times, in its status's lane" {

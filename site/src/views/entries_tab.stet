@@ -5,7 +5,7 @@ import extra/data_table
 import ../editing
 import ../logbook
 import ../rules/words { length_text }
-import ./form_parts { OpenButton }
+import ./form_parts { LockHint, OpenButton }
 
 // `index` is the entry's place in the account. The times are Moments, so that they sort.
 data PeriodRow { index: Int, from: Moment, length: Int, status: Text, note: Text }
@@ -15,6 +15,7 @@ data ReceiptRow { index: Int, stamp: Moment, source: Text, place: Text, check: T
 ReceiptRow is fields.Fields
 
 pub view EntriesTab() {
+  <LockHint/>
   <PeriodTable/>
   <ReceiptTable/>
 }
@@ -130,7 +131,7 @@ view EditButton(name: Str, form: editing.Form) {
   <button
     class="ghost icon small"
     aria-label="Edit {name}"
-    disabled={logbook.log.is_signed()}
+    disabled={editing.is_locked(form)}
     on.click={editing.open(form)}
   >
     <Icon name={icons.pencil}/>

@@ -46,10 +46,19 @@ view ObstacleAlert(obstacle: editing.Obstacle) {
 }
 
 pub view OpenButton(form: editing.Form, icon: icons.Drawing, children: view()) {
-  <button disabled={logbook.log.is_signed()} on.click={editing.open(form)}>
+  <button disabled={editing.is_locked(form)} on.click={editing.open(form)}>
     <Icon name={icon}/>
     children()
   </button>
+}
+
+// Says why some of a tab's buttons are disabled.
+pub view LockHint() {
+  part = logbook.signed_part else return
+
+  <p class="hint lock-hint">
+    "The settings, and the entries before {logbook.calendar.ending(part.until)}, are signed. To change them, reopen the log under Log."
+  </p>
 }
 
 pub view DayField(label: Str, day: Day, on.change: Day, ...select) {

@@ -43,7 +43,9 @@ pub view Help() {
         <li>
           "Check your firm's limits under Clocks. Only an unbroken rest of the full length resets one."
         </li>
-        <li>"Sign under Log. An overrun never stops you from signing, so write what happened."</li>
+        <li>
+          "Sign under Log, day by day or once the week is whole. An overrun never stops you from signing, so write what happened."
+        </li>
       </ol>
       <p class="hint">"Your logs are kept in this browser, and aren't sent anywhere."</p>
       <shortcuts.Sheet commands={commands}/>

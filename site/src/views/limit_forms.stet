@@ -6,7 +6,7 @@ import ../rules/clocks { DutyClock }
 import ../rules/duty_log { Account }
 import ../rules/limit_drafts { CarriedDraft, LimitsDraft, RuleDraft }
 import ../rules/words { length_text }
-import ./form_parts { FormDialog, OpenButton }
+import ./form_parts { FormDialog, LockHint, OpenButton }
 
 pub view ClockSettings() {
   <section class="panel">
@@ -16,6 +16,7 @@ pub view ClockSettings() {
       <OpenButton form={:limits} icon={icons.sliders_horizontal}>"Firm's limits"</OpenButton>
       <OpenButton form={:carried} icon={icons.history}>"Time carried in"</OpenButton>
     </div>
+    <LockHint/>
   </section>
 }
 

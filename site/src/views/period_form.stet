@@ -13,7 +13,7 @@ pub view PeriodForm(edited: Period? = none) {
   var problem: Text? = none
 
   fn save() -> Period? {
-    period = @draft.read() catch mistake {
+    period = read_unsigned(@draft) catch mistake {
       @problem = mistake.message
       return none
     }
@@ -58,7 +58,7 @@ pub view CorrectionForm(guess: Period) {
   var problem: Text? = none
 
   fn save() {
-    correction = @draft.read() catch mistake {
+    correction = read_unsigned(@draft) catch mistake {
       @problem = mistake.message
       return
     }
@@ -70,6 +70,12 @@ pub view CorrectionForm(guess: Period) {
     <p class="hint">"This replaces whatever the log has for that time."</p>
     <PeriodFields draft={edit @draft}/>
   </FormDialog>
+}
+
+fn read_unsigned(draft: PeriodDraft) -> Period {
+  period = draft.read()
+  editing.check_unsigned(period.span.from)
+  period
 }
 
 view PeriodFields(edit draft: PeriodDraft) {

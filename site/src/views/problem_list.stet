@@ -21,7 +21,7 @@ pub view ProblemList() {
         "Nothing. Every minute{@so_far} has one status, and every receipt agrees or is explained."
       </p>
       <button class="primary" on.click={navigation.go_to(:log)}>
-        if logbook.log.is_signed() { "See the signed log" } else { "Read it through and sign" }
+        if logbook.log.can_sign() { "Read it through and sign" } else { "See the signed log" }
       </button>
     } else {
       <ol class="problems">
@@ -133,6 +133,11 @@ view UnsettledReceipt(receipt: Receipt, finding: Str) {
   live stamp = logbook.calendar.moment(receipt.minute)
   live shown = receipt.source.shows.label.lower_ascii()
 
+  fn correct() {
+    guess = suggest_correction(receipt, logbook.findings.statuses, logbook.log.signed_until())
+    editing.open(:correction(guess))
+  }
+
   <li class="clash">
     <h4>{@stamp}</h4>
     <p>"{receipt.name()} shows {@shown}, but {finding}."</p>
@@ -140,7 +145,7 @@ view UnsettledReceipt(receipt: Receipt, finding: Str) {
       <button
         class="small"
         aria-label="Correct the log at {@stamp}"
-        on.click={editing.open(:correction(suggest_correction(receipt, logbook.findings.statuses)))}
+        on.click={correct()}
       >
         "Correct the log…"
       </button>

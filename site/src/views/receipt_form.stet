@@ -10,7 +10,7 @@ pub view ReceiptForm(edited: Receipt? = none) {
   var problem: Text? = none
 
   fn save() {
-    receipt = @draft.read() catch mistake {
+    receipt = read_unsigned(@draft) catch mistake {
       @problem = mistake.message
       return
     }
@@ -37,6 +37,12 @@ pub view ReceiptForm(edited: Receipt? = none) {
     }
     <ReceiptFields draft={edit @draft} was_explained={edited?.is_explained() else false}/>
   </FormDialog>
+}
+
+fn read_unsigned(draft: ReceiptDraft) -> Receipt {
+  receipt = draft.read()
+  editing.check_unsigned(receipt.minute)
+  receipt
 }
 
 view ReceiptFields(edit draft: ReceiptDraft, was_explained: Bool) {

@@ -3,7 +3,7 @@ import icons
 import ../logbook
 import ../rules/week { week_minutes }
 import ../rules/words { length_text }
-import ./form_parts { OpenButton }
+import ./form_parts { LockHint, OpenButton }
 import ./grid { Legend, WeekGrid }
 import ./outcome { OverrunList, ResumeSign, TimeLeft }
 import ./problem_list { ProblemList, RemainingTime }
@@ -23,6 +23,7 @@ pub view WeekTab() {
           "Each day has lanes for rest, driving and other work. Drag along one to draw, or click a period to edit it."
         }
       </p>
+      <LockHint/>
       <WeekGrid/>
       <Legend/>
     </section>

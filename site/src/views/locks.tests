@@ -1,0 +1,168 @@
+// What a signature on the week so far locks, by each route that the page has.
+import test_tabs { BrowserTab, css, open_tab }
+import ../rules/duty_log { Account }
+import ../rules/helpers { at, mondays_log, signed_log, toll_at }
+import ./steps { add_period, open_in_office, open_with, save_unheard, sign_through, totals }
+
+with test_tabs
+
+const refusal = "What's signed can't be changed. Reopen the log first, under Log."
+const remarks_field = "Remarks, such as why a clock ran over"
+
+fn sign_monday() -> BrowserTab {
+  tab = open_with(Account { ..mondays_log(receipts: [toll_at(at(0, 7))]), remarks: "No parking." })
+  sign_through(tab, "Mon 19:00")
+  tab
+}
+
+fn download(tab: BrowserTab) -> Text {
+  tab.click("Download as a file")
+  tab.downloads()[0].text()
+}
+
+type Since = signing | reloading | opening_its_file
+
+fn signed_monday(since: Since) -> BrowserTab {
+  tab = sign_monday()
+  if since == :reloading { tab.reload() }
+  if since == :opening_its_file { open_in_office(download(tab)) } else { tab }
+}
+
+fn save_remarks(tab: BrowserTab, remarks: Str) {
+  tab.click("Log")
+  tab.click("Details and remarks")
+  tab.type(remarks_field, remarks)
+  tab.click("Save")
+}
+
+test "a period or a toll in the signed part, or other remarks, are refused with word to reopen" {
+  set_time_limit(240s)
+  tab = signed_monday(each(Since.all))
+  saved = tab.stored(:local, "duty-logs")
+  tab.click("Week")
+  match each("across the end", "the same again", "toll", "remarks") {
+    "across the end" => add_period(tab, "Driving", "Mon, Feb 22", "1859", "20")
+    "the same again" => add_period(tab, "Driving", "Mon, Feb 22", "13", "19")
+    "toll" => {
+      tab.click("Add receipt")
+      tab.type("Time stamped", "10")
+      tab.click("Save")
+    }
+    else => save_remarks(tab, "Snow.")
+  }
+
+  expect tab.is_visible(refusal) and tab.count(css("dialog")) == 1
+  expect tab.stored(:local, "duty-logs") == saved
+}
+
+test "the signed entries and the settings can't be edited, and each tab says to reopen" {
+  set_time_limit(120s)
+  tab = signed_monday(each(Since.all))
+  tab.click("Week")
+  tab.click("Toll receipt, Mon 07:00")
+  expect tab.is_visible(refusal) and tab.count(css("dialog")) == 0
+  for (section, button) in [
+    ("Entries", "Edit Driving, Mon 13:00 – 19:00"),
+    ("Entries", "Edit Toll receipt, Mon 07:00"),
+    ("Clocks", "Firm's limits"),
+    ("Clocks", "Time carried in"),
+  ] {
+    tab.click(section)
+    expect tab.is_disabled(button) and tab.has_text(css(".lock-hint"), "reopen the log")
+  }
+
+  tab.click("Log")
+  tab.click("Details and remarks")
+  expect tab.count(css("dialog input")) == 5 and tab.count(css("dialog input[disabled]")) == 5
+}
+
+test "remarks can be added to, and what's added can be changed or undone" {
+  tab = sign_monday()
+  for remarks in ["No parking. Ice.", "No parking. Snow."] {
+    save_remarks(tab, remarks)
+    expect tab.texts(css(".remarks")) == [remarks]
+  }
+
+  for _ in 0..2 { tab.click("Undo") }
+  expect tab.texts(css(".remarks")) == ["No parking."]
+}
+
+test "later entries are undone and redone, but never back past the signing" {
+  tab = open_with(mondays_log())
+  add_period(tab, "Rest", "Mon, Feb 22", "19", "20")
+  sign_through(tab, "Mon 20:00")
+  expect tab.is_disabled("Undo")
+  tab.click("Week")
+  add_period(tab, "Rest", "Mon, Feb 22", "20", "23")
+  tab.click("Undo")
+  expect totals(tab, 0)[0] == "8h" and tab.is_disabled("Undo")
+  tab.click("Redo")
+  expect totals(tab, 0)[0] == "11h"
+}
+
+test "a later period can be removed, but can't be moved into the signed part" {
+  tab = sign_monday()
+  tab.click("Entries")
+  add_period(tab, "Rest", "Mon, Feb 22", "19", "23")
+  tab.click("Edit Rest, Mon 19:00 – 23:00")
+  tab.type("Start time", "1859")
+  tab.click("Save")
+  expect tab.is_visible(refusal) and tab.count(css(".periods tbody tr")) == 5
+  tab.click("Remove")
+  expect tab.count(css(".periods tbody tr")) == 4
+}
+
+test "a form that was open when another tab signed so far changes nothing, heard or not" {
+  set_time_limit(240s)
+  (section, button, field, typed) = each(
+    ("Entries", "Edit Driving, Mon 13:00 – 19:00", "End time", "18"),
+    ("Clocks", "Firm's limits", "Daily driving limit", "12h"),
+    ("Clocks", "Time carried in", "Resting for", "3h"),
+    ("Log", "Details and remarks", "Truck", "77"),
+  )
+
+  tab = open_with(mondays_log())
+  tab.click(section)
+  tab.click(button)
+  tab.type(field, typed)
+  if each(true, false) {
+    sign_through(open_tab("/"), "Mon 19:00")
+  } else {
+    save_unheard(tab, signed_log(mondays_log()))
+  }
+
+  saved = tab.stored(:local, "duty-logs")
+  for _ in 0..2 { tab.press_in(field, "enter") }
+  expect tab.stored(:local, "duty-logs") == saved
+  expect tab.value(field) == typed
+
+  // The form for details could still add remarks, so it's the change that's refused, and not the
+  // form.
+  expect if section == "Log" {
+    tab.is_visible(refusal)
+  } else {
+    tab.has_text(css("dialog .alert"), "Reopen it")
+  }
+}
+
+test "but a form for a later period is still saved" {
+  tab = open_with(mondays_log())
+  tab.click("Fill part of Mon 19:00 – Sun 24:00")
+  sign_through(open_tab("/"), "Mon 19:00")
+  tab.click("Save")
+  expect totals(tab, 0) == ["12h", "12h", "0h"]
+}
+
+test "its file has the same stamp and signature" {
+  tab = sign_monday()
+  office = open_in_office(download(tab))
+  expect office.texts(css(".stamp")) == ["Signed through Mon 19:00"]
+  expect office.texts(css(".sheet footer p")) == tab.texts(css(".sheet footer p"))
+}
+
+test "that file is refused with its midday rest taken out" {
+  lunch = `{"status":"rest","span":{"from":720,"until":780},"note":""},`
+  office = open_in_office(download(sign_monday()).replace(lunch, ""))
+  expect office.is_visible("That file isn't a duty log, or it has been damaged.")
+  expect office.texts(css(".stamp")) == ["Draft"]
+}
