@@ -79,6 +79,11 @@
   text-overflow: ellipsis;
 }
 
+/* Its lock hangs below the day, clear of that day's receipts. */
+.signed-end { position: absolute; top: -6px; bottom: -4px; margin-left: -1px; border-left: 3px solid; pointer-events: none; }
+.signed-end, .signed-key { color: var(--success); }
+.signed-end :global(svg) { position: absolute; top: 100%; left: -8px; font-size: 13px; stroke-width: 3; }
+
 .pin {
   --tone: var(--muted-foreground);
   position: absolute;

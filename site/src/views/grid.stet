@@ -5,7 +5,7 @@ import ../logbook
 import ../rules/drawing { duty_line, part_on, percent_of_day }
 import ../rules/receipts { Receipt }
 import ../rules/week { Span, Status, day_minutes, week_days }
-import ../rules/words { length_text, start_at }
+import ../rules/words { end_at, length_text, start_at }
 import ./drawing_surface { DrawingSurface }
 
 pub view WeekGrid() {
@@ -38,6 +38,9 @@ view Day(day: Int) {
         </svg>
         <Bars day={day}/>
       </DrawingSurface>
+      if logbook.signed_part is some(part) and end_at(part.until).day == day {
+        <SignedEnd until={part.until}/>
+      }
       for i, receipt in logbook.account.receipts key i {
         if start_at(receipt.minute).day == day { <Pin receipt={receipt}/> }
       }
@@ -97,6 +100,17 @@ view Stretch(span: Span, day: Int, children: view() = view() {}, ...div) {
   }
 }
 
+view SignedEnd(until: Int) {
+  <div
+    class="signed-end"
+    role="img"
+    aria-label="The signed part ends at {logbook.calendar.ending(until)}"
+    style.left="{percent_of_day(end_at(until).time)}%"
+  >
+    <Icon name={icons.lock}/>
+  </div>
+}
+
 // A receipt hangs above the grid, and points down to the lane that it shows.
 view Pin(receipt: Receipt) {
   live verdict = logbook.verdict_on(receipt)
@@ -126,5 +140,8 @@ pub view Legend() {
     <li><i class="overrun"></i>"Overrun"</li>
     <li><Icon name={icons.ticket}/>"Toll"</li>
     <li><Icon name={icons.warehouse}/>"Dock"</li>
+    if logbook.signed_part is not none {
+      <li class="signed-key"><Icon name={icons.lock}/>"End of the signed part"</li>
+    }
   </ul>
 }

@@ -1,6 +1,6 @@
 import test_tabs { css, open_tab }
-import ../rules/helpers { at }
-import ./steps { extent }
+import ../rules/helpers { account, at, period }
+import ./steps { extent, open_with, reopen, sign, sign_through }
 
 with test_tabs
 
@@ -35,4 +35,20 @@ test "gaps, clashes, overruns and receipts are drawn at their times" {
   expect extent(tab, ".band.clash", "#day-2 .plot", 1440) == (at(0, 10), at(0, 10, 30))
   expect extent(tab, "#day-3 .overrun", "#day-3 .plot", 1440) == (at(0, 10, 40), at(0, 11, 30))
   expect extent(tab, "#day-4 .pin", "#day-4 .plot", 1440).0 == at(0, 5, 35)
+}
+
+test "both grids show where the signed part ends, until the week is finished or reopened" {
+  set_time_limit(120s)
+  (hour, end) = each((19, "Tue 19:00"), (24, "Tue 24:00"))
+  tab = open_with(account([period(:rest, 0, at(1, hour))]))
+  sign_through(tab, end)
+  for section in ["Log", "Week"] {
+    tab.click(section)
+    expect tab.count(css(".signed-end")) == 1
+    expect extent(tab, "#day-1 .signed-end", "#day-1 .plot", 1440).0 == hour * 60
+  }
+
+  tab.click(css(".remaining-time .is-rest"))
+  if hour == 19 { sign(tab) } else { reopen(tab) }
+  expect tab.count(css(".signed-end")) == 0
 }

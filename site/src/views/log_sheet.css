@@ -39,7 +39,9 @@ dd { margin: 0; }
 .grid { pointer-events: none; }
 
 .halves { display: grid; grid-template-columns: repeat(auto-fit, minmax(min(17rem, 100%), 1fr)); gap: 1rem 2rem; }
-.remarks { white-space: pre-wrap; font-size: 0.9rem; }
+.remarks { display: inline; white-space: pre-wrap; font-size: 0.9rem; }
+.remarks ins { background: none; color: inherit; font-style: italic; text-decoration: underline dashed; }
+.not-signed { padding-inline: 0.3rem; border: 1px dashed; border-radius: 3px; font-size: 0.72rem; font-style: italic; white-space: nowrap; }
 .periods { display: block; columns: 2 17rem; column-gap: 2rem; }
 .periods li { margin-bottom: 0.15rem; }
 .caution { padding-left: 0.7rem; border-left: 4px solid var(--unknown); font-size: 0.86rem; font-weight: 600; line-height: 1.35; break-inside: avoid; }

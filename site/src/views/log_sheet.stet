@@ -19,7 +19,7 @@ pub view LogSheet() {
       <section><ResumeSign/><WeekTotals/></section>
     </div>
     if not logbook.account.remarks.is_blank() {
-      <section><h4>"Driver's remarks"</h4><p class="remarks">{logbook.account.remarks}</p></section>
+      <section><h4>"Driver's remarks"</h4><Remarks/></section>
     }
     <section><h4>"Periods"</h4><PeriodList/></section>
     <div class="halves">
@@ -38,8 +38,18 @@ view Letterhead() {
       <h3>"Driver's Replacement Duty Log"</h3>
       <p>"{logbook.calendar.week()}, in the home terminal's time as the week began"</p>
     </hgroup>
-    <span class="stamp" class.signed={logbook.log.has_signature()} class.in-part={logbook.signed_part is not none}>
-      if logbook.signed_part is some(part) { "Signed through {logbook.calendar.ending(part.until)}" } else if logbook.log.is_signed() { "Signed" } else { "Draft" }
+    <span
+      class="stamp"
+      class.signed={logbook.log.has_signature()}
+      class.in-part={logbook.signed_part is not none}
+    >
+      if logbook.signed_part is some(part) {
+        "Signed through {logbook.calendar.ending(part.until)}"
+      } else if logbook.log.is_signed() {
+        "Signed"
+      } else {
+        "Draft"
+      }
     </span>
   </header>
   <dl class="details">
@@ -82,6 +92,25 @@ view WeekTotals() {
   </dl>
 }
 
+// A draft's stamp says this of all its entries, so they aren't marked.
+fn is_not_signed_yet(minute: Int) -> Bool {
+  logbook.signed_part is some(part) and minute >= part.until
+}
+
+view NotSignedYet() { " "<span class="not-signed">"Not signed yet"</span> }
+
+view Remarks() {
+  live signed = logbook.signed_part?.remarks else logbook.account.remarks
+  live added = logbook.account.remarks[@signed.size..]
+
+  <div>
+    <p class="remarks">
+      {@signed} if not @added.is_empty() { <ins>{@added}</ins> }
+    </p>
+    if not @added.is_blank() { <NotSignedYet/> }
+  </div>
+}
+
 view PeriodList() {
   live periods = logbook.account.periods.sorted_by(period => period.span.from)
 
@@ -96,6 +125,7 @@ view PeriodList() {
         } else {
           "{period.status.label}: {period.note}"
         }
+        if is_not_signed_yet(period.span.until - 1) { <NotSignedYet/> }
       </li>
     }
   </ol>
@@ -112,6 +142,7 @@ view ReceiptList() {
       <li class.disagrees={verdict is :contradicts(_)}>
         <b>"{logbook.calendar.moment(receipt.minute)} "</b>
         "{receipt.source.label}{place}. {receipt.report(verdict)}"
+        if is_not_signed_yet(receipt.minute) { <NotSignedYet/> }
       </li>
     }
   </ol>
@@ -124,10 +155,18 @@ view Signatures() {
     <p>"I rebuilt this log from memory and receipts. It is {@declaration}"</p>
     <div class="signatures">
       for part in logbook.log.parts key part.until {
-        <SignatureLine signature={part.signature} until={part.until} warning="Signed ahead of time."/>
+        <SignatureLine
+          signature={part.signature}
+          until={part.until}
+          warning="Signed ahead of time."
+        />
       }
       if logbook.log.signature is some(signature) {
-        <SignatureLine signature={signature} until={week_minutes} warning="Signed before the week was over."/>
+        <SignatureLine
+          signature={signature}
+          until={week_minutes}
+          warning="Signed before the week was over."
+        />
       }
       if not logbook.log.has_signature() {
         <div><p class="signature"></p><p class="hint">"Not signed"</p></div>
@@ -143,7 +182,11 @@ view Signatures() {
 
 view SignatureLine(signature: Signature, until: Int, warning: Str) {
   // A lone signature on the whole week needn't say how far it reaches.
-  live reach = if logbook.log.parts.is_empty() { "" } else { ", through {logbook.calendar.ending(until)}" }
+  live reach = if logbook.log.parts.is_empty() {
+    ""
+  } else {
+    ", through {logbook.calendar.ending(until)}"
+  }
 
   <div>
     <p class="signature">{signature.name}</p>

@@ -1,7 +1,8 @@
 import test_tabs { css, open_blank_tab, open_tab }
-import ../rules/helpers { account, at, period }
+import ../rules/duty_log { Account }
+import ../rules/helpers { account, at, mondays_log, period, toll_at }
 import ../rules/receipts { Receipt }
-import ./steps { open_with, settle_example, sign }
+import ./steps { add_short_night, open_with, settle_example, sign, sign_through }
 
 with test_tabs
 
@@ -90,4 +91,35 @@ test "the time of the signature says which zone it's in" {
   settle_example(tab)
   sign(tab)
   expect tab.has_text(css(".sheet footer"), label)
+}
+
+test "what's entered after a signature is marked, on paper too, until it's signed as well" {
+  set_time_limit(120s)
+  tolls: List<Receipt> = [toll_at(at(0, 18, 59)), toll_at(at(0, 19))]
+  tab = open_with(Account { ..mondays_log(receipts: tolls), remarks: "No café." })
+  tab.click("Log")
+  expect tab.count(css(".not-signed")) == 0
+  sign_through(tab, "Mon 19:00")
+  add_short_night(tab)
+  tab.click("Log")
+  tab.click("Details and remarks")
+  tab.type("Remarks, such as why a clock ran over", "No café. Snow.")
+  tab.click("Save")
+  for is_printing in [true, false] {
+    tab.set_printing(is_printing)
+    expect tab.texts(css(".sheet .periods li"))[3..] == [
+      "Mon 13:00 – 19:00 Driving",
+      "Mon 19:00 – Tue 04:59 Rest Not signed yet",
+      "Tue 04:59 – 06:59 Driving Not signed yet",
+    ]
+    expect tab.texts(css(".sheet .receipts li")) == [
+      "Mon 18:59 Toll. Agrees with the log.",
+      "Mon 19:00 Toll. Agrees with the log. Not signed yet",
+    ]
+    expect tab.texts(css(".remarks ins, .remarks + .not-signed")) == ["Snow.", "Not signed yet"]
+    expect tab.count(css(".not-signed")) == 4
+  }
+
+  sign_through(tab, "Tue 06:59")
+  expect tab.count(css(".not-signed, .remarks ins")) == 0
 }
