@@ -43,6 +43,20 @@ test "every tab fits a small phone" {
   }
 }
 
+test "on a phone, the time to resume and the things to settle come first, and each day has its hours" {
+  set_time_limit(120s)
+  tab = open_tab("/")
+  expect not tab.is_visible(css("#day-0 .scale"))
+  tab.resize(390, 800)
+  tops = [".sign", ".problems", "#day-0"].map(part => tab.bounding_box(css(part)).y)
+  expect tops[0] < tops[1] < tops[2]
+  for day in 0..7 {
+    expect tab.texts(css("#day-{day} .scale")) == ["00 03 06 09 12 15 18 21 24"]
+  }
+
+  expect tab.is_visible(css("#day-6 .scale"))
+}
+
 test "on paper there's just the sheet" {
   tab = open_tab("/")
   tab.click("Log")

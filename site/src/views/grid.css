@@ -12,7 +12,8 @@
 .day-name small { color: var(--muted-foreground); font-size: 0.75rem; white-space: nowrap; }
 
 .hours { padding-top: 0; margin-bottom: -2px; }
-.scale { grid-column: 2; display: flex; justify-content: space-between; }
+.scale { display: none; justify-content: space-between; }
+.hours .scale { grid-column: 2; display: flex; }
 
 .scale span {
   display: flex;
@@ -146,10 +147,10 @@
 @container week (max-width: 600px) {
   .plot { --lane: 25px; }
   .day { grid-template-columns: minmax(0, 1fr); padding-top: 0.7rem; }
-  .day-name { display: flex; align-items: baseline; gap: 0.4rem; margin-bottom: 20px; }
-  .hours { position: sticky; top: 0; z-index: 1; padding-block: 0.2rem; background: var(--card); }
-  .scale { grid-column: 1; }
-  .scale span:not(:nth-child(3n + 1)) { visibility: hidden; }
+  .day-name { display: flex; align-items: baseline; gap: 0.4rem; }
+  .hours { display: none; }
+  .scale { display: flex; margin-bottom: 20px; }
+  .signed-end :global(svg) { top: -14px; }
   .totals { display: flex; flex-wrap: wrap; gap: 0 0.6rem; margin-top: 0.3rem; }
   .totals div { gap: 0.3rem; }
 }

@@ -10,12 +10,14 @@ import ./drawing_surface { DrawingSurface }
 
 pub view WeekGrid() {
   <div class="week-grid">
-    <div class="day hours" aria-hidden="true">
-      <div class="scale">
-        for hour in 0..=24 { <span>{hour.zero_pad(2)}</span> }
-      </div>
-    </div>
+    <div class="day hours"><HourScale step={1}/></div>
     for day in 0..week_days { <Day day={day}/> }
+  </div>
+}
+
+view HourScale(step: Int) {
+  <div class="scale" aria-hidden="true">
+    for mark in 0..=24 / step { <span>{(mark * step).zero_pad(2)}</span> }
   </div>
 }
 
@@ -25,6 +27,7 @@ view Day(day: Int) {
       <b>{logbook.calendar.weekday(day)}</b>
       <small>{logbook.calendar.month_and_day(day)}</small>
     </div>
+    <HourScale step={3}/>
     <div class="plot">
       <DrawingSurface day={day}>
         <Bands day={day}/>

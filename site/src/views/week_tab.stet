@@ -28,7 +28,7 @@ pub view WeekTab() {
       <Legend/>
     </section>
     <aside>
-      <ProblemList/>
+      <div class="to-settle"><ProblemList/></div>
       <section class="panel"><h3>"Overruns"</h3><OverrunList/></section>
       <div class="resume">
         <ResumeSign/>
