@@ -28,7 +28,11 @@ var log_id = 0
 // that what was typed isn't lost, but it can't be saved.
 pub type Obstacle = signed | deleted | put_away(Filed)
 
-pub live obstacle = if @form is some(form) and form != :new_week { find_obstacle(form) } else { none }
+pub live obstacle = if @form is some(form) and form != :new_week {
+  find_obstacle(form)
+} else {
+  none
+}
 
 fn find_obstacle(opened: Form) -> Obstacle? {
   own = logbook.all_logs.first_where(filed => filed.id == @log_id) else return :deleted

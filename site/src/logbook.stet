@@ -16,7 +16,9 @@ import ./rules/week { Span, week_days, week_minutes }
 import ./rules/words { Calendar }
 
 pub const locked_message = "What's signed can't be changed. Reopen the log first, under Log."
-const behind_message = "That wasn't saved, since another tab had changed the log. Check it, and try again."
+
+const behind_message =
+  "That wasn't saved, since another tab had changed the log. Check it, and try again."
 
 var first_visit = Shelf(example_log(), is_example: true)
 
@@ -36,9 +38,11 @@ pub live all_logs = @store.value.all()
 pub live is_example = @store.value.open.is_example
 pub live log = @store.value.open.log
 pub live account = @log.account
+
 // The latest signature on the week so far, until the week is finished.
 pub live signed_part = if @log.is_signed() { none } else { copy @log.parts.last() }
 pub live calendar = Calendar { first_day: @account.first_day }
+
 // Where the week so far ends. An empty log has none, and nor has one that reaches the week's end.
 pub live end_so_far = if 0 < @account.end() < week_minutes { some(@account.end()) } else { none }
 pub live remaining = @end_so_far.map(end => Span { from: end, until: week_minutes })

@@ -158,3 +158,13 @@ proof fn gains_at_most(opening: Reading, statuses: [Status?], from: Int, until: 
 
   if from < until { gains_at_most(opening, statuses, from, until - 1) }
 }
+
+// Nothing that comes after a moment changes a clock's reading at it.
+pub proof fn ignores_what_follows(opening: Reading, one: [Status?], other: [Status?], moment: Int) {
+  require 0 <= moment <= min(one.size, other.size)
+  require every minute in 0..moment { one[minute] == other[minute] }
+  claim readings(opening, one)[moment] == readings(opening, other)[moment]
+  decreases moment
+
+  if moment > 0 { ignores_what_follows(opening, one, other, moment - 1) }
+}

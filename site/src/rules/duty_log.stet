@@ -2,7 +2,7 @@
 import json { Json }
 import time { Date, TimeOfDay }
 import ./firm { Carried, Limits, usual_limits }
-import ./periods { Period, latest_end, says_only, timeline }
+import ./periods { Period, ignores_later_periods, latest_end, says_only, timeline }
 import ./receipts { Leeway, Receipt, is_borne_out }
 import ./week { Status, day_minutes, week_days, week_minutes }
 
@@ -102,10 +102,10 @@ pub Signature is Json { omits_defaults = true }
 pub data SignedPart is Json { signature: Signature, until: Int, remarks: Text }
   where 0 < until < week_minutes
 
-// Whether the account has a settled part for this signature, which needs no later entry.
+// Whether the account has a part that ends just where this does, and is settled by itself.
 fn SignedPart.fits(self, account: Account) -> Bool {
   signed = account.before(@until)
-  signed.end() >= @until and signed.is_settled() and account.remarks.starts_with(@remarks)
+  signed.end() == @until and signed.is_settled() and account.remarks.starts_with(@remarks)
 }
 
 // Whether a change leaves alone all that this signature locks.
@@ -264,6 +264,32 @@ pub proof fn signed_minutes_have_one_status(log: DutyLog, minute: Int) {
     every b in periods {
       if a.span.has(minute) and b.span.has(minute) { a.status == b.status }
     }
+  }
+}
+
+// Unless the log is reopened, a minute that's signed for stays so, and keeps its status.
+pub proof fn signed_statuses_stay(before: DutyLog, after: DutyLog) {
+  require is_above_board(before, after) and after.has_signature()
+  claim after.signed_until() >= before.signed_until()
+  claim every minute in 0..before.signed_until() {
+    timeline(after.account.periods)[minute] == timeline(before.account.periods)[minute]
+  }
+
+  if before.signature is none and before.parts.last() is some(part) {
+    ignores_later_periods(before.account.periods, part.until)
+    ignores_later_periods(after.account.periods, part.until)
+  }
+}
+
+// A receipt that's signed for is explained, or agrees with the log whatever has been entered since.
+pub proof fn signed_receipts_are_settled(log: DutyLog, receipt: Receipt) {
+  require log.account.receipts.has(receipt) and receipt.minute < log.signed_until()
+  claim receipt.is_explained()
+    or is_borne_out(receipt, timeline(log.account.periods), log.account.limits.leeway)
+
+  if log.signature is none and log.parts.last() is some(part) {
+    prove log.account.before(part.until).receipts.has(receipt)
+    ignores_later_periods(log.account.periods, part.until)
   }
 }
 

@@ -116,6 +116,7 @@ test "saved text is refused unless its signed part is settled by itself" {
     (`"from":720`, `"from":721`),
     (`"from":720`, `"from":719`),
     (`"from":780,"until":1140`, `"from":780,"until":1139`),
+    (`"from":780,"until":1140`, `"from":780,"until":1141`),
     (`"minute":420`, `"minute":60`),
     (`"until":1140,"remarks"`, `"until":0,"remarks"`),
     (`"remarks":"No parking."},"parts"`, `"remarks":"Snow."},"parts"`),

@@ -1,11 +1,13 @@
 // A logger can stay broken for longer than a week, and the clocks don't stop at midnight on Sunday.
 import ./clock_week { shows_overrun }
-import ./clocks { DutyClock, Reading, has_full_rest, overrun_minutes, readings }
+import ./clocks { DutyClock, Reading, overrun_minutes, readings }
 import ./duty_log { Account, FirstDay }
 import ./firm { Carried, max_carried, opening_reading }
 import ./periods { Period, timeline }
-import ./resume { Resume, allowed_after, rest_needed, rests_then_drives, used_later }
-import ./review { carried_time_counts, closing_of, opening_of, review }
+import ./resume { Resume, has_no_shortcut, rest_needed, resumes_at, runs_out_at, stays_on_course }
+import ./review {
+  closing_of, goes_on_from, holds_at_end, is_clear_on_course, opening_of, review, slowest_clock,
+}
 import ./week { Status, week_days, week_minutes }
 
 // Whether each clock opens `next` as it closed `account`. Time beyond what can be carried is far
@@ -60,55 +62,69 @@ spec fn follows(account: Account, next: Account) -> Bool {
 }
 
 // A driver who rests until the time on this week's log, and then drives for no longer than it says,
-// has no overrun on next week's.
+// has no overrun on next week's. `whole` is this week's with any remaining time filled in that way.
 pub proof fn resuming_then_is_safe(
   account: Account,
+  whole: Account,
   next: Account,
   given: Resume,
   clock: DutyClock,
   minute: Int,
 ) {
-  require follows(account, next) and review(account).resume == given
-  require 0 <= minute < given.wait + given.driving
-  require rests_then_drives(timeline(next.periods), given.wait, minute + 1)
+  spec resume_at = account.end() + given.wait
+
+  require goes_on_from(account, whole) and follows(whole, next) and review(account).resume == given
+  require 0 <= minute < resume_at + given.driving - week_minutes
+  require resumes_at(timeline(whole.periods), account.end(), resume_at, week_minutes)
+  require resumes_at(timeline(next.periods), 0, resume_at - week_minutes, minute + 1)
+
   claim not shows_overrun(review(next).overruns, clock, minute)
 
-  spec opening = opening_of(next, clock)
-  spec later = timeline(next.periods)
-  is_carried(account, next, given, clock)
-  used_later(opening, later, given.wait, minute)
-  prove not overrun_minutes(opening, later)[minute]
+  holds_at_end(account, whole, given, clock)
+  stays_on_course(
+    opening_of(whole, clock),
+    timeline(whole.periods),
+    account.end(),
+    resume_at,
+    week_minutes,
+  )
+  is_carried(whole, next, clock, resume_at)
+  is_clear_on_course(next, clock, 0, resume_at - week_minutes, minute)
 }
 
-// One who drives any sooner has an overrun on next week's log, whatever else is entered there.
-pub proof fn resuming_sooner_is_shown(account: Account, next: Account, given: Resume, minute: Int) {
-  require follows(account, next) and review(account).resume == given
-  require 0 <= minute < min(given.wait, week_minutes) and timeline(next.periods)[minute] == :driving
+// One who drives any sooner has an overrun on next week's log, whatever else is entered in either.
+pub proof fn resuming_sooner_is_shown(
+  account: Account,
+  whole: Account,
+  next: Account,
+  given: Resume,
+  minute: Int,
+) {
+  spec resume_at = account.end() + given.wait
+
+  require goes_on_from(account, whole) and follows(whole, next) and review(account).resume == given
+  require 0 <= minute < min(resume_at - week_minutes, week_minutes)
+  require timeline(next.periods)[minute] == :driving
 
   spec clock = slowest_clock(account, given)
   claim shows_overrun(review(next).overruns, clock, minute)
 
-  is_carried(account, next, given, clock)
-
-  // That clock opens the week full, and no rest has had the time to reset it.
-  prove next.carried.used(clock) >= next.limits.rule(clock).limit
-  carried_time_counts(next, clock, minute)
+  holds_at_end(account, whole, given, clock)
+  has_no_shortcut(opening_of(whole, clock), timeline(whole.periods), account.end(), week_minutes)
+  is_carried(whole, next, clock, resume_at)
+  has_no_shortcut(opening_of(next, clock), timeline(next.periods), 0, minute)
+  prove overrun_minutes(opening_of(next, clock), timeline(next.periods))[minute]
 }
 
-// The clock that the driver is waiting for.
-spec fn slowest_clock(account: Account, given: Resume) -> DutyClock {
-  if rest_needed(closing_of(account, :breaks)) == given.wait { return :breaks }
-  if rest_needed(closing_of(account, :daily)) == given.wait { :daily } else { :weekly }
-}
-
-// The time to resume holds for each clock as it opens the next week.
-proof fn is_carried(account: Account, next: Account, given: Resume, clock: DutyClock) {
-  require follows(account, next) and review(account).resume == given
+// A clock opens the next week needing the same rest, and with no less time.
+proof fn is_carried(account: Account, next: Account, clock: DutyClock, resume_at: Int) {
+  require follows(account, next)
 
   spec opening = opening_of(next, clock)
-  claim rest_needed(opening) == rest_needed(closing_of(account, clock))
-  claim given.wait >= rest_needed(opening)
-  claim given.driving <= allowed_after(opening, given.wait)
+  spec closing = closing_of(account, clock)
+  claim rest_needed(opening) == rest_needed(closing)
+  claim week_minutes + runs_out_at(opening, 0, resume_at - week_minutes)
+    >= runs_out_at(closing, week_minutes, resume_at)
 
   prove carries_on(account, next)
 }

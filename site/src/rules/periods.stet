@@ -73,11 +73,29 @@ pub fn timeline(periods: [Period]) -> List<Status?> {
   cover_week(periods).map(cover => cover.status())
 }
 
+// Periods that start at `end` or later make no difference to any minute before it.
+pub proof fn ignores_later_periods(periods: [Period], end: Int) {
+  require end <= week_minutes
+
+  spec earlier = periods.filter(period => period.span.from < end)
+  claim every minute in 0..end { timeline(earlier)[minute] == timeline(periods)[minute] }
+
+  prove every minute in 0..end {
+    every status: Status {
+      says(earlier, minute, status) == says(periods, minute, status)
+    }
+  }
+}
+
 // Where the latest period ends, or 0 if there are none.
 pub fn latest_end(periods: [Period]) -> Int {
   claim 0 <= result <= week_minutes
   claim every period in periods { period.span.until <= result }
-  claim if periods.is_empty() { result == 0 } else { any period in periods { period.span.until == result } }
+  claim if periods.is_empty() {
+    result == 0
+  } else {
+    any period in periods { period.span.until == result }
+  }
 
   periods.map(period => period.span.until).max() else 0
 }

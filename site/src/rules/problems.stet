@@ -114,7 +114,13 @@ fn gaps_and_clashes(account: Account) -> List<Problem> {
     is_listed(minute, result) == (timeline(account.periods)[minute] is none)
   }
 
-  runs(cover_week(account.periods)[..judged_until(account)]).filter_map(run => {
+  covers = cover_week(account.periods)
+  judged = covers[..judged_until(account)]
+  prove every minute in 0..judged.size {
+    judged[minute].status() == timeline(account.periods)[minute]
+  }
+
+  runs(judged).filter_map(run => {
     span = Span { from: run.from, until: run.until }
     statuses = Status.all.filter(status => run.value.has(status))
     match statuses.size {

@@ -76,7 +76,8 @@ pub proof fn time_left_is_exact(reading: Reading, later: [Status?], minute: Int)
 pub proof fn reset_is_exact(reading: Reading, later: [Status?], wait: Int) {
   require rests_then_drives(later, wait, wait)
   claim (outlook(reading).reset_after is none) == (reading.used == 0)
-  claim (readings(reading, later)[wait].used == 0) == (wait >= (outlook(reading).reset_after else 0))
+  claim (readings(reading, later)[wait].used == 0)
+    == (wait >= (outlook(reading).reset_after else 0))
 
   used_later(reading, later, wait, wait)
 }
@@ -92,4 +93,51 @@ pub proof fn used_later(reading: Reading, later: [Status?], wait: Int, moment: I
   decreases moment
 
   if moment > 0 { used_later(reading, later, wait, moment - 1) }
+}
+
+// Whether the minutes from `from` up to `until` are rest before `resume_at`, and driving after
+// that.
+pub spec fn resumes_at(statuses: [Status?], from: Int, resume_at: Int, until: Int) -> Bool {
+  0 <= from <= until <= statuses.size and every minute in from..until {
+    statuses[minute] == if minute < resume_at { Status.rest } else { Status.driving }
+  }
+}
+
+// When a clock's time would run out, going by its reading at `moment`.
+pub spec fn runs_out_at(reading: Reading, moment: Int, resume_at: Int) -> Int {
+  start = max(moment, resume_at)
+  is_reset = reading.rested + start - moment >= reading.rule.reset
+  start + reading.rule.limit - if is_reset { 0 } else { reading.used }
+}
+
+// That time stays the same while the driver rests and then drives as planned.
+pub proof fn stays_on_course(
+  opening: Reading,
+  statuses: [Status?],
+  from: Int,
+  resume_at: Int,
+  moment: Int,
+) {
+  require resumes_at(statuses, from, resume_at, moment)
+
+  spec all = readings(opening, statuses)
+  claim runs_out_at(all[moment], moment, resume_at) == runs_out_at(all[from], from, resume_at)
+
+  decreases moment - from
+
+  if from < moment {
+    stays_on_course(opening, statuses, from, resume_at, moment - 1)
+  }
+}
+
+// Whatever the driver does, the rest that a clock needs goes down no faster than time passes.
+pub proof fn has_no_shortcut(opening: Reading, statuses: [Status?], from: Int, moment: Int) {
+  require 0 <= from <= moment <= statuses.size
+
+  spec all = readings(opening, statuses)
+  claim moment + rest_needed(all[moment]) >= from + rest_needed(all[from])
+
+  decreases moment - from
+
+  if from < moment { has_no_shortcut(opening, statuses, from, moment - 1) }
 }

@@ -1,11 +1,16 @@
 // All that the page works out from an account.
 import ./clock_week { ClockWeek, Overrun, is_week_of, run_clock, shows_overrun }
-import ./clocks { DutyClock, Reading, adds_up, counted, has_full_rest, overrun_minutes, readings }
-import ./duty_log { Account }
+import ./clocks {
+  DutyClock, Reading, adds_up, counted, has_full_rest, ignores_what_follows, overrun_minutes,
+  readings,
+}
+import ./duty_log { Account, DutyLog, is_above_board, signed_statuses_stay }
 import ./firm { opening_reading }
 import ./periods { Period, timeline }
 import ./problems { Problem, find_problems }
-import ./resume { Resume, resume }
+import ./resume {
+  Resume, has_no_shortcut, rest_needed, resume, resumes_at, runs_out_at, stays_on_course,
+}
 import ./week { Status, day_minutes, week_minutes }
 
 pub data Review {
@@ -129,4 +134,117 @@ pub proof fn carried_time_counts(account: Account, clock: DutyClock, minute: Int
   prove readings(opening, logged)[minute].used == so_far
   prove shows_overrun(review(account).overruns, clock, minute)
     == overrun_minutes(opening, logged)[minute]
+}
+
+// Nor does any change but a reopening put a minute that's signed for into an overrun, or out of
+// one.
+pub proof fn signed_overruns_stay(before: DutyLog, after: DutyLog, clock: DutyClock, minute: Int) {
+  require is_above_board(before, after) and after.has_signature()
+  require 0 <= minute < before.signed_until()
+  claim shows_overrun(review(after.account).overruns, clock, minute)
+    == shows_overrun(review(before.account).overruns, clock, minute)
+
+  signed_statuses_stay(before, after)
+  prove opening_of(before.account, clock) == opening_of(after.account, clock)
+  ignores_what_follows(
+    opening_of(before.account, clock),
+    timeline(before.account.periods),
+    timeline(after.account.periods),
+    minute,
+  )
+}
+
+// Whether `longer` is this account, with anything or nothing entered after its end.
+pub spec fn goes_on_from(account: Account, longer: Account) -> Bool {
+  longer.limits == account.limits
+    and longer.carried == account.carried
+    and every minute in 0..account.end() {
+      timeline(longer.periods)[minute] == timeline(account.periods)[minute]
+    }
+}
+
+// A driver who rests until the time to resume, and then drives for no longer than it says, has no
+// new overrun. next_week.stet says the same of a time that's past the week's end.
+pub proof fn resuming_this_week_is_safe(
+  account: Account,
+  longer: Account,
+  given: Resume,
+  clock: DutyClock,
+  minute: Int,
+) {
+  spec resume_at = account.end() + given.wait
+
+  require goes_on_from(account, longer) and review(account).resume == given
+  require account.end() <= minute < resume_at + given.driving
+  require resumes_at(timeline(longer.periods), account.end(), resume_at, minute + 1)
+
+  claim not shows_overrun(review(longer).overruns, clock, minute)
+
+  holds_at_end(account, longer, given, clock)
+  is_clear_on_course(longer, clock, account.end(), resume_at, minute)
+}
+
+// A driver who keeps to a plan from `from` onward has no overrun before the clock's time runs out.
+pub proof fn is_clear_on_course(
+  account: Account,
+  clock: DutyClock,
+  from: Int,
+  resume_at: Int,
+  minute: Int,
+) {
+  spec opening = opening_of(account, clock)
+  spec logged = timeline(account.periods)
+
+  require 0 <= from <= minute < week_minutes and resumes_at(logged, from, resume_at, minute + 1)
+  require minute < runs_out_at(readings(opening, logged)[from], from, resume_at)
+
+  claim not shows_overrun(review(account).overruns, clock, minute)
+
+  stays_on_course(opening, logged, from, resume_at, minute)
+  prove not overrun_minutes(opening, logged)[minute]
+}
+
+// One who drives any sooner has an overrun, whatever else is entered.
+pub proof fn resuming_sooner_this_week_is_shown(
+  account: Account,
+  longer: Account,
+  given: Resume,
+  minute: Int,
+) {
+  require goes_on_from(account, longer) and review(account).resume == given
+  require account.end() <= minute < min(account.end() + given.wait, week_minutes)
+  require timeline(longer.periods)[minute] == :driving
+
+  spec clock = slowest_clock(account, given)
+  claim shows_overrun(review(longer).overruns, clock, minute)
+
+  holds_at_end(account, longer, given, clock)
+  has_no_shortcut(opening_of(longer, clock), timeline(longer.periods), account.end(), minute)
+  prove overrun_minutes(opening_of(longer, clock), timeline(longer.periods))[minute]
+}
+
+// The clock that the driver is waiting for.
+pub spec fn slowest_clock(account: Account, given: Resume) -> DutyClock {
+  if rest_needed(latest_of(account, :breaks)) == given.wait { return :breaks }
+  if rest_needed(latest_of(account, :daily)) == given.wait { :daily } else { :weekly }
+}
+
+// The time to resume holds for each of the longer account's clocks, where the first account ends.
+pub proof fn holds_at_end(account: Account, longer: Account, given: Resume, clock: DutyClock) {
+  require goes_on_from(account, longer) and review(account).resume == given
+
+  spec end = account.end()
+  spec reading = readings(opening_of(longer, clock), timeline(longer.periods))[end]
+  claim 0 <= given.wait <= week_minutes
+  claim runs_out_at(reading, end, end + given.wait) >= end + given.wait + given.driving
+  claim if clock == slowest_clock(account, given) { rest_needed(reading) == given.wait }
+
+  prove opening_of(account, clock) == opening_of(longer, clock)
+  ignores_what_follows(
+    opening_of(account, clock),
+    timeline(account.periods),
+    timeline(longer.periods),
+    end,
+  )
+  prove reading == latest_of(account, clock)
 }

@@ -30,7 +30,9 @@ pub view DetailsForm() {
   <FormDialog title="Details and remarks" problem={@problem} on.submit={save()}>
     is_locked = @was_signed and logbook.log.has_signature()
     if is_locked {
-      <p class="hint">"You can add to the end of the signed remarks. To change anything else here, reopen the log."</p>
+      <p class="hint">
+        "You can add to the end of the signed remarks. To change anything else here, reopen the log."
+      </p>
     }
     <DetailsFields first_day={edit @first_day} details={edit @details} is_locked={is_locked}/>
     <label>
@@ -78,10 +80,20 @@ fn as_first_day(day: Date?) -> FirstDay? { FirstDay.of(try day) }
 
 view DetailsFields(edit first_day: Date?, edit details: Details, is_locked: Bool = false) {
   <div class="pair">
-    <label>"Driver" <input value={edit @details.driver} disabled={is_locked} maxlength="80" autocomplete="name"/></label>
-    <label>"First day of the week" <input type="date" value={edit @first_day} disabled={is_locked}/></label>
-    <label>"Carrier" <input value={edit @details.carrier} disabled={is_locked} maxlength="80"/></label>
+    <label>
+      "Driver"
+      <input value={edit @details.driver} disabled={is_locked} maxlength="80" autocomplete="name"/>
+    </label>
+    <label>
+      "First day of the week" <input type="date" value={edit @first_day} disabled={is_locked}/>
+    </label>
+    <label>
+      "Carrier" <input value={edit @details.carrier} disabled={is_locked} maxlength="80"/>
+    </label>
     <label>"Truck" <input value={edit @details.truck} disabled={is_locked} maxlength="80"/></label>
   </div>
-  <label>"What happened to the logger" <input value={edit @details.fault} disabled={is_locked} maxlength="200"/></label>
+  <label>
+    "What happened to the logger"
+    <input value={edit @details.fault} disabled={is_locked} maxlength="200"/>
+  </label>
 }

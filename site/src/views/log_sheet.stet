@@ -125,7 +125,7 @@ view PeriodList() {
         } else {
           "{period.status.label}: {period.note}"
         }
-        if is_not_signed_yet(period.span.until - 1) { <NotSignedYet/> }
+        if is_not_signed_yet(period.span.from) { <NotSignedYet/> }
       </li>
     }
   </ol>

@@ -142,11 +142,7 @@ view UnsettledReceipt(receipt: Receipt, finding: Str) {
     <h4>{@stamp}</h4>
     <p>"{receipt.name()} shows {@shown}, but {finding}."</p>
     <div class="answers">
-      <button
-        class="small"
-        aria-label="Correct the log at {@stamp}"
-        on.click={correct()}
-      >
+      <button class="small" aria-label="Correct the log at {@stamp}" on.click={correct()}>
         "Correct the log…"
       </button>
       <button
