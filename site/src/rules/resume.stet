@@ -78,8 +78,6 @@ pub proof fn reset_is_exact(reading: Reading, later: [Status?], wait: Int) {
   claim (outlook(reading).reset_after is none) == (reading.used == 0)
   claim (readings(reading, later)[wait].used == 0)
     == (wait >= (outlook(reading).reset_after else 0))
-
-  used_later(reading, later, wait, wait)
 }
 
 // What's on a clock at each moment of resting and then driving.
