@@ -1,4 +1,5 @@
 import ./helpers { account, at, period }
+import ./model { generated_week_so_far }
 
 test "each clock opens the next week just as it closed this one" {
   this_week = account([
@@ -38,4 +39,33 @@ test "a clock at the most that can be carried stays there, and so does a rest" {
   idle = Carried { rested: max_carried }
   expect next_week(Account { ..account([period(:rest, 0, at(7, 0))]), carried: idle })?.carried
     == idle
+}
+
+// Whether there's a new overrun, this week or next, after resting and then driving for so long.
+fn overruns_after(so_far: Account, wait: Int, driving: Int) -> Bool {
+  (end, resume_at) = (so_far.end(), so_far.end() + wait)
+  plan = [(Status.rest, end, resume_at), (Status.driving, resume_at, resume_at + driving)]
+  var week = copy so_far
+  for start in [0, week_minutes] {
+    for (status, from, until) in plan {
+      (first, last) = (max(from - start, 0), min(until - start, week_minutes))
+      if first < last { week.periods.push(period(status, first, last)) }
+    }
+
+    if review(week).overruns.any(overrun => start + overrun.span.until > end) { return true }
+    week = next_week(week) else panic("there's a week after this one")
+  }
+
+  false
+}
+
+test "from any week so far, doing as it says is safe, and a minute sooner or longer isn't" {
+  set_time_limit(240s)
+  late_on_sunday = account([period(:driving, 0, at(6, 20))])
+  for so_far in List.filled_by(100, generated_week_so_far) + [late_on_sunday] {
+    given = review(so_far).resume else panic("it's settled")
+    expect not overruns_after(so_far, given.wait, given.driving)
+    expect overruns_after(so_far, given.wait, given.driving + 1)
+    if given.wait > 0 { expect overruns_after(so_far, given.wait - 1, 1) }
+  }
 }

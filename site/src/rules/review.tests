@@ -1,7 +1,9 @@
 import ./clock_week { ShortRest }
+import ./duty_log { Signature }
 import ./example { example_account }
 import ./firm { Carried }
 import ./helpers { account, at, mondays_log, period, toll_at }
+import ./model { generated_week }
 import ./receipts { Leeway, Receipt, Source }
 import ./week { Span }
 
@@ -89,6 +91,24 @@ test "a week so far has no time to resume while a minute or any receipt is unset
 
 test "a whole week has its time to resume even while a receipt disagrees" {
   expect review(account([period(:rest, 0, week_minutes)], [toll_at(60)])).resume is not none
+}
+
+test "a week can be signed after every shift, and no overrun that was signed for changes" {
+  week = generated_week(each(0..10))
+  var log = DutyLog(Account { ..week, periods: [] }), signed = List<(DutyClock, Int, Int)>()
+  for shift in reverse week.periods {
+    expect log.revise(Account { ..week, periods: log.account.periods + [shift] })
+    expect overruns_before(log.account, shift.span.from) == signed
+    expect log.sign(Signature { name: "Ana Reyes", signed_at: Clock.now() })
+    signed = overruns_before(log.account, shift.span.until)
+  }
+
+  expect log.is_signed() and log.parts.size == week.periods.size - 1 and not signed.is_empty()
+}
+
+fn overruns_before(entered: Account, end: Int) -> List<(DutyClock, Int, Int)> {
+  begun = review(entered).overruns.filter(it => it.span.from < end)
+  begun.map(it => (it.clock, it.span.from, min(it.span.until, end)))
 }
 
 // Generated periods come in whole days, so that they often cover the week or meet.
