@@ -85,6 +85,7 @@ test "signing so far locks the settings, and the entries before its end" {
   expect not can_change(it => it.details.truck = "9")
   expect not can_change(it => it.limits.daily.limit = 720)
   expect not can_change(it => it.limits.leeway = 6)
+  expect not can_change(it => it.limits.inspection = 15)
   expect not can_change(it => it.carried.rested = 1)
   expect not can_change(it => it.remarks = "Snow. No parking.")
 }

@@ -3,7 +3,18 @@ import json { Json }
 import ./clocks { DutyClock, Reading, Rule }
 import ./receipts { Leeway }
 
-pub data Limits is Json { breaks: Rule, daily: Rule, weekly: Rule, leeway: Leeway }
+// The minutes of other work that a shift begins with. Zero means that there's no inspection.
+pub type InspectionLength = Int where 0 <= it <= 60
+
+pub data Limits {
+  breaks: Rule,
+  daily: Rule,
+  weekly: Rule,
+  leeway: Leeway,
+  inspection: InspectionLength = 0,
+}
+
+pub Limits is Json { omits_defaults = true }
 
 pub const usual_limits = Limits {
   breaks: Rule { limit: 8 * 60, reset: 30 },

@@ -1,5 +1,6 @@
 import time { Date }
 import ./duty_log { Account, DutyLog, Signature }
+import ./firm { InspectionLength }
 import ./periods { Period }
 import ./receipts { Receipt }
 import ./week { Span, Status, day_minutes, week_minutes }
@@ -26,6 +27,11 @@ pub fn mondays_log(take later: List<Period> = [], take receipts: List<Receipt> =
   ]
 
   account(monday + later, receipts)
+}
+
+pub fn with_inspection(take entered: Account, length: InspectionLength = 15) -> Account {
+  entered.limits.inspection = length
+  entered
 }
 
 pub fn toll_at(minute: Int) -> Receipt { Receipt { source: :toll, minute } }

@@ -1,7 +1,7 @@
 // The firm's limits and the time carried in, as they're typed into their forms.
 import ./clocks { Allowance, Rule }
 import ./drafts { Mistake }
-import ./firm { Carried, CarriedTime, Limits }
+import ./firm { Carried, CarriedTime, InspectionLength, Limits }
 import ./receipts { Leeway }
 import ./words { length_text, read_length }
 
@@ -21,6 +21,8 @@ fn read_carried(typed: Str, what: Str) -> CarriedTime {
     else fail Mistake { message: "That's too long for {what}." }
 }
 
+fn read_inspection(typed: Str) -> InspectionLength? { InspectionLength.of(try read_length(typed)) }
+
 pub data RuleDraft { limit: Text, reset: Text }
 
 fn RuleDraft.of(rule: Rule) -> RuleDraft {
@@ -32,7 +34,13 @@ fn RuleDraft.read(self, clock: Str) -> Rule {
   Rule { limit, reset: read_allowance(@reset, "the {clock} clock's rest") }
 }
 
-pub data LimitsDraft { breaks: RuleDraft, daily: RuleDraft, weekly: RuleDraft, leeway: Text }
+pub data LimitsDraft {
+  breaks: RuleDraft,
+  daily: RuleDraft,
+  weekly: RuleDraft,
+  leeway: Text,
+  inspection: Text,
+}
 
 pub fn LimitsDraft.of(limits: Limits) -> LimitsDraft {
   LimitsDraft {
@@ -40,6 +48,7 @@ pub fn LimitsDraft.of(limits: Limits) -> LimitsDraft {
     daily: RuleDraft.of(limits.daily),
     weekly: RuleDraft.of(limits.weekly),
     leeway: "{limits.leeway}m",
+    inspection: if limits.inspection == 0 { "0m" } else { length_text(limits.inspection) },
   }
 }
 
@@ -47,7 +56,9 @@ pub fn LimitsDraft.read(self) -> Limits {
   (breaks, daily, weekly) = (@breaks.read("break"), @daily.read("daily"), @weekly.read("weekly"))
   leeway = Leeway.of(read_minutes(@leeway, "the leeway"))
     else fail Mistake { message: "The leeway can be an hour at most." }
-  Limits { breaks, daily, weekly, leeway }
+  inspection = read_inspection(@inspection)
+    else fail Mistake { message: "Give the inspection as a length from 0m to 1h, such as 15m." }
+  Limits { breaks, daily, weekly, leeway, inspection }
 }
 
 pub data CarriedDraft { breaks: Text, daily: Text, weekly: Text, rested: Text }

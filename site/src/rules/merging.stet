@@ -40,6 +40,7 @@ fn merge_limits(opened: Limits, typed: Limits, latest: Limits) -> Limits {
     daily: merge_rule(opened.daily, typed.daily, latest.daily),
     weekly: merge_rule(opened.weekly, typed.weekly, latest.weekly),
     leeway: merge(opened.leeway, typed.leeway, latest.leeway),
+    inspection: merge(opened.inspection, typed.inspection, latest.inspection),
   }
 }
 

@@ -24,6 +24,8 @@ test "saved text that breaks a rule is refused" {
     (`"reset":30`, `"reset":0`),
     (`"weekly":90`, `"weekly":-1`),
     (`"leeway":5`, `"leeway":61`),
+    (`"leeway":5`, `"leeway":5,"inspection":61`),
+    (`"leeway":5`, `"leeway":5,"inspection":-1`),
   ]
 
   for (sound, damaged) in damage {

@@ -34,6 +34,9 @@ pub view SettingsList() {
     }
     <li><b>"Rest under way at the start: "</b>"{length_text(@carried.rested)}."</li>
     <li><b>"Leeway on a receipt's stamp: "</b>"{@limits.leeway}m."</li>
+    if @limits.inspection > 0 {
+      <li><b>"Pre-trip inspection: "</b>"{length_text(@limits.inspection)}."</li>
+    }
   </ul>
 }
 
@@ -58,7 +61,10 @@ pub view LimitsForm() {
       <RuleFields clock={:daily} rule={edit @draft.daily}/>
       <RuleFields clock={:weekly} rule={edit @draft.weekly}/>
     </div>
-    <label>"Leeway on a receipt's stamp" <input value={edit @draft.leeway}/></label>
+    <div class="pair">
+      <label>"Leeway on a receipt's stamp" <input value={edit @draft.leeway}/></label>
+      <label>"Pre-trip inspection" <input value={edit @draft.inspection}/></label>
+    </div>
   </FormDialog>
 }
 

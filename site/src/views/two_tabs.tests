@@ -81,6 +81,7 @@ const all_settings: List<Settings> = [
       ("Weekly work limit", "56h"),
       ("Rest that resets it: Weekly work", "45h"),
       ("Leeway on a receipt's stamp", "2m"),
+      ("Pre-trip inspection", "15m"),
     ],
   },
   Settings {
