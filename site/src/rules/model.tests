@@ -5,11 +5,12 @@ import ./clock_week { Overrun }
 import ./clocks { DutyClock, Rule }
 import ./duty_log { Account }
 import ./firm { Carried, Limits }
-import ./helpers { account, period }
+import ./helpers { account, period, with_inspection }
+import ./inspection { Inspection }
 import ./next_week { next_week }
 import ./periods { Period }
 import ./resume { Resume }
-import ./review { review }
+import ./review { Review, review }
 import ./week { Span, Status, week_minutes }
 
 // The lengths lie on either side of each limit and each required rest.
@@ -83,13 +84,15 @@ fn tally(week: [Period], clock: DutyClock, rule: Rule, used: Int, rested: Int) -
   sum
 }
 
-// Tries each wait in turn, until one leaves some driving on every clock.
-fn first_chance(ends: [(Rule, Tally)]) -> Resume {
+// Tries each wait in turn, until one leaves some driving on every clock after some other work. The
+// weekly clock, which counts that work, comes last.
+fn first_chance(ends: [(Rule, Tally)], work: Int = 0) -> Resume {
   for wait in 0..=week_minutes {
-    left = ends.map(((rule, end)) => {
+    var left = ends.map(((rule, end)) => {
       if end.rested + wait >= rule.reset { rule.limit } else { rule.limit - end.used }
     })
 
+    left[2] -= work
     if left.min() is some(driving) and driving > 0 { return Resume { wait, driving } }
   }
 
@@ -100,6 +103,7 @@ pub data Expected {
   overruns: List<Overrun>,
   resets: List<List<Int>>,
   resume: Resume,
+  inspection: Inspection,
   carried: Carried,
 }
 
@@ -109,10 +113,14 @@ pub fn expected(entered: Account) -> Expected {
   breaks = tally(week, :breaks, limits.breaks, carried.breaks, carried.rested)
   daily = tally(week, :daily, limits.daily, carried.daily, carried.rested)
   weekly = tally(week, :weekly, limits.weekly, carried.weekly, carried.rested)
+  ends = [(limits.breaks, breaks), (limits.daily, daily), (limits.weekly, weekly)]
+  resume = first_chance(ends)
+  is_due = limits.inspection > 0 and daily.rested + resume.wait >= limits.daily.reset
   Expected {
     overruns: (breaks.overruns + daily.overruns + weekly.overruns).sorted_by(it => it.span.from),
     resets: [breaks.resets, daily.resets, weekly.resets],
-    resume: first_chance([(limits.breaks, breaks), (limits.daily, daily), (limits.weekly, weekly)]),
+    resume,
+    inspection: if is_due { :due(first_chance(ends, work: limits.inspection)) } else { :not_due },
     carried: Carried {
       breaks: breaks.used,
       daily: daily.used,
@@ -143,4 +151,30 @@ test "a week so far agrees with the model too" {
     expect found.clocks.map(week => week.resets) == wanted.resets
     expect found.resume == wanted.resume
   }
+}
+
+test "an inspection agrees with the model, and changes nothing else" {
+  set_time_limit(120s)
+  var seen = Set<Text>()
+  for seed in 0..200 {
+    var plain = if seed % 5 == 0 { generated_week(seed) } else { generated_week_so_far(seed) }
+
+    // Half of them end close to the weekly limit, which few would by chance.
+    if seed % 2 == 1 {
+      plain.limits.weekly.limit =
+        (expected(plain).carried.weekly + seed % 70).clamp(61, week_minutes)
+    }
+
+    entered = with_inspection(plain, length: 60 - seed % 3 * 29)
+    (found, wanted) = (review(entered), expected(entered))
+    expect found == Review { ..review(plain), inspection: wanted.inspection }
+    seen.add(match wanted.inspection {
+      :due(shift) if shift.wait > wanted.resume.wait => "put off"
+      :due(shift) if shift.driving < wanted.resume.driving => "shortened"
+      :due(_) => "due"
+      else => "not due"
+    })
+  }
+
+  expect seen.size == 4
 }

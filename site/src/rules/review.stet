@@ -6,6 +6,7 @@ import ./clocks {
 }
 import ./duty_log { Account, DutyLog, is_above_board, signed_statuses_stay }
 import ./firm { opening_reading }
+import ./inspection { Inspection, plan_inspection }
 import ./periods { Period, timeline }
 import ./problems { Problem, find_problems }
 import ./resume {
@@ -20,6 +21,7 @@ pub data Review {
   overruns: List<Overrun>,
   // Its wait is counted from where the account ends.
   resume: Resume?,
+  inspection: Inspection,
 }
 
 // How a clock begins the week, under the account's own limits and time carried in.
@@ -70,12 +72,15 @@ pub fn review(account: Account) -> Review {
 
   // A gap could hide more driving, so any time worked out around one might be too early.
   is_known = statuses.all(status => status is not none) or account.is_settled()
+  closing = clocks.map(week => week.closing)
+  inspection = plan_inspection(closing[0], closing[1], closing[2], account.limits.inspection)
   Review {
     statuses,
     problems: find_problems(account),
     clocks,
     overruns: gather_overruns(clocks),
-    resume: if is_known { resume(clocks.map(week => week.closing)) } else { none },
+    resume: if is_known { resume(closing) } else { none },
+    inspection: if is_known { inspection } else { :not_due },
   }
 }
 

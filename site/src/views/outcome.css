@@ -31,4 +31,13 @@
 .sign strong { font-size: 1.6rem; line-height: 1.2; }
 .sign p { font-size: 0.86rem; line-height: 1.35; }
 
+.sign .no-room {
+  margin-block: 0.25rem;
+  padding: 0.4rem 0.6rem;
+  border-radius: 6px;
+  background: #ffd54a;
+  color: #1c1c1c;
+  font-weight: 700;
+}
+
 .time-left { padding: 0.7rem 1rem; font-size: 0.82rem; }

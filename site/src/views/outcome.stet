@@ -46,8 +46,8 @@ pub view ResumeSign() {
   <section class="sign" class.unknown={logbook.findings.resume is none}>
     <h3>"Driving may resume"</h3>
     if logbook.findings.resume is some(resume) {
-      <strong>{logbook.calendar.dated_moment(logbook.account.end() + resume.wait)}</strong>
-      <p>{explain(resume)}</p>
+      <strong>{after_log(resume.wait)}</strong>
+      <Advice resume={resume}/>
       if logbook.end_so_far is some(end) { <p>"Counted from {logbook.calendar.ending(end)}."</p> }
     } else if logbook.end_so_far is not none {
       <p>"This is worked out once the week so far has nothing to settle."</p>
@@ -57,16 +57,53 @@ pub view ResumeSign() {
   </section>
 }
 
-fn explain(resume: Resume) -> Text {
-  driving = length_text(resume.driving)
+view Advice(resume: Resume) {
+  live length = length_text(logbook.account.limits.inspection)
+
+  match logbook.findings.inspection {
+    :not_due => <p>{explain(resume)}</p>
+    :due(shift) if shift.wait == resume.wait => <p>"{reason(resume)}. {describe_shift(shift)}"</p>
+    :due(shift) => {
+      <p>"{reason(resume)}."</p>
+      <p class="no-room">
+        "Don't start then: your {@length} inspection would use up the weekly work clock. Keep resting until {after_log(shift.wait)} to reset it."
+      </p>
+      <p>{describe_shift(shift)}</p>
+    }
+    :too_long => {
+      <p>{explain(resume)}</p>
+      <p class="no-room">
+        "That leaves out your {@length} inspection, which would use up the whole weekly work limit. Check the firm's limits."
+      </p>
+    }
+  }
+}
+
+// The date and time that's so many minutes after the log's end.
+fn after_log(minutes: Int) -> Text {
+  logbook.calendar.dated_moment(logbook.account.end() + minutes)
+}
+
+fn reason(resume: Resume) -> Text {
   if resume.wait == 0 {
     stretch = if logbook.end_so_far is none { "this week" } else { "the latest period" }
-    return "That's as soon as {stretch} ends, for up to {driving}."
+    return "That's as soon as {stretch} ends"
   }
 
   last = logbook.findings.clocks.max_by(week => rest_needed(week.closing))
     else panic("there are no clocks")
-  "Unbroken rest until then resets the {last.clock.label.lower_ascii()} clock. You may then drive for up to {driving}."
+  "Unbroken rest until then resets the {last.clock.label.lower_ascii()} clock"
+}
+
+fn explain(resume: Resume) -> Text {
+  driving = length_text(resume.driving)
+  if resume.wait == 0 { return "{reason(resume)}, for up to {driving}." }
+  "{reason(resume)}. You may then drive for up to {driving}."
+}
+
+fn describe_shift(shift: Resume) -> Text {
+  length = logbook.account.limits.inspection
+  "Then do your {length_text(length)} inspection, and drive from {after_log(shift.wait + length)} for up to {length_text(shift.driving)}."
 }
 
 pub view TimeLeft() {
@@ -81,5 +118,5 @@ fn describe_outlook(week: ClockWeek) -> Text {
   ahead = outlook(week.closing)
   left = "{length_text(ahead.left)} left"
   wait = ahead.reset_after else return left
-  "{left}, resets {logbook.calendar.dated_moment(logbook.account.end() + wait)}"
+  "{left}, resets {after_log(wait)}"
 }

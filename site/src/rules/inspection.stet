@@ -1,0 +1,25 @@
+// Whether a pre-trip inspection is due, and the driving that can follow it.
+import ./clocks { Reading }
+import ./firm { InspectionLength }
+import ./resume { Resume, resume }
+
+// One that's due starts after the shift's wait, and the driving follows at once. That's the time to
+// resume, unless the weekly clock has to be reset to make room. No rest makes room for one that's
+// too long, since it takes that clock's whole limit.
+pub type Inspection = not_due | due(shift: Resume) | too_long
+
+pub fn plan_inspection(
+  breaks: Reading,
+  daily: Reading,
+  weekly: Reading,
+  length: InspectionLength,
+) -> Inspection {
+  wait = resume([breaks, daily, weekly]).wait
+  if length == 0 or daily.rested + wait < daily.rule.reset { return :not_due }
+  if length >= weekly.rule.limit { return :too_long }
+
+  // It's other work, which the weekly clock counts, so that much of the limit is set aside for it.
+  var remaining = weekly
+  remaining.rule.limit -= length
+  :due(resume([breaks, daily, remaining]))
+}
