@@ -61,10 +61,8 @@ pub view LimitsForm() {
       <RuleFields clock={:daily} rule={edit @draft.daily}/>
       <RuleFields clock={:weekly} rule={edit @draft.weekly}/>
     </div>
-    <div class="pair">
-      <label>"Leeway on a receipt's stamp" <input value={edit @draft.leeway}/></label>
-      <label>"Pre-trip inspection" <input value={edit @draft.inspection}/></label>
-    </div>
+    <label>"Leeway on a receipt's stamp" <input value={edit @draft.leeway}/></label>
+    <label>"Pre-trip inspection" <input value={edit @draft.inspection}/></label>
   </FormDialog>
 }
 
