@@ -25,7 +25,13 @@ pub view CarriedNotice() {
 
 // The log doesn't know the home terminal's zone, so this goes by the device's.
 pub view DaylightSavingNotice() {
-  live minutes = max(week_minutes, logbook.account.end() + (logbook.findings.resume?.wait else 0))
+  live until_driving = if logbook.findings.inspection is :due(shift) {
+    shift.wait + logbook.account.limits.inspection
+  } else {
+    logbook.findings.resume?.wait else 0
+  }
+
+  live minutes = max(week_minutes, logbook.account.end() + @until_driving)
 
   if does_time_change(logbook.account.first_day, @minutes) {
     <div class="notice" role="status">

@@ -153,3 +153,18 @@ test "the notice shows just when the time changes within the week, or before dri
   tab = open_in(zone, Account { first_day: day, periods: [period(status, 0, at(7, 0))] })
   expect tab.is_visible(time_changes) == is_shown
 }
+
+// Driving may resume at 01:50 on the night that Chicago goes from 02:00 to 03:00.
+test "it shows too if the time changes during the inspection, or while that's put off" {
+  periods = [
+    period(:rest, 0, at(6, 4)),
+    period(:driving, at(6, 4), at(6, 15, 50)),
+    period(:rest, at(6, 15, 50), at(7, 0)),
+  ]
+
+  var entered = Account { first_day: Date { year: 2027, month: 3, day: 7 }, periods }
+  (length, weekly_limit, is_shown) = each((9, 3600, false), (10, 3600, true), (9, 719, true))
+  entered.limits.inspection = length
+  entered.limits.weekly.limit = weekly_limit
+  expect open_in("America/Chicago", entered).is_visible(time_changes) == is_shown
+}
