@@ -6,7 +6,8 @@ import ./firm { Carried, max_carried, opening_reading }
 import ./periods { Period, timeline }
 import ./resume { Resume, has_no_shortcut, rest_needed, resumes_at, runs_out_at, stays_on_course }
 import ./review {
-  closing_of, goes_on_from, holds_at_end, is_clear_on_course, opening_of, review, slowest_clock,
+  closing_of, goes_on_from, holds_at_end, is_clear_on_course, opening_of, review, shift_fits_at_end,
+  slowest_clock,
 }
 import ./week { Status, week_days, week_minutes }
 
@@ -75,8 +76,8 @@ pub proof fn resuming_then_is_safe(
 
   require goes_on_from(account, whole) and follows(whole, next) and review(account).resume == given
   require 0 <= minute < resume_at + given.driving - week_minutes
-  require resumes_at(timeline(whole.periods), account.end(), resume_at, week_minutes)
-  require resumes_at(timeline(next.periods), 0, resume_at - week_minutes, minute + 1)
+  require resumes_at(timeline(whole.periods), account.end(), resume_at, week_minutes, inspection: 0)
+  require resumes_at(timeline(next.periods), 0, resume_at - week_minutes, minute + 1, inspection: 0)
 
   claim not shows_overrun(review(next).overruns, clock, minute)
 
@@ -87,12 +88,47 @@ pub proof fn resuming_then_is_safe(
     account.end(),
     resume_at,
     week_minutes,
+    inspection: 0,
   )
-  is_carried(whole, next, clock, resume_at)
-  is_clear_on_course(next, clock, 0, resume_at - week_minutes, minute)
+  is_carried(whole, next, clock, resume_at, inspection: 0)
+  is_clear_on_course(next, clock, 0, resume_at - week_minutes, minute, inspection: 0)
 }
 
-// One who drives any sooner has an overrun on next week's log, whatever else is entered in either.
+// The same goes for one who rests, inspects and drives as it says, wherever midnight falls in that.
+pub proof fn inspecting_then_is_safe(
+  account: Account,
+  whole: Account,
+  next: Account,
+  shift: Resume,
+  clock: DutyClock,
+  minute: Int,
+) {
+  spec start = account.end() + shift.wait
+  spec length = account.limits.inspection
+
+  require goes_on_from(account, whole) and follows(whole, next)
+  require review(account).inspection == :due(shift)
+  require 0 <= minute < start + length + shift.driving - week_minutes
+  require resumes_at(timeline(whole.periods), account.end(), start, week_minutes, length)
+  require resumes_at(timeline(next.periods), 0, start - week_minutes, minute + 1, length)
+
+  claim not shows_overrun(review(next).overruns, clock, minute)
+
+  shift_fits_at_end(account, whole, shift, clock)
+  stays_on_course(
+    opening_of(whole, clock),
+    timeline(whole.periods),
+    account.end(),
+    start,
+    week_minutes,
+    length,
+  )
+  is_carried(whole, next, clock, start, length)
+  is_clear_on_course(next, clock, 0, start - week_minutes, minute, length)
+}
+
+// One who drives before the time to resume has an overrun on next week's log, whatever else is
+// entered in either.
 pub proof fn resuming_sooner_is_shown(
   account: Account,
   whole: Account,
@@ -111,20 +147,26 @@ pub proof fn resuming_sooner_is_shown(
 
   holds_at_end(account, whole, given, clock)
   has_no_shortcut(opening_of(whole, clock), timeline(whole.periods), account.end(), week_minutes)
-  is_carried(whole, next, clock, resume_at)
+  is_carried(whole, next, clock, resume_at, inspection: 0)
   has_no_shortcut(opening_of(next, clock), timeline(next.periods), 0, minute)
   prove overrun_minutes(opening_of(next, clock), timeline(next.periods))[minute]
 }
 
 // A clock opens the next week needing the same rest, and with no less time.
-proof fn is_carried(account: Account, next: Account, clock: DutyClock, resume_at: Int) {
+proof fn is_carried(
+  account: Account,
+  next: Account,
+  clock: DutyClock,
+  resume_at: Int,
+  inspection: Int,
+) {
   require follows(account, next)
 
   spec opening = opening_of(next, clock)
   spec closing = closing_of(account, clock)
   claim rest_needed(opening) == rest_needed(closing)
-  claim week_minutes + runs_out_at(opening, 0, resume_at - week_minutes)
-    >= runs_out_at(closing, week_minutes, resume_at)
+  claim week_minutes + runs_out_at(opening, 0, resume_at - week_minutes, inspection)
+    >= runs_out_at(closing, week_minutes, resume_at, inspection)
 
   prove carries_on(account, next)
 }

@@ -1,4 +1,4 @@
-import ./helpers { account, at, period }
+import ./helpers { account, at, period, with_inspection }
 import ./model { generated_week_so_far }
 
 test "each clock opens the next week just as it closed this one" {
@@ -41,10 +41,15 @@ test "a clock at the most that can be carried stays there, and so does a rest" {
     == idle
 }
 
-// Whether there's a new overrun, this week or next, after resting and then driving for so long.
-fn overruns_after(so_far: Account, wait: Int, driving: Int) -> Bool {
+// Whether there's a new overrun, this week or next, after so much rest, other work and driving.
+fn overruns_after(so_far: Account, wait: Int, driving: Int, work: Int = 0) -> Bool {
   (end, resume_at) = (so_far.end(), so_far.end() + wait)
-  plan = [(Status.rest, end, resume_at), (Status.driving, resume_at, resume_at + driving)]
+  plan = [
+    (Status.rest, end, resume_at),
+    (Status.work, resume_at, resume_at + work),
+    (Status.driving, resume_at + work, resume_at + work + driving),
+  ]
+
   var week = copy so_far
   for start in [0, week_minutes] {
     for (status, from, until) in plan {
@@ -68,4 +73,20 @@ test "from any week so far, doing as it says is safe, and a minute sooner or lon
     expect overruns_after(so_far, given.wait, given.driving + 1)
     if given.wait > 0 { expect overruns_after(so_far, given.wait - 1, 1) }
   }
+}
+
+test "inspecting and driving as it says is safe, and a minute sooner or longer isn't" {
+  set_time_limit(240s)
+
+  // It has 11h on the daily and weekly clocks, and its inspection would run across midnight.
+  var so_far = with_inspection(account([
+    period(:rest, 0, at(6, 2, 50)),
+    period(:driving, at(6, 2, 50), at(6, 13, 50)),
+  ]))
+
+  so_far.limits.weekly.limit = 11 * 60 + each(0, 1, 14, 15, 16, 180, 495, 496)
+  :due(shift) = review(so_far).inspection else panic("she waits for a night's rest")
+  expect not overruns_after(so_far, shift.wait, shift.driving, work: 15)
+  expect overruns_after(so_far, shift.wait, shift.driving + 1, work: 15)
+  expect overruns_after(so_far, shift.wait - 1, 1, work: 15)
 }

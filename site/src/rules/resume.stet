@@ -93,19 +93,27 @@ pub proof fn used_later(reading: Reading, later: [Status?], wait: Int, moment: I
   if moment > 0 { used_later(reading, later, wait, moment - 1) }
 }
 
-// Whether the minutes from `from` up to `until` are rest before `resume_at`, and driving after
-// that.
-pub spec fn resumes_at(statuses: [Status?], from: Int, resume_at: Int, until: Int) -> Bool {
-  0 <= from <= until <= statuses.size and every minute in from..until {
-    statuses[minute] == if minute < resume_at { Status.rest } else { Status.driving }
+// Whether the minutes from `from` up to `until` are rest before `resume_at`, then other work for as
+// long as any inspection takes, and driving after that.
+pub spec fn resumes_at(
+  statuses: [Status?],
+  from: Int,
+  resume_at: Int,
+  until: Int,
+  inspection: Int,
+) -> Bool {
+  inspection >= 0 and 0 <= from <= until <= statuses.size and every minute in from..until {
+    on_duty = if minute < resume_at + inspection { Status.work } else { Status.driving }
+    statuses[minute] == if minute < resume_at { Status.rest } else { on_duty }
   }
 }
 
 // When a clock's time would run out, going by its reading at `moment`.
-pub spec fn runs_out_at(reading: Reading, moment: Int, resume_at: Int) -> Int {
+pub spec fn runs_out_at(reading: Reading, moment: Int, resume_at: Int, inspection: Int) -> Int {
   start = max(moment, resume_at)
   is_reset = reading.rested + start - moment >= reading.rule.reset
-  start + reading.rule.limit - if is_reset { 0 } else { reading.used }
+  counts_from = if reading.clock == :weekly { start } else { max(moment, resume_at + inspection) }
+  counts_from + reading.rule.limit - if is_reset { 0 } else { reading.used }
 }
 
 // That time stays the same while the driver rests and then drives as planned.
@@ -115,16 +123,18 @@ pub proof fn stays_on_course(
   from: Int,
   resume_at: Int,
   moment: Int,
+  inspection: Int,
 ) {
-  require resumes_at(statuses, from, resume_at, moment)
+  require resumes_at(statuses, from, resume_at, moment, inspection)
 
   spec all = readings(opening, statuses)
-  claim runs_out_at(all[moment], moment, resume_at) == runs_out_at(all[from], from, resume_at)
+  claim runs_out_at(all[moment], moment, resume_at, inspection)
+    == runs_out_at(all[from], from, resume_at, inspection)
 
   decreases moment - from
 
   if from < moment {
-    stays_on_course(opening, statuses, from, resume_at, moment - 1)
+    stays_on_course(opening, statuses, from, resume_at, moment - 1, inspection)
   }
 }
 

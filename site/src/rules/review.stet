@@ -5,7 +5,7 @@ import ./clocks {
   readings,
 }
 import ./duty_log { Account, DutyLog, is_above_board, signed_statuses_stay }
-import ./firm { opening_reading }
+import ./firm { InspectionLength, Limits, opening_reading }
 import ./inspection { Inspection, plan_inspection }
 import ./periods { Period, timeline }
 import ./problems { Problem, find_problems }
@@ -64,6 +64,18 @@ pub fn review(account: Account) -> Review {
       latest_of(account, :weekly),
     ])
   }
+
+  claim result.inspection
+    == if result.resume is none {
+      Inspection.not_due
+    } else {
+      plan_inspection(
+        latest_of(account, :breaks),
+        latest_of(account, :daily),
+        latest_of(account, :weekly),
+        account.limits.inspection,
+      )
+    }
 
   statuses = timeline(account.periods)
   clocks = DutyClock.all.map(clock => {
@@ -181,12 +193,12 @@ pub proof fn resuming_this_week_is_safe(
 
   require goes_on_from(account, longer) and review(account).resume == given
   require account.end() <= minute < resume_at + given.driving
-  require resumes_at(timeline(longer.periods), account.end(), resume_at, minute + 1)
+  require resumes_at(timeline(longer.periods), account.end(), resume_at, minute + 1, inspection: 0)
 
   claim not shows_overrun(review(longer).overruns, clock, minute)
 
   holds_at_end(account, longer, given, clock)
-  is_clear_on_course(longer, clock, account.end(), resume_at, minute)
+  is_clear_on_course(longer, clock, account.end(), resume_at, minute, inspection: 0)
 }
 
 // A driver who keeps to a plan from `from` onward has no overrun before the clock's time runs out.
@@ -196,16 +208,18 @@ pub proof fn is_clear_on_course(
   from: Int,
   resume_at: Int,
   minute: Int,
+  inspection: Int,
 ) {
   spec opening = opening_of(account, clock)
   spec logged = timeline(account.periods)
 
-  require 0 <= from <= minute < week_minutes and resumes_at(logged, from, resume_at, minute + 1)
-  require minute < runs_out_at(readings(opening, logged)[from], from, resume_at)
+  require 0 <= from <= minute < week_minutes
+    and resumes_at(logged, from, resume_at, minute + 1, inspection)
+  require minute < runs_out_at(readings(opening, logged)[from], from, resume_at, inspection)
 
   claim not shows_overrun(review(account).overruns, clock, minute)
 
-  stays_on_course(opening, logged, from, resume_at, minute)
+  stays_on_course(opening, logged, from, resume_at, minute, inspection)
   prove not overrun_minutes(opening, logged)[minute]
 }
 
@@ -241,7 +255,8 @@ pub proof fn holds_at_end(account: Account, longer: Account, given: Resume, cloc
   spec end = account.end()
   spec reading = readings(opening_of(longer, clock), timeline(longer.periods))[end]
   claim 0 <= given.wait <= week_minutes
-  claim runs_out_at(reading, end, end + given.wait) >= end + given.wait + given.driving
+  claim runs_out_at(reading, end, end + given.wait, inspection: 0)
+    >= end + given.wait + given.driving
   claim if clock == slowest_clock(account, given) { rest_needed(reading) == given.wait }
 
   prove opening_of(account, clock) == opening_of(longer, clock)
@@ -252,4 +267,66 @@ pub proof fn holds_at_end(account: Account, longer: Account, given: Resume, cloc
     end,
   )
   prove reading == latest_of(account, clock)
+}
+
+// A driver who rests, inspects and drives as the page says has no new overrun, in the inspection or
+// after it. next_week.stet says the same of a shift that goes past the week's end.
+pub proof fn inspecting_this_week_is_safe(
+  account: Account,
+  longer: Account,
+  shift: Resume,
+  clock: DutyClock,
+  minute: Int,
+) {
+  spec start = account.end() + shift.wait
+  spec length = account.limits.inspection
+
+  require goes_on_from(account, longer) and review(account).inspection == :due(shift)
+  require account.end() <= minute < start + length + shift.driving
+  require resumes_at(timeline(longer.periods), account.end(), start, minute + 1, length)
+
+  claim not shows_overrun(review(longer).overruns, clock, minute)
+
+  shift_fits_at_end(account, longer, shift, clock)
+  is_clear_on_course(longer, clock, account.end(), start, minute, length)
+}
+
+// The inspection and its driving fit each of the longer account's clocks, where the first one ends.
+pub proof fn shift_fits_at_end(account: Account, longer: Account, shift: Resume, clock: DutyClock) {
+  require goes_on_from(account, longer) and review(account).inspection == :due(shift)
+
+  spec end = account.end()
+  spec length = account.limits.inspection
+  spec reading = readings(opening_of(longer, clock), timeline(longer.periods))[end]
+  claim 0 <= shift.wait <= week_minutes
+  claim runs_out_at(reading, end, end + shift.wait, length)
+    >= end + shift.wait + length + shift.driving
+
+  prove opening_of(account, clock) == opening_of(longer, clock)
+  ignores_what_follows(
+    opening_of(account, clock),
+    timeline(account.periods),
+    timeline(longer.periods),
+    end,
+  )
+  prove reading == latest_of(account, clock)
+}
+
+// An inspection is only advice. Setting one changes no overrun, no time to resume and no clock's
+// time left, and makes the log no harder to sign.
+pub proof fn inspection_is_only_advice(
+  account: Account,
+  inspection: InspectionLength,
+  clock: DutyClock,
+) {
+  spec changed = Account { ..account, limits: Limits { ..account.limits, inspection } }
+  claim every minute in 0..week_minutes {
+    shows_overrun(review(changed).overruns, clock, minute)
+      == shows_overrun(review(account).overruns, clock, minute)
+  }
+
+  claim review(changed).resume == review(account).resume
+  claim review(changed).clocks[Int(clock)].closing == review(account).clocks[Int(clock)].closing
+  claim changed.is_settled() == account.is_settled() and changed.is_ready() == account.is_ready()
+  claim if inspection == 0 { review(changed).inspection == :not_due }
 }
