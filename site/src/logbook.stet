@@ -47,6 +47,7 @@ pub live calendar = Calendar { first_day: @account.first_day }
 pub live end_so_far = if 0 < @account.end() < week_minutes { some(@account.end()) } else { none }
 pub live remaining = @end_so_far.map(end => Span { from: end, until: week_minutes })
 pub live findings = review(@account)
+pub live inspection = @findings.inspection(@account.limits.inspection)
 pub live missed_clocks = neighbors.missed_clocks(@account, @all_logs)
 pub live damaged = @store.value.damaged
 pub live has_save_failed = @store.has_failed

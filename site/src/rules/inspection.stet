@@ -34,7 +34,7 @@ pub fn plan_inspection(
   }
 
   wait = resume([breaks, daily, weekly]).wait
-  if length == 0 or daily.rested + wait < daily.rule.reset { return :not_due }
+  if length == 0 or wait < daily.rule.reset - daily.rested { return :not_due }
   if length >= weekly.rule.limit { return :too_long }
 
   // It's other work, which the weekly clock counts, so that much of the limit is set aside for it.

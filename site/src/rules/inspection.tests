@@ -1,15 +1,15 @@
 import ./duty_log { Account }
 import ./firm { Carried }
-import ./helpers { account, at, mondays_log, period, toll_at, with_inspection }
+import ./helpers { account, at, mondays_log, period, toll_at }
 import ./review { review }
 
-fn planned(entered: Account) -> Inspection { review(with_inspection(entered)).inspection }
+fn planned(entered: Account) -> Inspection { review(entered).inspection(15) }
 
 fn due(wait: Int, driving: Int) -> Inspection { :due(Resume { wait, driving }) }
 
 test "it's due after the night that Monday's log waits for, unless there's none or no time" {
   expect planned(mondays_log()) == due(600, 480)
-  expect review(mondays_log()).inspection == :not_due
+  expect review(mondays_log()).inspection(0) == :not_due
   expect planned(mondays_log(receipts: [toll_at(at(0, 3))])) == :not_due
 }
 

@@ -10,7 +10,7 @@ import ./inspection { Inspection }
 import ./next_week { next_week }
 import ./periods { Period }
 import ./resume { Resume }
-import ./review { Review, review }
+import ./review { review }
 import ./week { Span, Status, week_minutes }
 
 // The lengths lie on either side of each limit and each required rest.
@@ -167,7 +167,8 @@ test "an inspection agrees with the model, and changes nothing else" {
 
     entered = with_inspection(plain, length: 60 - seed % 3 * 29)
     (found, wanted) = (review(entered), expected(entered))
-    expect found == Review { ..review(plain), inspection: wanted.inspection }
+    expect found == review(plain)
+    expect found.inspection(entered.limits.inspection) == wanted.inspection
     seen.add(match wanted.inspection {
       :due(shift) if shift.wait > wanted.resume.wait => "put off"
       :due(shift) if shift.driving < wanted.resume.driving => "shortened"

@@ -107,7 +107,7 @@ pub proof fn inspecting_then_is_safe(
   spec length = account.limits.inspection
 
   require goes_on_from(account, whole) and follows(whole, next)
-  require review(account).inspection == :due(shift)
+  require review(account).inspection(length) == :due(shift)
   require 0 <= minute < start + length + shift.driving - week_minutes
   require resumes_at(timeline(whole.periods), account.end(), start, week_minutes, length)
   require resumes_at(timeline(next.periods), 0, start - week_minutes, minute + 1, length)

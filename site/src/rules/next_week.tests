@@ -85,7 +85,7 @@ test "inspecting and driving as it says is safe, and a minute sooner or longer i
   ]))
 
   so_far.limits.weekly.limit = 11 * 60 + each(0, 1, 14, 15, 16, 180, 495, 496)
-  :due(shift) = review(so_far).inspection else panic("she waits for a night's rest")
+  :due(shift) = review(so_far).inspection(15) else panic("she waits for a night's rest")
   expect not overruns_after(so_far, shift.wait, shift.driving, work: 15)
   expect overruns_after(so_far, shift.wait, shift.driving + 1, work: 15)
   expect overruns_after(so_far, shift.wait - 1, 1, work: 15)

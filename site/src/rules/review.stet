@@ -21,7 +21,6 @@ pub data Review {
   overruns: List<Overrun>,
   // Its wait is counted from where the account ends.
   resume: Resume?,
-  inspection: Inspection,
 }
 
 // How a clock begins the week, under the account's own limits and time carried in.
@@ -65,18 +64,6 @@ pub fn review(account: Account) -> Review {
     ])
   }
 
-  claim result.inspection
-    == if result.resume is none {
-      Inspection.not_due
-    } else {
-      plan_inspection(
-        latest_of(account, :breaks),
-        latest_of(account, :daily),
-        latest_of(account, :weekly),
-        account.limits.inspection,
-      )
-    }
-
   statuses = timeline(account.periods)
   clocks = DutyClock.all.map(clock => {
     run_clock(opening_reading(clock, account.limits, account.carried), statuses, account.end())
@@ -84,15 +71,12 @@ pub fn review(account: Account) -> Review {
 
   // A gap could hide more driving, so any time worked out around one might be too early.
   is_known = statuses.all(status => status is not none) or account.is_settled()
-  closing = clocks.map(week => week.closing)
-  inspection = plan_inspection(closing[0], closing[1], closing[2], account.limits.inspection)
   Review {
     statuses,
     problems: find_problems(account),
     clocks,
     overruns: gather_overruns(clocks),
-    resume: if is_known { resume(closing) } else { none },
-    inspection: if is_known { inspection } else { :not_due },
+    resume: if is_known { resume(clocks.map(week => week.closing)) } else { none },
   }
 }
 
@@ -115,6 +99,29 @@ pub fn Review.covered_minutes(self) -> Int { @statuses.count(status => status is
 
 pub fn Review.day(self, day: Int) -> [Status?] {
   @statuses[day * day_minutes..(day + 1) * day_minutes]
+}
+
+// None is due while there's no time to resume.
+pub fn Review.inspection(self, length: InspectionLength) -> Inspection {
+  require @clocks.size == 3
+  claim never panics
+  claim terminates
+
+  if @resume is none { return :not_due }
+  plan_inspection(@clocks[0].closing, @clocks[1].closing, @clocks[2].closing, length)
+}
+
+// It's planned from the account's own clocks, as they stand where the log ends.
+pub proof fn inspection_is_planned_at_end(account: Account, length: InspectionLength) {
+  spec planned = plan_inspection(
+    latest_of(account, :breaks),
+    latest_of(account, :daily),
+    latest_of(account, :weekly),
+    length,
+  )
+
+  claim review(account).inspection(length)
+    == if review(account).resume is none { :not_due } else { planned }
 }
 
 // The harm to the public, with no word of how the clocks work. If a log that can be signed has a
@@ -281,7 +288,7 @@ pub proof fn inspecting_this_week_is_safe(
   spec start = account.end() + shift.wait
   spec length = account.limits.inspection
 
-  require goes_on_from(account, longer) and review(account).inspection == :due(shift)
+  require goes_on_from(account, longer) and review(account).inspection(length) == :due(shift)
   require account.end() <= minute < start + length + shift.driving
   require resumes_at(timeline(longer.periods), account.end(), start, minute + 1, length)
 
@@ -293,15 +300,17 @@ pub proof fn inspecting_this_week_is_safe(
 
 // The inspection and its driving fit each of the longer account's clocks, where the first one ends.
 pub proof fn shift_fits_at_end(account: Account, longer: Account, shift: Resume, clock: DutyClock) {
-  require goes_on_from(account, longer) and review(account).inspection == :due(shift)
+  spec length = account.limits.inspection
+
+  require goes_on_from(account, longer) and review(account).inspection(length) == :due(shift)
 
   spec end = account.end()
-  spec length = account.limits.inspection
   spec reading = readings(opening_of(longer, clock), timeline(longer.periods))[end]
   claim 0 <= shift.wait <= week_minutes
   claim runs_out_at(reading, end, end + shift.wait, length)
     >= end + shift.wait + length + shift.driving
 
+  inspection_is_planned_at_end(account, length)
   prove opening_of(account, clock) == opening_of(longer, clock)
   ignores_what_follows(
     opening_of(account, clock),
@@ -328,5 +337,5 @@ pub proof fn inspection_is_only_advice(
   claim review(changed).resume == review(account).resume
   claim review(changed).clocks[Int(clock)].closing == review(account).clocks[Int(clock)].closing
   claim changed.is_settled() == account.is_settled() and changed.is_ready() == account.is_ready()
-  claim if inspection == 0 { review(changed).inspection == :not_due }
+  claim if inspection == 0 { review(changed).inspection(inspection) == :not_due }
 }

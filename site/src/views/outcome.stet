@@ -60,7 +60,7 @@ pub view ResumeSign() {
 view Advice(resume: Resume) {
   live length = length_text(logbook.account.limits.inspection)
 
-  match logbook.findings.inspection {
+  match logbook.inspection {
     :not_due => <p>{explain(resume)}</p>
     :due(shift) if shift.wait == resume.wait => <p>"{reason(resume)}. {describe_shift(shift)}"</p>
     :due(shift) => {

@@ -25,7 +25,7 @@ pub view CarriedNotice() {
 
 // The log doesn't know the home terminal's zone, so this goes by the device's.
 pub view DaylightSavingNotice() {
-  live until_driving = if logbook.findings.inspection is :due(shift) {
+  live until_driving = if logbook.inspection is :due(shift) {
     shift.wait + logbook.account.limits.inspection
   } else {
     logbook.findings.resume?.wait else 0
