@@ -310,8 +310,6 @@ pub proof fn shift_fits_at_end(account: Account, longer: Account, shift: Resume,
   claim runs_out_at(reading, end, end + shift.wait, length)
     >= end + shift.wait + length + shift.driving
 
-  inspection_is_planned_at_end(account, length)
-  prove opening_of(account, clock) == opening_of(longer, clock)
   ignores_what_follows(
     opening_of(account, clock),
     timeline(account.periods),
