@@ -78,3 +78,58 @@ first five can leave an overrun off a signed sheet, with no warning.
    line.
 10. **Should a form say when it replaces another tab's remarks?** If both tabs type remarks, the
     second save replaces the first with no message.
+
+## January 9, 2027, of e4bb791
+
+No new bug was found. The code is as it was for the review above, so that one's bug is still open.
+
+### What was tried
+
+All of it was on the built page, in Chromium, and was chosen to go where the first review didn't.
+
+- 2,700 random steps, switching between two tabs: entering, drawing, settling, undoing, signing,
+  reopening, opening files, deleting and going on. Nothing crashed, and no signed minute or other
+  log changed. After every sixth step, the page read the same as a fresh load of its saved text.
+- An emulated touch screen, with swipes, pinches and double taps. A held Enter key, dates typed a
+  key at a time, and shortcuts over the menu and the questions.
+- Real PDFs: from dark mode, with a toast showing, and the first four pages of a long one.
+- Blocked storage, a frozen tab, the Back button, six languages, and a menu of 60 weeks on a phone.
+- Odd times, invisible explanations, and emoji and accents at the end of signed remarks. Files with
+  a byte order mark, other encodings, reordered fields, deep nesting or a far-off signature.
+
+### For the owner to decide
+
+Each of these was seen. They follow from README.md or look deliberate, but could hurt a user. They
+go on from the ten above, and the first five can hide an overrun or lead to one.
+
+11. **Should a clock's reset get the notice about daylight saving?** In Chicago, the week of Sunday,
+    March 7 has rest until Sat 12:00 and driving until 20:00. The Week tab says "Daily driving: 3h
+    left, resets Sun, Mar 14 at 06:00", with no notice. An hour is skipped that night, so at 06:00
+    she has rested 9h. If she then drives 8h, the next week shows a 5h overrun. Nor is there a
+    notice for a week whose first midnight is skipped, as March 14's is in Havana.
+12. **Should a finger draw while the page is zoomed in?** On a phone, pinch to zoom in on Monday's
+    log, and swipe sideways in the top lane to move the view. The view stays, and the swipe replaces
+    driving 14:00–16:00 with rest. The overrun goes, with no message and nothing to settle.
+13. **Should an explanation settle a disagreement that comes after it?** To sign Monday's log so
+    far, explain a toll at Tue 03:00 with "Tuesday is not entered yet". Then add rest until Tue
+    05:00 and driving until 13:00. The toll shows driving within that 10h rest, but there's nothing
+    to settle. It signs with the daily clock reset, and the toll's line is "Disagrees: the log has
+    rest. The driver says: Tuesday is not entered yet".
+14. **Should an old copy of last week outrank its correction?** Sign February 15 as all rest, and go
+    on. Open its file in the same browser, reopen that, and correct Sun 16:00–24:00 to driving,
+    without signing yet. February 22, with driving Mon 00:00–07:00, has no notice, and signs with
+    "No clock went over its limit" after 15h at the wheel.
+15. **Should the times that are carried in have to fit together?** With 7h on the break clock and
+    the other two left at 0h, rest 30m and drive 8h. That's 15h with no daily rest. It signs with no
+    overrun, and gives her 3h more after a break.
+16. **Should the sheet say how far over a clock went?** To Monday's log add rest until 19:30,
+    driving until 22:00, other work until 22:15 and driving until 22:30. The sheet's three lines say
+    "1h over", "2h 30m over" and "15m over". Only the Clocks tab gives the whole 3h 45m.
+17. **Should unsigned entries take the time to resume off a signed sheet?** Sign Monday's log, and
+    add driving Tue 06:00–07:00. The sheet is still stamped "Signed through Mon 19:00", but has no
+    time to resume, and lists a second overrun that isn't marked "Not signed yet".
+18. **Should the sheet warn when last week ended with every clock at zero?** Move Monday's log to
+    February 15, fill it with rest and sign. Start February 22 from the menu. It signs with "The
+    overruns may be incomplete", though only the rest carried in differs, which changes none.
+19. **Should the Weeks menu name the driver?** An office that opens Ann's and Bo's files gets two
+    lines of "Feb 22 – Feb 28, 2027 (signed)". The question before deleting one names neither.
