@@ -2,7 +2,7 @@
 import test_tabs { BrowserTab, css, open_tab }
 import ../rules/duty_log { Account }
 import ../rules/helpers { at, mondays_log, signed_log, toll_at }
-import ./steps { add_period, open_in_office, open_with, save_unheard, sign_through, totals }
+import ./steps { add_period, download, open_in_office, open_with, save_unheard, sign_through, totals }
 
 with test_tabs
 
@@ -13,11 +13,6 @@ fn sign_monday() -> BrowserTab {
   tab = open_with(Account { ..mondays_log(receipts: [toll_at(at(0, 7))]), remarks: "No parking." })
   sign_through(tab, "Mon 19:00")
   tab
-}
-
-fn download(tab: BrowserTab) -> Text {
-  tab.click("Download as a file")
-  tab.downloads()[0].text()
 }
 
 type Since = signing | reloading | opening_its_file

@@ -6,7 +6,7 @@ import ../rules/duty_log { Account, Details, DutyLog }
 import ../rules/helpers { at, period, restful_week }
 import ../rules/shelf { Filed, Shelf }
 import ./steps {
-  add_period, delete_week, open_in_office, open_saved, open_with, reopen, sign, sign_through,
+  add_period, clock_warnings, delete_week, open_in_office, open_saved, open_with, reopen, sign, sign_through,
   start_week, switch_to,
 }
 
@@ -14,12 +14,6 @@ with test_tabs
 
 const notice = "The clocks don't follow on from last week."
 const seven_hours = "These clocks don't follow on from the week before, which ended with Break 7h, Daily driving 7h, Weekly work 7h and 0h of rest. The overruns may be incomplete."
-
-// The warnings that stand with the sheet's overruns.
-fn clock_warnings(tab: BrowserTab) -> List<Text> {
-  tab.click("Log")
-  tab.texts(css(".sheet .halves .caution"))
-}
 
 // Ann drives from 17:00 on Sunday until 07:00 on Monday, and the second week is open.
 fn anns_monday() -> BrowserTab {

@@ -70,6 +70,12 @@ pub fn sign_through(tab: BrowserTab, end: Str, name: Str = "Dana Kowalski") {
   tab.click("Sign the log")
 }
 
+// The warnings that stand with the sheet's overruns.
+pub fn clock_warnings(tab: BrowserTab) -> List<Text> {
+  tab.click("Log")
+  tab.texts(css(".sheet .halves .caution"))
+}
+
 pub fn reopen(tab: BrowserTab) {
   tab.click("Log")
   tab.click("Reopen to correct")
@@ -106,6 +112,12 @@ pub fn open_file(tab: BrowserTab, text: Str) {
   tab.click("Log")
   tab.add_file("log.json", "application/json", text.bytes)
   tab.type(css("input[type=file]"), "log.json")
+}
+
+pub fn download(tab: BrowserTab) -> Text {
+  tab.click("Log")
+  tab.click("Download as a file")
+  (tab.downloads().last() else panic("nothing was downloaded")).text()
 }
 
 // Opens a log's file in a browser that has nothing saved.
