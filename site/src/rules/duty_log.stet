@@ -98,6 +98,8 @@ pub data Signature {
 
 pub Signature is Json { omits_defaults = true }
 
+pub spec fn warns_of_clocks(signature: Signature) -> Bool { signature.missed_clocks is not none }
+
 // A signature on the week so far, which then ended at `until` and had these remarks.
 pub data SignedPart is Json { signature: Signature, until: Int, remarks: Text }
   where 0 < until < week_minutes

@@ -48,6 +48,16 @@ spec fn ended_with(earlier: Account, later: Account, left: Carried) -> Bool {
   are_consecutive(earlier, later) and earlier.is_ready() and next_week(earlier)?.carried == left
 }
 
+// Whether the driver has entered any of the week before, and no complete log of it bears out the
+// clocks that are carried in. Time at the wheel may then be missing from them.
+pub spec fn are_clocks_in_doubt(account: Account, logs: [Filed]) -> Bool {
+  (any filed in logs {
+    are_consecutive(filed.log.account, account)
+      and not filed.is_example
+      and not filed.log.account.periods.is_empty()
+  }) and not any filed in logs { ended_with(filed.log.account, account, account.carried) }
+}
+
 // The id of a log for the week after, if there is one. Of several, it's the last in the list.
 pub fn week_after(account: Account, logs: [Filed]) -> Int? {
   logs.last_where(filed => are_consecutive(account, filed.log.account))?.id

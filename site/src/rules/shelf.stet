@@ -1,8 +1,10 @@
 // All the logs that this browser keeps, and which of them is open.
 import json { Json }
 import time { Date, TimeOfDay }
-import ./duty_log { Account, DutyLog, Signature, is_above_board, keeps_what_was_signed }
-import ./neighbors { missed_clocks }
+import ./duty_log {
+  Account, DutyLog, Signature, is_above_board, keeps_what_was_signed, warns_of_clocks,
+}
+import ./neighbors { are_clocks_in_doubt, missed_clocks }
 import ./salvage { Damage, Salvage, joined }
 import ./week { week_minutes }
 
@@ -98,6 +100,11 @@ pub fn Shelf.sign(
         }
   } else {
     identical(self, old self)
+  }
+
+  // Whatever state the week before is in, clocks that it leaves in doubt aren't signed in silence.
+  claim if result and are_clocks_in_doubt(seen, old @all()) {
+    @open.log.latest_signature() is some(signed) and warns_of_clocks(signed)
   }
 
   signature = Signature {

@@ -2,7 +2,9 @@
 import test_tabs { BrowserTab, css, open_tab }
 import ../rules/duty_log { Account }
 import ../rules/helpers { at, mondays_log, signed_log, toll_at }
-import ./steps { add_period, download, open_in_office, open_with, save_unheard, sign_through, totals }
+import ./steps {
+  add_period, download, open_in_office, open_with, save_unheard, sign_through, totals,
+}
 
 with test_tabs
 

@@ -6,8 +6,8 @@ import ../rules/duty_log { Account, Details, DutyLog }
 import ../rules/helpers { at, period, restful_week }
 import ../rules/shelf { Filed, Shelf }
 import ./steps {
-  add_period, clock_warnings, delete_week, open_in_office, open_saved, open_with, reopen, sign, sign_through,
-  start_week, switch_to,
+  add_period, clock_warnings, delete_week, open_in_office, open_saved, open_with, reopen, sign,
+  sign_through, start_week, switch_to,
 }
 
 with test_tabs
