@@ -19,7 +19,7 @@ import ./views/log_tab { LogTab }
 import ./views/period_form { CorrectionForm, PeriodForm }
 import ./views/receipt_form { ReceiptForm }
 import ./views/top_bar { TopBar }
-import ./views/week_notices { CarriedNotice, DaylightSavingNotice }
+import ./views/week_notices { CarriedNotice, DaylightSavingNotice, UnfinishedWeekNotice }
 import ./views/week_tab { WeekTab }
 
 // No handler withdraws a signature, deletes a log or discards damaged text without a yes.
@@ -37,6 +37,7 @@ view Page() {
       <StorageAlerts/>
       if logbook.is_example { <ExampleNotice/> }
       <CarriedNotice/>
+      <UnfinishedWeekNotice/>
       <DaylightSavingNotice/>
       <Heading/>
       <tabs.Panel id="sections" class="sections">

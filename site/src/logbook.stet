@@ -49,6 +49,7 @@ pub live remaining = @end_so_far.map(end => Span { from: end, until: week_minute
 pub live findings = review(@account)
 pub live inspection = @findings.inspection(@account.limits.inspection)
 pub live missed_clocks = neighbors.missed_clocks(@account, @all_logs)
+pub live follows_unfinished_week = neighbors.follows_unfinished_week(@account, @all_logs)
 pub live damaged = @store.value.damaged
 pub live has_save_failed = @store.has_failed
 pub live can_undo = @history.can_undo()

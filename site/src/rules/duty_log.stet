@@ -92,13 +92,17 @@ pub data Signature {
   signed_at: Moment,
   // What the week before ended with, if that isn't what was carried in.
   missed_clocks: Carried? = none,
+  // Whether the week before had been begun, and had no complete log to compare the clocks with.
+  follows_unfinished_week: Bool = false,
   // Whether the time that's signed for wasn't over yet, by the signer's own clock.
   is_early: Bool = false,
 }
 
 pub Signature is Json { omits_defaults = true }
 
-pub spec fn warns_of_clocks(signature: Signature) -> Bool { signature.missed_clocks is not none }
+pub spec fn warns_of_clocks(signature: Signature) -> Bool {
+  signature.missed_clocks is not none or signature.follows_unfinished_week
+}
 
 // A signature on the week so far, which then ended at `until` and had these remarks.
 pub data SignedPart is Json { signature: Signature, until: Int, remarks: Text }

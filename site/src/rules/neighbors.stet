@@ -48,6 +48,14 @@ spec fn ended_with(earlier: Account, later: Account, left: Carried) -> Bool {
   are_consecutive(earlier, later) and earlier.is_ready() and next_week(earlier)?.carried == left
 }
 
+// Whether the driver has begun a log of the week before, and has no complete one.
+pub fn follows_unfinished_week(account: Account, logs: [Filed]) -> Bool {
+  week_before(account, logs) is none and logs.any(filed => {
+    earlier = filed.log.account
+    are_consecutive(earlier, account) and not filed.is_example and not earlier.periods.is_empty()
+  })
+}
+
 // Whether the driver has entered any of the week before, and no complete log of it bears out the
 // clocks that are carried in. Time at the wheel may then be missing from them.
 pub spec fn are_clocks_in_doubt(account: Account, logs: [Filed]) -> Bool {

@@ -4,7 +4,7 @@ import time { Date, TimeOfDay }
 import ./duty_log {
   Account, DutyLog, Signature, is_above_board, keeps_what_was_signed, warns_of_clocks,
 }
-import ./neighbors { are_clocks_in_doubt, missed_clocks }
+import ./neighbors { are_clocks_in_doubt, follows_unfinished_week, missed_clocks }
 import ./salvage { Damage, Salvage, joined }
 import ./week { week_minutes }
 
@@ -90,6 +90,7 @@ pub fn Shelf.sign(
       and signed.name == name
       and signed.signed_at == signed_at
       and signed.missed_clocks == missed_clocks(seen, old @all())
+      and signed.follows_unfinished_week == follows_unfinished_week(seen, old @all())
       and signed.is_early
         == if seen.is_ready() {
           today.day_number() <= seen.first_day.day_number() + 6
@@ -111,6 +112,7 @@ pub fn Shelf.sign(
     name,
     signed_at,
     missed_clocks: missed_clocks(seen, @all()),
+    follows_unfinished_week: follows_unfinished_week(seen, @all()),
     is_early: if seen.end() == week_minutes {
       not seen.is_over(today)
     } else {

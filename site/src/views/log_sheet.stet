@@ -8,6 +8,7 @@ import ../rules/words { length_text }
 import ./grid { Legend, WeekGrid }
 import ./limit_forms { SettingsList }
 import ./outcome { OverrunList, ResumeSign }
+import ./week_notices { unfinished_week_warning }
 
 pub view LogSheet() {
   <article class="panel sheet light">
@@ -15,7 +16,7 @@ pub view LogSheet() {
     <div class="grid"><WeekGrid/></div>
     <Legend/>
     <div class="halves">
-      <section><h4>"Overruns"</h4><ClocksWarning/><OverrunList/></section>
+      <section><h4>"Overruns"</h4><ClocksWarnings/><OverrunList/></section>
       <section><ResumeSign/><WeekTotals/></section>
     </div>
     if not logbook.account.remarks.is_blank() {
@@ -69,18 +70,19 @@ view Detail(name: Str, text: Str) {
   </div>
 }
 
-view ClocksWarning() {
-  live missed = match logbook.log.latest_signature() {
-    some(signature) => signature.missed_clocks
-    none => logbook.missed_clocks
+view ClocksWarnings() {
+  (missed, follows_unfinished_week) = match logbook.log.latest_signature() {
+    some(signature) => (signature.missed_clocks, signature.follows_unfinished_week)
+    none => (logbook.missed_clocks, logbook.follows_unfinished_week)
   }
 
-  if @missed is some(left) {
+  if missed is some(left) {
     times = DutyClock.all.map(clock => "{clock.label} {length_text(left.used(clock))}").join(", ")
     <p class="caution">
       "These clocks don't follow on from the week before, which ended with {times} and {length_text(left.rested)} of rest. The overruns may be incomplete."
     </p>
   }
+  if follows_unfinished_week { <p class="caution">{unfinished_week_warning}</p> }
 }
 
 view WeekTotals() {

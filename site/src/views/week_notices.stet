@@ -23,6 +23,18 @@ pub view CarriedNotice() {
   }
 }
 
+pub const unfinished_week_warning =
+  "The log of the week before isn't finished, so these clocks may not follow on. The overruns may be incomplete."
+
+// An unfinished week has no closing clocks, so there's nothing to carry in.
+pub view UnfinishedWeekNotice() {
+  if logbook.follows_unfinished_week {
+    <div class="notice" role="status">
+      <p><b>{unfinished_week_warning}</b>" Finish that week to find out."</p>
+    </div>
+  }
+}
+
 // The log doesn't know the home terminal's zone, so this goes by the device's.
 pub view DaylightSavingNotice() {
   live until_driving = if logbook.inspection is :due(shift) {
