@@ -3,8 +3,8 @@ import test_tabs { BrowserTab, css }
 import ../rules/duty_log { Account, Details }
 import ../rules/helpers { at, period, restful_week }
 import ./steps {
-  add_period, clock_warnings, download, open_in_office, open_with, sign_through, start_week,
-  switch_to,
+  add_period, clock_warnings, delete_week, download, open_in_office, open_with, reopen,
+  sign_through, start_week, switch_to,
 }
 
 with test_tabs
@@ -88,4 +88,27 @@ test "a signed sheet keeps the line until it's signed again after a complete wee
   expect clock_warnings(tab) == [unfinished] and tab.count(css(".notice")) == 0
   sign_another_hour(tab)
   expect clock_warnings(tab).is_empty()
+}
+
+test "signing again without the week before keeps either warning, until the log is reopened" {
+  set_time_limit(120s)
+  warning = each(not_following_on, unfinished)
+  tab = open_with(anns_february_15())
+  if warning == not_following_on { finish_february_15(tab) }
+  start_february_22(tab)
+  sign_through(tab, "Mon 08:00")
+  expect clock_warnings(tab) == [warning]
+
+  without_it = if each(true, false) {
+    switch_to(tab, "Feb 15 – Feb 21, 2027 (draft)")
+    delete_week(tab, "Delete")
+    tab
+  } else {
+    open_in_office(download(tab))
+  }
+
+  sign_another_hour(without_it)
+  expect clock_warnings(without_it) == [warning]
+  reopen(without_it)
+  expect clock_warnings(without_it).is_empty()
 }
