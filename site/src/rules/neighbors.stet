@@ -12,13 +12,16 @@ fn are_consecutive(earlier: Account, later: Account) -> Bool {
     and unicode.name_key(earlier.details.driver) == unicode.name_key(later.details.driver)
 }
 
+pub spec fn has_complete_week_before(account: Account, logs: [Filed]) -> Bool {
+  any filed in logs {
+    are_consecutive(filed.log.account, account) and filed.log.account.is_ready()
+  }
+}
+
 // The account of the week before, if one has nothing left to settle. Of several, it's the one that
 // was signed last.
 pub fn week_before(account: Account, logs: [Filed]) -> Account? {
-  claim (result is not none) == any filed in logs {
-    are_consecutive(filed.log.account, account) and filed.log.account.is_ready()
-  }
-
+  claim (result is not none) == has_complete_week_before(account, logs)
   claim if result is some(earlier) { are_consecutive(earlier, account) and earlier.is_ready() }
 
   found = logs.filter(

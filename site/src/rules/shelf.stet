@@ -4,7 +4,9 @@ import time { Date, TimeOfDay }
 import ./duty_log {
   Account, DutyLog, Signature, is_above_board, keeps_what_was_signed, warns_of_clocks,
 }
-import ./neighbors { are_clocks_in_doubt, follows_unfinished_week, missed_clocks }
+import ./neighbors {
+  are_clocks_in_doubt, follows_unfinished_week, has_complete_week_before, missed_clocks,
+}
 import ./salvage { Damage, Salvage, joined }
 import ./week { week_minutes }
 
@@ -20,6 +22,9 @@ pub type Shelf {
   pub readonly damaged: List<Damage> = [],
 }
   claim every method except [delete, apply] { keeps_every_log(old self, self) }
+  claim every method except [delete, apply] {
+    @others.has(old @open) or keeps_warnings(old self, @open.log)
+  }
   claim every method except [discard, apply] {
     every damage in old @damaged { @damaged.has(damage) }
   }
@@ -31,6 +36,16 @@ spec fn keeps_every_log(before: Shelf, after: Shelf) -> Bool {
   (every filed in before.others { after.open == filed or after.others.has(filed) })
     and (after.others.has(before.open)
       or (after.open.id == before.open.id and is_above_board(before.open.log, after.open.log)))
+}
+
+// A warning about clocks leaves the open log's signed sheet only by reopening, or when a complete
+// week before answers it.
+spec fn keeps_warnings(before: Shelf, after: DutyLog) -> Bool {
+  earlier = before.open.log.latest_signature() else return true
+  later = after.latest_signature() else return true
+  has_complete_week_before(before.open.log.account, before.others)
+    or ((earlier.missed_clocks is none or later.missed_clocks == earlier.missed_clocks)
+      and (not earlier.follows_unfinished_week or later.follows_unfinished_week))
 }
 
 pub fn Shelf.new(take first: DutyLog, is_example: Bool = false) -> Shelf {
@@ -211,7 +226,10 @@ pub fn Shelf.apply(edit self, change: Change) -> Bool {
     :revise(_, _) | :sign(_, _, _, _, _) => @open.id == old @open.id
       and old @open.log.signature is none
       and keeps_what_was_signed(old @open.log, @open.log)
-    :reopen(id) => @open.id == id and @open.log.account == old @open.log.account
+      and keeps_warnings(old self, @open.log)
+    :reopen(id) => @open.id == id
+      and @open.log.account == old @open.log.account
+      and not @open.log.has_signature()
     :delete(id, _) => old @open.id == id
     :add(_) | :switch_to(_) | :recover(_) | :discard(_) => false
   }

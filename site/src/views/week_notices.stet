@@ -23,8 +23,7 @@ pub view CarriedNotice() {
   }
 }
 
-pub const unfinished_week_warning =
-  "The log of the week before isn't finished, so these clocks may not follow on. The overruns may be incomplete."
+pub const unfinished_week_warning = "The log of the week before isn't finished, so these clocks may not follow on. The overruns may be incomplete."
 
 // An unfinished week has no closing clocks, so there's nothing to carry in.
 pub view UnfinishedWeekNotice() {
