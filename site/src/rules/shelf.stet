@@ -6,6 +6,7 @@ import ./duty_log {
 }
 import ./neighbors {
   are_clocks_in_doubt, follows_unfinished_week, has_complete_week_before, missed_clocks,
+  week_before,
 }
 import ./salvage { Damage, Salvage, joined }
 import ./week { week_minutes }
@@ -104,8 +105,6 @@ pub fn Shelf.sign(
       and @open.log.latest_signature() is some(signed)
       and signed.name == name
       and signed.signed_at == signed_at
-      and signed.missed_clocks == missed_clocks(seen, old @all())
-      and signed.follows_unfinished_week == follows_unfinished_week(seen, old @all())
       and signed.is_early
         == if seen.is_ready() {
           today.day_number() <= seen.first_day.day_number() + 6
@@ -118,16 +117,32 @@ pub fn Shelf.sign(
     identical(self, old self)
   }
 
+  // A complete week before decides the warnings by itself. Without one, the sheet keeps what it
+  // had.
+  claim if result and @open.log.latest_signature() is some(signed) {
+    had = (old @open.log).latest_signature()
+    if has_complete_week_before(seen, old @all()) {
+      signed.missed_clocks == missed_clocks(seen, old @all()) and not signed.follows_unfinished_week
+    } else {
+      signed.missed_clocks == had?.missed_clocks
+        and signed.follows_unfinished_week
+          == (had?.follows_unfinished_week == true or follows_unfinished_week(seen, old @all()))
+    }
+  }
+
   // Whatever state the week before is in, clocks that it leaves in doubt aren't signed in silence.
   claim if result and are_clocks_in_doubt(seen, old @all()) {
     @open.log.latest_signature() is some(signed) and warns_of_clocks(signed)
   }
 
+  logs = @all()
+  unanswered = if week_before(seen, logs) is none { @open.log.latest_signature() } else { none }
   signature = Signature {
     name,
     signed_at,
-    missed_clocks: missed_clocks(seen, @all()),
-    follows_unfinished_week: follows_unfinished_week(seen, @all()),
+    missed_clocks: unanswered?.missed_clocks else missed_clocks(seen, logs),
+    follows_unfinished_week: unanswered?.follows_unfinished_week == true
+      or follows_unfinished_week(seen, logs),
     is_early: if seen.end() == week_minutes {
       not seen.is_over(today)
     } else {

@@ -193,7 +193,7 @@ test "signing so far fixes the warning, and the clocks can't be carried in until
   expect tab.has_text(css(".sign"), "for up to 8h.")
 }
 
-test "the latest signature decides the warning, or its absence" {
+test "a later signature goes by a complete week before, and without one keeps the warning" {
   set_time_limit(120s)
   tab = open_with(Account { ..restful_week("2027-02-15"), periods: [period(:rest, 0, 60)] })
   sign_through(tab, "Mon 01:00")
@@ -206,10 +206,12 @@ test "the latest signature decides the warning, or its absence" {
   save_last_week(tab, none)
   expect clock_warnings(tab) == [warning_after(1)]
 
+  hours = each(none, some(2))
+  save_last_week(tab, hours)
   tab.click("Week")
   tab.click("Rest, Mon 02:00 – Sun 24:00")
   sign(tab)
-  expect clock_warnings(tab).is_empty() and tab.count(css(".signature")) == 3
+  expect clock_warnings(tab) == [warning_after(hours else 1)] and tab.count(css(".signature")) == 3
 }
 
 const early = "Signed before the week was over."

@@ -112,3 +112,20 @@ test "signing again without the week before keeps either warning, until the log 
   reopen(without_it)
   expect clock_warnings(without_it).is_empty()
 }
+
+test "a week before that's no longer complete adds its line to the one that was signed" {
+  set_time_limit(120s)
+  tab = open_with(anns_february_15())
+  finish_february_15(tab)
+  start_february_22(tab)
+  sign_through(tab, "Mon 08:00")
+
+  switch_to(tab, "Feb 15 – Feb 21, 2027 (draft)")
+  tab.click("Entries")
+  tab.click("Edit Rest, Sun 23:30 – 24:00")
+  tab.click("Remove")
+  switch_to(tab, "Feb 22 – Feb 28, 2027 (signed in part)")
+  expect clock_warnings(tab) == [not_following_on]
+  sign_another_hour(tab)
+  expect clock_warnings(tab) == [not_following_on, unfinished]
+}
