@@ -91,6 +91,17 @@ pub fn ReceiptDraft.receipt(self) -> Receipt? {
 // Saves an entry in place of the one that was being edited, if any. An entry that's already there
 // isn't added again.
 pub fn save_entry<T: Equal + Copy + Owned>(edit entries: List<T>, edited: T?, entry: T) {
+  // Editing never adds an entry, and nor does it touch any but its own.
+  claim if edited is not none { entries.size <= old entries.size }
+  claim every other in old entries { edited == other or entries.has(other) }
+
+  // If its own has been changed or removed meanwhile, that stands.
+  claim if edited is some(before) and not (old entries).has(before) {
+    entries == old entries
+  } else {
+    entries.has(entry) and (edited == entry or not entries.any(other => edited == other))
+  }
+
   if edited == entry and entries.has(entry) { return }
   if edited is some(before) { remove_entry(edit entries, before) }
   if not entries.has(entry) { entries.push(entry) }
