@@ -24,9 +24,9 @@ pub var form: Form? = none
 // The log that the form was opened on.
 var log_id = 0
 
-// Another tab can sign a form's log, delete it or open a different one. The form then stays, so
-// that what was typed isn't lost, but it can't be saved.
-pub type Obstacle = signed | deleted | put_away(Filed)
+// Another tab can sign a form's log, delete it, open a different one or change the form's entry. The
+// form then stays, so that what was typed isn't lost, but it can't be saved.
+pub type Obstacle = signed | deleted | put_away(Filed) | entry_changed
 
 pub live obstacle = if @form is some(form) and form != :new_week {
   find_obstacle(form)
@@ -37,7 +37,16 @@ pub live obstacle = if @form is some(form) and form != :new_week {
 fn find_obstacle(opened: Form) -> Obstacle? {
   own = logbook.all_logs.first_where(filed => filed.id == @log_id) else return :deleted
   if own.id != logbook.open_id { return :put_away(own) }
+  if has_lost_entry(opened) { return :entry_changed }
   if is_locked(opened) { :signed } else { none }
+}
+
+fn has_lost_entry(opened: Form) -> Bool {
+  match opened {
+    :period(period) => not logbook.account.periods.has(period)
+    :receipt(receipt) => not logbook.account.receipts.has(receipt)
+    :new_period | :correction(_) | :new_receipt | :limits | :carried | :details | :new_week => false
+  }
 }
 
 // Whether the open log's signatures leave a form nothing that it could change.

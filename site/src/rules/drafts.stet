@@ -102,8 +102,11 @@ pub fn save_entry<T: Equal + Copy + Owned>(edit entries: List<T>, edited: T?, en
     entries.has(entry) and (edited == entry or not entries.any(other => edited == other))
   }
 
-  if edited == entry and entries.has(entry) { return }
-  if edited is some(before) { remove_entry(edit entries, before) }
+  if edited is some(before) {
+    if before == entry or not entries.has(before) { return }
+    remove_entry(edit entries, before)
+  }
+
   if not entries.has(entry) { entries.push(entry) }
 }
 

@@ -15,6 +15,9 @@ pub view FormDialog(
   on.submit,
   extra_button: view() = view() {},
 ) {
+  // A changed entry's form keeps its buttons, though they change nothing.
+  live has_buttons = editing.obstacle is none | some(:entry_changed)
+
   <dialog.AlertDialog role="dialog" aria-label={title} on.close={editing.close()}>
     <form on.submit={on.submit()}>
       <h2>{title}</h2>
@@ -22,9 +25,9 @@ pub view FormDialog(
       if problem is some(message) { <p class="alert danger" role="alert">{message}</p> }
       if editing.obstacle is some(obstacle) { <ObstacleAlert obstacle={obstacle}/> }
       <footer>
-        if editing.obstacle is none { extra_button() }
+        if @has_buttons { extra_button() }
         <button type="button" class="ghost" on.click={editing.close()}>"Cancel"</button>
-        <button class="primary" disabled={editing.obstacle is not none}>"Save"</button>
+        <button class="primary" disabled={not @has_buttons}>"Save"</button>
       </footer>
     </form>
   </dialog.AlertDialog>
@@ -36,6 +39,8 @@ view ObstacleAlert(obstacle: editing.Obstacle) {
       :signed => "This log has been signed in another tab. Reopen it there to save this."
       :deleted => "This log has been deleted in another tab. Copy anything here that you need."
       :put_away(_) => "Another tab has opened a different log."
+      :entry_changed =>
+        "Another tab has changed or removed this entry. Close this form and look again."
     }
   </p>
   if obstacle is :put_away(filed) {
