@@ -1,7 +1,9 @@
 // An explanation settles a disagreement only if it was saved while its receipt disagreed.
 import test_tabs { BrowserTab, css }
-import ../rules/helpers { at, mondays_log, toll_at }
-import ./steps { add_period, fill_period, open_with, sign_through }
+import ../rules/helpers { at, mondays_log, period, toll_at }
+import ../rules/periods { Period }
+import ../rules/receipts { Receipt }
+import ./steps { add_period, download, fill_period, open_in_office, open_with, sign_through }
 
 with test_tabs
 
@@ -47,4 +49,75 @@ test "one that the new entries bear out doesn't" {
   tab = go_on_to_tuesday("230", "330")
   expect tab.count(css(".problems li")) == 0 and tab.count(css(".pin.agrees")) == 1
   expect tab.texts(css(".sign strong")) == ["Tue, Feb 23 at 13:30"]
+}
+
+// All the ways that the log can stand at a toll that's stamped on Monday at 20:00.
+table Standing | disagrees: Bool | can_sign: Bool {
+  beyond_end   | false           | true
+  in_gap       | false           | false
+  in_clash     | false           | false
+  in_driving   | false           | true
+  in_rest      | true            | true
+  in_work      | true            | true
+}
+
+// What's entered after 19:00 to make it so.
+fn evening(standing: Standing) -> List<Period> {
+  (from, until) = (at(0, 19), at(0, 21))
+  match standing {
+    :beyond_end => []
+    :in_gap => [period(:rest, until, at(0, 22))]
+    :in_clash => [period(:rest, from, until), period(:work, from, until)]
+    :in_driving => [period(:driving, from, until)]
+    :in_rest => [period(:rest, from, until)]
+    :in_work => [period(:work, from, until)]
+  }
+}
+
+fn change_evening(tab: BrowserTab, before: Standing, after: Standing) {
+  tab.click("Entries")
+  for Period { status, span, .. } in evening(before) {
+    tab.click("Edit {status.label}, Mon {span.from / 60}:00 – {span.until / 60}:00")
+    tab.click("Remove")
+  }
+
+  for Period { status, span, .. } in evening(after) {
+    add_period(tab, status.label, "Mon, Feb 22", "{span.from / 60}", "{span.until / 60}")
+  }
+}
+
+fn save_explanation(tab: BrowserTab) {
+  tab.click("Week")
+  tab.click("Toll receipt, Mon 20:00")
+  expect tab.value(why) == "Not my truck."
+  tab.click("Save")
+}
+
+fn expect_listed(tab: BrowserTab, standing: Standing, is_listed: Bool) {
+  tab.click("Week")
+  expect tab.is_visible("Explain the receipt at Mon 20:00") == is_listed
+  tab.click("Log")
+  expect tab.is_visible("Sign the log") == (standing.can_sign and not is_listed)
+}
+
+test "however a receipt stood when it was explained, only a disagreement then settles one later" {
+  set_time_limit(600s)
+  explained = each(Standing.all)
+  toll = Receipt { ..toll_at(at(0, 20)), explanation: "Not my truck." }
+  tab = open_with(mondays_log(evening(explained), [toll]))
+
+  // Unless it's saved here, the explanation is one that an earlier release left.
+  if each(true, false) { save_explanation(tab) }
+  var before = explained
+  for standing in [Standing.in_rest, :beyond_end, :in_driving, :in_work] {
+    change_evening(tab, before, standing)
+    expect_listed(tab, standing, standing.disagrees and not explained.disagrees)
+    before = standing
+  }
+
+  office = open_in_office(download(tab))
+  expect_listed(office, :in_work, not explained.disagrees)
+  save_explanation(office)
+  office.reload()
+  expect_listed(office, :in_work, false)
 }
