@@ -24,8 +24,8 @@ pub var form: Form? = none
 // The log that the form was opened on.
 var log_id = 0
 
-// Another tab can sign a form's log, delete it, open a different one or change the form's entry. The
-// form then stays, so that what was typed isn't lost, but it can't be saved.
+// Another tab can sign a form's log, delete it, open a different one or change the form's entry.
+// The form then stays, so that what was typed isn't lost, but it can't be saved.
 pub type Obstacle = signed | deleted | put_away(Filed) | entry_changed
 
 pub live obstacle = if @form is some(form) and form != :new_week {

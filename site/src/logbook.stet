@@ -37,7 +37,7 @@ pub live open_id = @store.value.open.id
 pub live all_logs = @store.value.all()
 pub live is_example = @store.value.open.is_example
 pub live log = @store.value.open.log
-pub live account = @log.account
+pub live account = @log.dated_account()
 
 // The latest signature on the week so far, until the week is finished.
 pub live signed_part = if @log.is_signed() { none } else { copy @log.parts.last() }
@@ -93,7 +93,7 @@ fn revise(revised: Account) -> Bool {
 pub fn sign(name: Str) {
   now = Clock.now()
   (today, time_of_day) = on_device(now)
-  if save(:sign(@account, name, now, today, time_of_day)) { @history.clear() }
+  if save(:sign(@log.account, name, now, today, time_of_day)) { @history.clear() }
 }
 
 // The date and time that the device shows at a moment.

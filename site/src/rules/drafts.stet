@@ -1,6 +1,7 @@
 // Periods and receipts as they're typed into a form, and what's wrong with them.
-import ./periods { Period }
-import ./receipts { Receipt, Source }
+import ./duty_log { Account }
+import ./periods { Period, timeline }
+import ./receipts { Receipt, Source, is_borne_out }
 import ./week { Minute, Span, Status, day_minutes, week_days }
 import ./words { end_at, read_time, start_at, time_text }
 
@@ -108,6 +109,37 @@ pub fn save_entry<T: Equal + Copy + Owned>(edit entries: List<T>, edited: T?, en
   }
 
   if not entries.has(entry) { entries.push(entry) }
+}
+
+// Saves a receipt as it was typed, and records whether it then disagreed with the log.
+pub fn save_receipt(edit account: Account, edited: Receipt?, typed: Receipt) {
+  claim account == Account { ..old account, receipts: account.receipts }
+  claim if edited is some(before) {
+    account.receipts.size <= old account.receipts.size
+      and ((old account.receipts).has(before) or account.receipts == old account.receipts)
+  }
+
+  claim every other in old account.receipts {
+    edited == other
+      or account.receipts.has(other)
+      or ReceiptDraft.of(other) == ReceiptDraft.of(typed)
+  }
+
+  // No explanation that's saved here settles a disagreement that hasn't come yet.
+  spec logged = timeline((old account).periods)
+  claim every receipt in account.receipts {
+    if receipt.explains_disagreement() and not (old account.receipts).has(receipt) {
+      logged[receipt.minute] is not none
+        and not is_borne_out(receipt, logged, account.limits.leeway)
+    }
+  }
+
+  if edited is some(before) and not account.receipts.has(before) { return }
+  saved = typed.dated(typed.check(timeline(account.periods), account.limits.leeway))
+  save_entry(edit account.receipts, edited, saved)
+
+  // One that reads the same, and differs only in when it was explained, would be a twin.
+  account.receipts.retain(it => it == saved or ReceiptDraft.of(it) != ReceiptDraft.of(saved))
 }
 
 pub fn remove_entry<T: Equal + Copy + Owned>(edit entries: List<T>, entry: T) {

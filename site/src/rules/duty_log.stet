@@ -26,15 +26,20 @@ pub data Account is Json {
   remarks: Text = "",
 }
 
+// Any explanation will do beyond the log's end. Within it, one that was saved while the receipt
+// didn't disagree won't.
+spec fn is_accounted_for(receipt: Receipt, periods: [Period], leeway: Leeway) -> Bool {
+  is_borne_out(receipt, timeline(periods), leeway)
+    or (receipt.is_explained()
+      and (receipt.minute >= latest_end(periods) or receipt.was_disagreeing != false))
+}
+
 // All that finishing asks of an account. It says nothing of the clocks, so an overrun can't stop
 // it.
 spec fn is_whole(periods: [Period], receipts: [Receipt], leeway: Leeway) -> Bool {
   (every minute in 0..week_minutes {
     any status: Status { says_only(periods, minute, status) }
-  })
-    and every receipt in receipts {
-      receipt.is_explained() or is_borne_out(receipt, timeline(periods), leeway)
-    }
+  }) and every receipt in receipts { is_accounted_for(receipt, periods, leeway) }
 }
 
 // The same for the week so far, which stops where the latest period ends. Later receipts count too.
@@ -43,9 +48,7 @@ spec fn is_whole_so_far(periods: [Period], receipts: [Receipt], leeway: Leeway) 
     and (every minute in 0..latest_end(periods) {
       any status: Status { says_only(periods, minute, status) }
     })
-    and every receipt in receipts {
-      receipt.is_explained() or is_borne_out(receipt, timeline(periods), leeway)
-    }
+    and every receipt in receipts { is_accounted_for(receipt, periods, leeway) }
 }
 
 pub fn Account.end(self) -> Int { latest_end(@periods) }
@@ -57,7 +60,7 @@ pub fn Account.is_settled(self) -> Bool {
   statuses = timeline(@periods)
   not @periods.is_empty()
     and statuses[..@end()].all(status => status is not none)
-    and @receipts.all(it => it.is_explained() or it.check(statuses, @limits.leeway) == :agrees)
+    and @receipts.all(it => it.is_settled(it.check(statuses, @limits.leeway)))
 }
 
 // Whether the week can be finished.
@@ -185,6 +188,25 @@ pub fn DutyLog.signed_until(self) -> Int {
   if @is_signed() { week_minutes } else { @parts.last()?.until else 0 }
 }
 
+// The account to go on from. Explanations that an earlier release saved are dated by how the log
+// stands, so that they settle what they did and nothing that's entered later.
+pub fn DutyLog.dated_account(self) -> Account {
+  claim result == Account { ..@account, receipts: result.receipts }
+  claim result.is_settled() == @account.is_settled()
+  claim @is_signed() or @allows(result)
+
+  statuses = timeline(@account.periods)
+  receipts = @account.receipts.map(receipt => {
+    if receipt.was_disagreeing is not none or receipt.minute < @signed_until() {
+      return copy receipt
+    }
+
+    receipt.dated(receipt.check(statuses, @account.limits.leeway))
+  })
+
+  Account { ..copy @account, receipts }
+}
+
 // Whether the signatures let this account take the place of the log's own.
 pub fn DutyLog.allows(self, revised: Account) -> Bool {
   claim result
@@ -287,10 +309,11 @@ pub proof fn signed_statuses_stay(before: DutyLog, after: DutyLog) {
   }
 }
 
-// A receipt that's signed for is explained, or agrees with the log whatever has been entered since.
+// A receipt that's signed for has its disagreement explained, or agrees with the log whatever has
+// been entered since.
 pub proof fn signed_receipts_are_settled(log: DutyLog, receipt: Receipt) {
   require log.account.receipts.has(receipt) and receipt.minute < log.signed_until()
-  claim receipt.is_explained()
+  claim receipt.explains_disagreement()
     or is_borne_out(receipt, timeline(log.account.periods), log.account.limits.leeway)
 
   if log.signature is none and log.parts.last() is some(part) {

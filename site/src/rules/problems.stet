@@ -18,10 +18,10 @@ pub fn Problem.minute(self) -> Int {
   }
 }
 
-// Whether a receipt is unexplained, and the log goes against it by more than its own leeway.
+// Whether the log goes against a receipt by more than its own leeway, and that isn't explained.
 spec fn is_contradicted(receipt: Receipt, logged: Status, account: Account) -> Bool {
   says_only(account.periods, receipt.minute, logged)
-    and not receipt.is_explained()
+    and not receipt.explains_disagreement()
     and not is_borne_out(receipt, timeline(account.periods), account.limits.leeway)
 }
 
@@ -144,7 +144,7 @@ fn contradictions(account: Account) -> List<Problem> {
 
   statuses = timeline(account.periods)
   account.receipts.filter_map(receipt => {
-    if receipt.is_explained() { return none }
+    if receipt.explains_disagreement() { return none }
     :contradicts(logged) = receipt.check(statuses, account.limits.leeway) else return none
     some(Problem.contradiction(receipt, logged))
   })

@@ -15,6 +15,9 @@ pub data Receipt is Json {
   minute: Minute,
   place: Text = "",
   explanation: Text = "",
+  // Whether it disagreed with the log when its explanation was saved. That's none if there's no
+  // explanation, or if an earlier release saved it.
+  was_disagreeing: Bool? = none,
 }
 
 // How many minutes a stamp may be off by.
@@ -71,4 +74,26 @@ pub fn Receipt.is_explained(self) -> Bool {
   claim result != @explanation.is_blank()
 
   not @explanation.is_blank()
+}
+
+// One that was saved before the receipt disagreed can't be about the disagreement.
+pub fn Receipt.explains_disagreement(self) -> Bool { @is_explained() and @was_disagreeing != false }
+
+// The receipt with any explanation as saved now, when the log gives it this verdict.
+pub fn Receipt.dated(self, verdict: Verdict) -> Receipt {
+  claim result == Receipt { ..self, was_disagreeing: result.was_disagreeing }
+  claim result.explains_disagreement() == (@is_explained() and verdict is :contradicts(_))
+
+  Receipt {
+    ..copy self,
+    was_disagreeing: if @is_explained() { some(verdict is :contradicts(_)) } else { none },
+  }
+}
+
+pub fn Receipt.is_settled(self, verdict: Verdict) -> Bool {
+  match verdict {
+    :agrees => true
+    :unchecked => @is_explained()
+    :contradicts(_) => @explains_disagreement()
+  }
 }

@@ -117,7 +117,7 @@ type Day = Int where 0 <= it < 7
 test "there's a problem to show just when the log can't be signed" (
   base: Status,
   days: [(Status, Day)?; 2],
-  stamps: [(Source, Day, Bool)?; 2],
+  stamps: [(Source, Day, Bool, Bool?)?; 2],
   has_gap: Bool,
   days_left: Day,
   leeway: Leeway,
@@ -128,9 +128,9 @@ test "there's a problem to show just when the log can't be signed" (
     entered.periods.push(period(status, at(day, 0), at(day + 1, 0)))
   }
 
-  for (source, day, is_explained) in stamps.filter_map(it => it) {
+  for (source, day, is_explained, was_disagreeing) in stamps.filter_map(it => it) {
     explanation = if is_explained { "A wrong stamp" } else { "" }
-    entered.receipts.push(Receipt { source, minute: at(day, 0), explanation })
+    entered.receipts.push(Receipt { source, minute: at(day, 0), explanation, was_disagreeing })
   }
 
   expect find_problems(entered).is_empty() == entered.is_settled()

@@ -29,6 +29,7 @@ test "a toll that was explained before rest was entered over it has to be settle
   set_time_limit(120s)
   tab = go_on_to_tuesday("5", "13")
   expect tab.texts(css(".problems h4")) == ["Tue 03:00"] and tab.count(css(".pin.contradicts")) == 1
+  expect tab.has_text(css(".problems .evidence"), "“Tuesday is not entered yet”")
   expect tab.count(css(".sign strong")) == 0
   tab.click("Log")
   expect tab.is_visible("Not ready to sign")

@@ -39,8 +39,7 @@ view ObstacleAlert(obstacle: editing.Obstacle) {
       :signed => "This log has been signed in another tab. Reopen it there to save this."
       :deleted => "This log has been deleted in another tab. Copy anything here that you need."
       :put_away(_) => "Another tab has opened a different log."
-      :entry_changed =>
-        "Another tab has changed or removed this entry. Close this form and look again."
+      :entry_changed => "Another tab has changed or removed this entry. Close this form and look again."
     }
   </p>
   if obstacle is :put_away(filed) {

@@ -122,7 +122,7 @@ view Pin(receipt: Receipt) {
   <div
     class="pin is-{receipt.source.shows.name}"
     class.agrees={@verdict == :agrees}
-    class.contradicts={@verdict is :contradicts(_) and not receipt.is_explained()}
+    class.contradicts={@verdict is :contradicts(_) and not receipt.explains_disagreement()}
     style.left="{percent_of_day(start_at(receipt.minute).time)}%"
   >
     <button

@@ -141,6 +141,11 @@ view UnsettledReceipt(receipt: Receipt, finding: Str) {
   <li class="clash">
     <h4>{@stamp}</h4>
     <p>"{receipt.name()} shows {@shown}, but {finding}."</p>
+    if receipt.is_explained() {
+      <p class="evidence">
+        "You explained it before it disagreed: “{receipt.explanation}”. Correct the log, or save the explanation again."
+      </p>
+    }
     <div class="answers">
       <button class="small" aria-label="Correct the log at {@stamp}" on.click={correct()}>
         "Correct the log…"

@@ -1,7 +1,7 @@
 // The form for adding a receipt, editing one, or explaining why it disagrees with the log.
 import ../editing
 import ../logbook
-import ../rules/drafts { ReceiptDraft, remove_entry, save_entry }
+import ../rules/drafts { ReceiptDraft, remove_entry, save_receipt }
 import ../rules/receipts { Receipt, Source, Verdict }
 import ./form_parts { DayField, FormDialog, TimeField }
 
@@ -16,7 +16,7 @@ pub view ReceiptForm(edited: Receipt? = none) {
     }
 
     before = copy edited
-    editing.save(account => save_entry(edit account.receipts, before, receipt))
+    editing.save(account => save_receipt(edit account, before, receipt))
   }
 
   fn remove(receipt: Receipt) {

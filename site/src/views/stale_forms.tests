@@ -2,6 +2,7 @@
 import test_tabs { BrowserTab, css, open_tab }
 import ../rules/duty_log { DutyLog }
 import ../rules/helpers { at, mondays_log, toll_at }
+import ../rules/receipts { Receipt }
 import ./steps { open_with, save_unheard, sign_through }
 
 with test_tabs
@@ -81,6 +82,17 @@ test "an entry that was changed and then signed says so, since reopening wouldn'
   begin_editing(first, afternoon, "Place or note", "To Gary")
   sign_through(edit_in_another_tab(afternoon, "End time", "18"), "Mon 18:00")
   expect first.texts(css("dialog .alert")) == [changed]
+}
+
+test "a change to a period doesn't stop the form of a receipt that an earlier release explained" {
+  set_time_limit(120s)
+  first = open_with(mondays_log(receipts: [Receipt { ..toll_at(at(1, 3)), explanation: "Later." }]))
+  begin_editing(first, "Toll receipt, Tue 03:00", "Place", "Gary")
+  second = edit_in_another_tab(afternoon, "End time", "18")
+  first.click("Save")
+  second.click("Log")
+  expect second.texts(css(".receipts li"))
+    == ["Tue 03:00 Toll, Gary. Not checked yet. The driver says: Later."]
 }
 
 test "a change to another entry doesn't stop the form, and both are kept" {
