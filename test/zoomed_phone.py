@@ -112,7 +112,22 @@ class Phone:
         return self.touch(selector, 16, 15.5, 15, 14.5, 14.25, 14, 14, 14)
 
 
-def check(phone):
+def check_every_section(phone):
+    """While the page is zoomed in, nothing on it keeps a finger from moving the view."""
+    holders = """[...document.querySelectorAll('body *')]
+      .filter(it => !['auto', 'manipulation'].includes(getComputedStyle(it).touchAction))
+      .map(it => it.classList[0] ?? it.tagName)"""
+
+    phone.zoom(2)
+    found = {}
+    for section in ["Entries", "Clocks", "Log", "Week"]:
+        phone.ask(f"[...document.querySelectorAll('[role=tab]')].find(it => it.textContent == {section!r}).click()")
+        phone.wait_for(f"document.querySelector('[role=tab][aria-selected=true]').textContent == {section!r}")
+        found[section] = set(phone.ask(holders))
+    assert not any(found.values()), f"these hold a zoomed view still: {found}"
+
+
+def check_mondays_log(phone):
     def monday():
         return phone.texts("#day-0 dd")[1], phone.texts(".overruns b")
 
@@ -145,7 +160,8 @@ def main():
         phone = Phone(profile)
         try:
             phone.open(f"http://127.0.0.1:{server.server_port}/")
-            check(phone)
+            check_every_section(phone)
+            check_mondays_log(phone)
         finally:
             phone.close()
 
