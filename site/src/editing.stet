@@ -44,7 +44,10 @@ fn find_obstacle(opened: Form) -> Obstacle? {
 fn has_lost_entry(opened: Form) -> Bool {
   match opened {
     :period(period) => not logbook.account.periods.has(period)
-    :receipt(receipt) => not logbook.account.receipts.has(receipt)
+    // One that an earlier release explained is undated again once it's signed, but hasn't changed.
+    :receipt(receipt) => not logbook.account.receipts.any(it => {
+      it == receipt or it == Receipt { ..receipt, was_disagreeing: none }
+    })
     :new_period | :correction(_) | :new_receipt | :limits | :carried | :details | :new_week => false
   }
 }
