@@ -81,6 +81,9 @@ class Phone:
     def texts(self, selector):
         return self.ask(f"[...document.querySelectorAll({selector!r})].map(it => it.textContent)")
 
+    def click(self, selector, text):
+        self.ask(f"[...document.querySelectorAll({selector!r})].find(it => it.textContent == {text!r}).click()")
+
     def zoom(self, scale):
         self.call("Emulation.setPageScaleFactor", pageScaleFactor=scale)
         self.wait_for(f"visualViewport.scale == {scale}")
@@ -111,6 +114,12 @@ class Phone:
         """Swipes from 16:00 to 14:00, and gives how far the view moved. It ends still, with no fling."""
         return self.touch(selector, 16, 15.5, 15, 14.5, 14.25, 14, 14, 14)
 
+    def drag_mouse(self, selector, start, end):
+        steps = zip(["mousePressed", "mouseMoved", "mouseReleased"], self.points(selector, start, end, end))
+        for step, point in steps:
+            self.call("Input.dispatchMouseEvent", type=step, button="left", clickCount=1, **point)
+            self.wait_for_frames()
+
 
 def check_every_section(phone):
     """While the page is zoomed in, nothing on it keeps a finger from moving the view."""
@@ -121,7 +130,7 @@ def check_every_section(phone):
     phone.zoom(2)
     found = {}
     for section in ["Entries", "Clocks", "Log", "Week"]:
-        phone.ask(f"[...document.querySelectorAll('[role=tab]')].find(it => it.textContent == {section!r}).click()")
+        phone.click("[role=tab]", section)
         phone.wait_for(f"document.querySelector('[role=tab][aria-selected=true]').textContent == {section!r}")
         found[section] = set(phone.ask(holders))
     assert not any(found.values()), f"these hold a zoomed view still: {found}"
@@ -135,6 +144,14 @@ def check_mondays_log(phone):
     moved = phone.swipe("#day-0 .surface")
     assert monday() == ("12h", ["Daily driving clock, 1h over"]), f"a zoomed swipe drew: {monday()}"
     assert moved > 0, "a zoomed swipe didn't move the view"
+
+    phone.drag_mouse("#day-0 .surface", 16, 15)
+    assert monday() == ("11h", []), f"a mouse didn't draw while zoomed in: {monday()}"
+
+    phone.touch("#day-0 .surface", 17)
+    phone.wait_for("document.querySelector('dialog #end-time')?.value == '19:00'")
+    phone.click("dialog button", "Cancel")
+    phone.wait_for("!document.querySelector('dialog[open]')")
 
     phone.zoom(1)
     phone.swipe("#day-0 .surface")

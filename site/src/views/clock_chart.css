@@ -19,6 +19,8 @@ hgroup { display: grid; gap: 0; }
   user-select: none;
 }
 
+.plot.zoomed { touch-action: manipulation; }
+
 svg { position: absolute; inset: 0; width: 100%; height: 100%; }
 path, line { vector-effect: non-scaling-stroke; }
 .used { fill: color-mix(in srgb, var(--pen) 22%, transparent); stroke: var(--pen); stroke-width: 1.5; }

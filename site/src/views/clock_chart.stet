@@ -4,6 +4,7 @@ import ../rules/clock_week { ClockWeek }
 import ../rules/drawing { clock_area, percent_of_week }
 import ../rules/week { week_days, week_minutes }
 import ../rules/words { length_text }
+import ../zoom
 
 pub view ClockChart(week: ClockWeek, edit moment: Int) {
   live used = week.used[@moment]
@@ -45,7 +46,7 @@ view Plot(week: ClockWeek, edit moment: Int) {
     @moment = (event.x / event.width * F64(week_minutes)).round().to_int_clamped(0, week_minutes)
   }
 
-  <div class="plot" on.pointerdown={follow(event)} on.pointermove={follow(event)}>
+  <div class="plot" class.zoomed={zoom.is_zoomed_in} on.pointerdown={follow(event)} on.pointermove={follow(event)}>
     for rest in week.short_rests key rest.span.from {
       <div
         class="short"

@@ -1,5 +1,6 @@
-/* A finger draws sideways, and still scrolls the page up and down. */
+/* A finger draws sideways, and still scrolls the page up and down. Zoomed in, it only moves the view. */
 .surface { position: absolute; inset: 0; cursor: crosshair; touch-action: pan-y pinch-zoom; }
+.surface.zoomed { touch-action: manipulation; }
 .surface.locked { cursor: default; }
 
 /* It veils the lanes that the stroke will replace. */

@@ -6,6 +6,7 @@ import ../rules/periods { Period, overwrite }
 import ../rules/strokes { Stroke, lane_at, minute_at, period_at }
 import ../rules/week { Status, day_minutes }
 import ../rules/words { length_text }
+import ../zoom
 
 // A press that strays by fewer pixels than this is a click.
 const least_drag = 6.0
@@ -40,6 +41,8 @@ pub view DrawingSurface(day: Int, children: view()) {
   }
 
   fn follow(event: PointerEvent) {
+    // The browser takes a zoomed swipe for itself, but may report its first moves here.
+    if event.touch and zoom.is_zoomed_in { return }
     if edit @press is some(held) and held.pointer == event.id {
       held.stroke.tip = minute_at(day, event.x / event.width)
       if (event.x - held.x).abs() >= least_drag { held.is_drag = true }
@@ -68,6 +71,7 @@ pub view DrawingSurface(day: Int, children: view()) {
     role="presentation"
     class="surface"
     class.locked={logbook.log.is_signed()}
+    class.zoomed={zoom.is_zoomed_in}
     on.pointerdown={begin(event)}
     on.pointermove={follow(event)}
     on.pointerup={finish(event)}
