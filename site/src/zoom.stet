@@ -7,8 +7,8 @@ const least_zoom = 1.001
 pub var is_zoomed_in = false
 
 task follow_zoom {
-  // Without a touch screen this waits for what could be a pinch, which also lets most page tests stay
-  // in the simulated browser.
+  // Without a touch screen this waits for what could be a pinch, which also lets most page tests
+  // stay in the simulated browser.
   if not Window.matches_media("(any-pointer: coarse)") {
     await Window.wait_for(["touchstart", "wheel"])
   }

@@ -134,6 +134,14 @@ pub fn save_receipt(edit account: Account, edited: Receipt?, typed: Receipt) {
     }
   }
 
+  // One that has come is settled by it, even if its words are the same as before.
+  claim if edited is none or (edited is some(before) and (old account.receipts).has(before)) {
+    any saved in account.receipts {
+      saved == Receipt { ..typed, was_disagreeing: saved.was_disagreeing }
+        and if typed.is_explained() { saved.is_settled(saved.check(logged, account.limits.leeway)) }
+    }
+  }
+
   if edited is some(before) and not account.receipts.has(before) { return }
   saved = typed.dated(typed.check(timeline(account.periods), account.limits.leeway))
   save_entry(edit account.receipts, edited, saved)

@@ -46,7 +46,12 @@ view Plot(week: ClockWeek, edit moment: Int) {
     @moment = (event.x / event.width * F64(week_minutes)).round().to_int_clamped(0, week_minutes)
   }
 
-  <div class="plot" class.zoomed={zoom.is_zoomed_in} on.pointerdown={follow(event)} on.pointermove={follow(event)}>
+  <div
+    class="plot"
+    class.zoomed={zoom.is_zoomed_in}
+    on.pointerdown={follow(event)}
+    on.pointermove={follow(event)}
+  >
     for rest in week.short_rests key rest.span.from {
       <div
         class="short"
