@@ -1,5 +1,8 @@
 # Reviews
 
+Each is of the page as it was then. The bug below has since been fixed, and so have questions 2, 12
+and 13, and 1 apart from the driver's name. README.md gives the rules as they are today.
+
 ## January 9, 2027, of 78d7e05
 
 One bug was found. Weeks are in 2027, with the usual limits. "Monday's log" is the week of February
