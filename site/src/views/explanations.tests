@@ -3,24 +3,26 @@ import test_tabs { BrowserTab, css }
 import ../rules/helpers { at, mondays_log, period, toll_at }
 import ../rules/periods { Period }
 import ../rules/receipts { Receipt }
-import ./steps { add_period, download, fill_period, open_in_office, open_with, sign_through }
+import ./steps { add_night, add_period, download, open_in_office, open_with, sign_through }
 
 with test_tabs
 
 const why = "Why the receipt is wrong"
 
-// Explains a toll on Tuesday so as to sign Monday, and then enters the night's rest and a drive.
-fn go_on_to_tuesday(rest_until: Str, driving_until: Str) -> BrowserTab {
+// Explains a toll on Tuesday so as to sign Monday.
+fn explain_and_sign() -> BrowserTab {
   tab = open_with(mondays_log(receipts: [toll_at(at(1, 3))]))
   tab.click("Explain the receipt at Tue 03:00")
   tab.type(why, "Tuesday is not entered yet")
   tab.click("Save")
   sign_through(tab, "Mon 19:00")
+  tab
+}
+
+fn go_on_to_tuesday(rest_until: Str, driving_until: Str) -> BrowserTab {
+  tab = explain_and_sign()
   tab.reload()
-  tab.click("Add period")
-  fill_period(tab, "Rest", "Mon, Feb 22", "19", rest_until)
-  tab.type("End day", "Tue, Feb 23")
-  tab.click("Save")
+  add_night(tab, rest_until)
   add_period(tab, "Driving", "Tue, Feb 23", rest_until, driving_until)
   tab
 }
@@ -50,6 +52,39 @@ test "one that the new entries bear out doesn't" {
   tab = go_on_to_tuesday("230", "330")
   expect tab.count(css(".problems li")) == 0 and tab.count(css(".pin.agrees")) == 1
   expect tab.texts(css(".sign strong")) == ["Tue, Feb 23 at 13:30"]
+}
+
+// The times of the things to settle, and any time to resume.
+fn outcome(tab: BrowserTab) -> List<Text> { tab.texts(css(".problems h4, .sign strong")) }
+
+test "saving an explanation unchanged settles its receipt, as a step that can be undone" {
+  set_time_limit(120s)
+  tab = explain_and_sign()
+  add_night(tab, "5")
+  expect outcome(tab) == ["Tue 03:00"]
+  tab.click("Explain the receipt at Tue 03:00")
+  tab.click("Save")
+  expect outcome(tab) == ["Tue, Feb 23 at 05:00"]
+  tab.click("Undo")
+  expect outcome(tab) == ["Tue 03:00"]
+  tab.click("Redo")
+  expect outcome(tab) == ["Tue, Feb 23 at 05:00"]
+}
+
+test "an earlier release's explanations settle just what they did, once signed and filed" {
+  set_time_limit(120s)
+  tab = open_with(mondays_log(receipts: [
+    Receipt { ..toll_at(at(0, 12, 30)), explanation: "Stamp is off" },
+    Receipt { ..toll_at(at(1, 3)), explanation: "Later" },
+  ]))
+  sign_through(tab, "Mon 19:00")
+  office = open_in_office(download(tab))
+  expect office.texts(css(".stamp")) == ["Signed through Mon 19:00"]
+  add_night(office, "5")
+  expect outcome(office) == ["Tue 03:00"]
+  expect office.texts(css(".problems .evidence")) == [
+    "You explained it before it disagreed: “Later”. Correct the log, or save the explanation again.",
+  ]
 }
 
 // All the ways that the log can stand at a toll that's stamped on Monday at 20:00.

@@ -113,3 +113,14 @@ test "a toll after the week so far is listed, until it's explained or the log re
   expect tab.texts(css(".sign strong"))
     == [if is_explained { "Tue, Feb 23 at 05:00" } else { "Tue, Feb 23 at 05:06" }]
 }
+
+test "a dock far from any other work is offered a quarter of an hour, which can leave a gap" {
+  tab = open_with(mondays_log(receipts: [Receipt { source: :dock, minute: at(0, 19, 30) }]))
+  tab.click("Correct the log at Mon 19:30")
+  expect tab.texts(css("dialog [aria-pressed=true]")) == ["Other work"]
+  expect tab.value("Start time") == "19:30" and tab.value("End time") == "19:45"
+  tab.click("Save")
+  expect tab.texts(css(".problems h4")) == ["Mon 19:00 – 19:30"]
+  tab.click("Rest, Mon 19:00 – 19:30")
+  expect tab.texts(css(".sign strong")) == ["Tue, Feb 23 at 05:45"]
+}

@@ -171,3 +171,56 @@ test "two tabs that sign the same part leave one signature" {
   sign_through(tab, "Mon 19:00")
   expect tab.texts(css(".signature")) == ["Ana Reyes"]
 }
+
+test "each signature gets the line that its form warned of" {
+  set_time_limit(120s)
+  tab = open_with(Account { ..restful_week("2027-03-01"), periods: [period(:rest, 0, at(0, 8))] })
+  tab.click("Log")
+  expect tab.texts(css("#signing h3, #signing .warning")) == ["Ready to sign so far"]
+  sign_through(tab, "Mon 08:00")
+
+  tab.click("Week")
+  add_period(tab, "Driving", "Mon, Mar 1", "8", "10")
+  tab.click("Log")
+  expect tab.texts(css("#signing h3, #signing .warning")) == [
+    "Ready to sign so far",
+    "The latest period isn't over yet. Check its times before you sign.",
+  ]
+  sign_through(tab, "Mon 10:00")
+
+  tab.click("Week")
+  tab.click("Rest, Mon 10:00 – Sun 24:00")
+  tab.click("Log")
+  expect tab.texts(css("#signing h3, #signing .warning"))
+    == ["Ready to sign", "This week isn't over yet. Check its dates before you sign."]
+  sign(tab)
+  expect tab.texts(css(".signatures .signature, .signatures .caution")) == [
+    "Dana Kowalski",
+    "Dana Kowalski",
+    "Signed ahead of time.",
+    "Dana Kowalski",
+    "Signed before the week was over.",
+  ]
+}
+
+test "the page says whether a log is signed in part or finished, and what reopening withdraws" {
+  set_time_limit(120s)
+  tab = open_with(mondays_log())
+  sign_through(tab, "Mon 19:00")
+  expect tab.texts(css("#signing h3")) == ["Signed so far"]
+  tab.click("Week")
+  tab.click("See the signed log")
+  tab.click("Reopen to correct")
+  expect tab.is_visible(
+    "Every signature on it is withdrawn, and the log will say that it was reopened."
+  )
+  tab.click("Reopen")
+  expect listed_weeks(tab) == ["Feb 22 – Feb 28, 2027 (draft)"]
+
+  tab.click("Week")
+  tab.click("Rest, Mon 19:00 – Sun 24:00")
+  sign(tab)
+  expect tab.texts(css("#signing h3")) == ["Signed and locked"]
+  tab.click("Reopen to correct")
+  expect tab.is_visible("Your signature is withdrawn, and the log will say that it was reopened.")
+}

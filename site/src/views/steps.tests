@@ -37,13 +37,18 @@ pub fn add_period(tab: BrowserTab, status: Str, day: Str, from: Str, until: Str)
   tab.click("Save")
 }
 
-// Goes on from Monday's log with a night's rest that's a minute short, and two hours of driving.
-pub fn add_short_night(tab: BrowserTab) {
+// Goes on from Monday's log with rest until a time on Tuesday.
+pub fn add_night(tab: BrowserTab, until: Str) {
   tab.click("Week")
   tab.click("Add period")
-  fill_period(tab, "Rest", "Mon, Feb 22", "19", "459")
+  fill_period(tab, "Rest", "Mon, Feb 22", "19", until)
   tab.type("End day", "Tue, Feb 23")
   tab.click("Save")
+}
+
+// Goes on from Monday's log with a night's rest that's a minute short, and two hours of driving.
+pub fn add_short_night(tab: BrowserTab) {
+  add_night(tab, "459")
   add_period(tab, "Driving", "Tue, Feb 23", "459", "659")
 }
 

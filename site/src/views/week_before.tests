@@ -113,7 +113,7 @@ test "signing again without the week before keeps either warning, until the log 
   expect clock_warnings(without_it).is_empty()
 }
 
-test "a week before that's no longer complete adds its line to the one that was signed" {
+test "an unfinished week before adds its line to the signed one, and a complete one replaces both" {
   set_time_limit(120s)
   tab = open_with(anns_february_15())
   finish_february_15(tab)
@@ -128,4 +128,16 @@ test "a week before that's no longer complete adds its line to the one that was 
   expect clock_warnings(tab) == [not_following_on]
   sign_another_hour(tab)
   expect clock_warnings(tab) == [not_following_on, unfinished]
+
+  switch_to(tab, "Feb 15 – Feb 21, 2027 (draft)")
+  tab.click("Week")
+  tab.click("Driving, Sun 23:30 – 24:00")
+  switch_to(tab, "Feb 22 – Feb 28, 2027 (signed in part)")
+  expect clock_warnings(tab) == [not_following_on, unfinished]
+  tab.click("Week")
+  add_period(tab, "Rest", "Mon, Feb 22", "9", "10")
+  sign_through(tab, "Mon 10:00")
+  expect clock_warnings(tab) == [
+    "These clocks don't follow on from the week before, which ended with Break 8h, Daily driving 8h, Weekly work 8h and 0h of rest. The overruns may be incomplete.",
+  ]
 }

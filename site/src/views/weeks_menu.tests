@@ -71,6 +71,15 @@ test "a yes doesn't delete a week that another tab opened meanwhile" {
   expect second.is_visible("Feb 10 – Feb 16, 2027")
 }
 
+test "the example is still listed as one once it's signed, and the week after it isn't one" {
+  tab = open_tab("/")
+  settle_example(tab)
+  sign(tab)
+  tab.click("Go on to the next week")
+  expect listed_weeks(tab) == ["Mar 1 – Mar 7, 2027 (draft)", "Feb 22 – Feb 28, 2027 (example)"]
+  expect tab.count(css(".notice")) == 0
+}
+
 test "driving before the time on last week's sign is an overrun in the next" {
   tab = open_tab("/")
   settle_example(tab)
