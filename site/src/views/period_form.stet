@@ -2,7 +2,8 @@
 import widgets/toasts
 import ../editing
 import ../logbook
-import ../rules/drafts { PeriodDraft, remove_entry, save_entry }
+import ../rules/drafts { PeriodDraft }
+import ../rules/entries { remove_entry, save_entry }
 import ../rules/periods { Period, overwrite }
 import ../rules/week { Status }
 import ../rules/words { length_text }

@@ -1,7 +1,8 @@
 // The form for adding a receipt, editing one, or explaining why it disagrees with the log.
 import ../editing
 import ../logbook
-import ../rules/drafts { ReceiptDraft, remove_entry, save_receipt }
+import ../rules/drafts { ReceiptDraft }
+import ../rules/entries { remove_entry, save_receipt }
 import ../rules/receipts { Receipt, Source, Verdict }
 import ./form_parts { DayField, FormDialog, TimeField }
 
