@@ -4,6 +4,7 @@ import ./logbook
 import ./rules/drafts { Mistake }
 import ./rules/duty_log { Account }
 import ./rules/merging { merge_settings }
+import ./rules/old_explanations { still_has }
 import ./rules/periods { Period }
 import ./rules/receipts { Receipt }
 import ./rules/shelf { Filed }
@@ -44,10 +45,7 @@ fn find_obstacle(opened: Form) -> Obstacle? {
 fn has_lost_entry(opened: Form) -> Bool {
   match opened {
     :period(period) => not logbook.account.periods.has(period)
-    // One that an earlier release explained is undated again once it's signed, but hasn't changed.
-    :receipt(receipt) => not logbook.account.receipts.any(it => {
-      it == receipt or it == Receipt { ..receipt, was_disagreeing: none }
-    })
+    :receipt(receipt) => not still_has(logbook.account, receipt)
     :new_period | :correction(_) | :new_receipt | :limits | :carried | :details | :new_week => false
   }
 }

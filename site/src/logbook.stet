@@ -1,5 +1,6 @@
 // The logs, which are saved in the browser. Other files read the open one, and can change it only
 // by calling the functions here.
+import json
 import locale
 import storage
 import time { Date, TimeOfDay }
@@ -8,6 +9,7 @@ import widgets/toasts
 import ./rules/duty_log { Account, DutyLog, FirstDay }
 import ./rules/example { example_account }
 import ./rules/neighbors
+import ./rules/old_explanations { with_timings }
 import ./rules/receipts { Receipt, Verdict }
 import ./rules/review { review }
 import ./rules/salvage { Damage, read_shelf, salvage }
@@ -33,11 +35,17 @@ live store = storage.slot(
   on.outside_change: @history.clear(),
 )
 
-pub live open_id = @store.value.open.id
+// The open log as this tab last read it. An edit or a signature passes this to the shelf, which
+// refuses if it has something else by then.
+live last_read = @store.value.open
+
+pub live open_id = @last_read.id
 pub live all_logs = @store.value.all()
-pub live is_example = @store.value.open.is_example
-pub live log = @store.value.open.log
-pub live account = @log.dated_account()
+pub live is_example = @last_read.is_example
+
+// The log that the page shows and edits.
+pub live log = with_timings(@last_read.log)
+pub live account = @log.account
 
 // The latest signature on the week so far, until the week is finished.
 pub live signed_part = if @log.is_signed() { none } else { copy @log.parts.last() }
@@ -58,6 +66,9 @@ pub live can_redo = @history.can_redo()
 pub fn verdict_on(receipt: Receipt) -> Verdict {
   receipt.check(@findings.statuses, @account.limits.leeway)
 }
+
+// A file has the open log just as the browser keeps it.
+pub fn file_text() -> Text { json.encode(@last_read.log) }
 
 // This is the only way to the saved shelf, as app.stet claims.
 fn save(wanted: Change) -> ignorable Bool { @store.change(shelf => shelf.apply(wanted)) }
@@ -85,7 +96,7 @@ pub fn redo_change() {
 // If the signatures allow a change, a refusal means that this tab was behind.
 fn revise(revised: Account) -> Bool {
   is_allowed = @log.allows(revised)
-  if save(:revise(@store.value.open, revised)) { return true }
+  if save(:revise(@last_read, revised)) { return true }
   toasts.show(if is_allowed { behind_message } else { locked_message }, kind: :warning)
   false
 }
@@ -93,7 +104,7 @@ fn revise(revised: Account) -> Bool {
 pub fn sign(name: Str) {
   now = Clock.now()
   (today, time_of_day) = on_device(now)
-  if save(:sign(@log.account, name, now, today, time_of_day)) { @history.clear() }
+  if save(:sign(@last_read.log.account, name, now, today, time_of_day)) { @history.clear() }
 }
 
 // The date and time that the device shows at a moment.

@@ -31,7 +31,7 @@ pub data Account is Json {
 spec fn is_accounted_for(receipt: Receipt, periods: [Period], leeway: Leeway) -> Bool {
   is_borne_out(receipt, timeline(periods), leeway)
     or (receipt.is_explained()
-      and (receipt.minute >= latest_end(periods) or receipt.was_disagreeing != false))
+      and (receipt.minute >= latest_end(periods) or receipt.timing() != :before_disagreeing))
 }
 
 // All that finishing asks of an account. It says nothing of the clocks, so an overrun can't stop
@@ -186,25 +186,6 @@ pub fn DutyLog.latest_signature(self) -> Signature? {
 // The minutes before this one are signed for.
 pub fn DutyLog.signed_until(self) -> Int {
   if @is_signed() { week_minutes } else { @parts.last()?.until else 0 }
-}
-
-// The account to go on from. Explanations that an earlier release saved are dated by how the log
-// stands, so that they settle what they did and nothing that's entered later.
-pub fn DutyLog.dated_account(self) -> Account {
-  claim result == Account { ..@account, receipts: result.receipts }
-  claim result.is_settled() == @account.is_settled()
-  claim @is_signed() or @allows(result)
-
-  statuses = timeline(@account.periods)
-  receipts = @account.receipts.map(receipt => {
-    if receipt.was_disagreeing is not none or receipt.minute < @signed_until() {
-      return copy receipt
-    }
-
-    receipt.dated(receipt.check(statuses, @account.limits.leeway))
-  })
-
-  Account { ..copy @account, receipts }
 }
 
 // Whether the signatures let this account take the place of the log's own.

@@ -141,14 +141,6 @@ test "a signed receipt can't rest on a period that isn't signed, though later pr
   expect json.try_decode<DutyLog>(json.encode(log).replace("toll", "dock")) is none
 }
 
-test "an earlier release's signed explanation stays as it is, though later driving bears it out" {
-  toll = Receipt { ..toll_at(58), explanation: "The booth's clock was slow." }
-  var log = signed_log(account([period(:rest, 0, 60)], [toll]))
-  expect log.revise(account([period(:rest, 0, 60), period(:driving, 60, 90)], [toll]))
-  expect log.revise(Account { ..log.dated_account(), periods: [period(:rest, 0, 60)] })
-  expect log.account.receipts == [toll] and log.account.is_settled()
-}
-
 test "saved text is refused if a signed disagreement was explained before it came" {
   toll = Receipt { ..toll_at(30), explanation: "Not my truck.", was_disagreeing: true }
   saved = json.encode(signed_log(account([period(:rest, 0, each(60, week_minutes))], [toll])))

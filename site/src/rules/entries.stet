@@ -1,5 +1,4 @@
 // Adding, editing and removing a log's periods and receipts.
-import ./drafts { ReceiptDraft }
 import ./duty_log { Account }
 import ./periods { timeline }
 import ./receipts { Receipt, is_borne_out }
@@ -37,7 +36,7 @@ pub fn save_receipt(edit account: Account, edited: Receipt?, typed: Receipt) {
   claim every other in old account.receipts {
     edited == other
       or account.receipts.has(other)
-      or ReceiptDraft.of(other) == ReceiptDraft.of(typed)
+      or other.without_timing() == typed.without_timing()
   }
 
   // No explanation that's saved here settles a disagreement that hasn't come yet.
@@ -52,17 +51,18 @@ pub fn save_receipt(edit account: Account, edited: Receipt?, typed: Receipt) {
   // One that has come is settled by it, even if its words are the same as before.
   claim if edited is none or (edited is some(before) and (old account.receipts).has(before)) {
     any saved in account.receipts {
-      saved == Receipt { ..typed, was_disagreeing: saved.was_disagreeing }
+      saved.without_timing() == typed.without_timing()
         and if typed.is_explained() { saved.is_settled(saved.check(logged, account.limits.leeway)) }
     }
   }
 
   if edited is some(before) and not account.receipts.has(before) { return }
-  saved = typed.dated(typed.check(timeline(account.periods), account.limits.leeway))
+  saved = typed.with_timing(typed.check(timeline(account.periods), account.limits.leeway))
   save_entry(edit account.receipts, edited, saved)
 
   // One that reads the same, and differs only in when it was explained, would be a twin.
-  account.receipts.retain(it => it == saved or ReceiptDraft.of(it) != ReceiptDraft.of(saved))
+  as_typed = typed.without_timing()
+  account.receipts.retain(it => it == saved or it.without_timing() != as_typed)
 }
 
 pub fn remove_entry<T: Equal + Copy + Owned>(edit entries: List<T>, entry: T) {

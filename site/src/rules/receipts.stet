@@ -15,9 +15,20 @@ pub data Receipt is Json {
   minute: Minute,
   place: Text = "",
   explanation: Text = "",
-  // Whether it disagreed with the log when its explanation was saved. That's none if there's no
-  // explanation, or if an earlier release saved it.
+  // What was recorded when an explanation was saved, if anything. Read it through `timing`.
   was_disagreeing: Bool? = none,
+}
+
+// When a receipt's explanation was saved. An earlier release didn't record that.
+pub type Timing = unexplained | before_disagreeing | while_disagreeing | unrecorded
+
+pub fn Receipt.timing(self) -> Timing {
+  if not @is_explained() { return :unexplained }
+  match @was_disagreeing {
+    some(false) => :before_disagreeing
+    some(true) => :while_disagreeing
+    none => :unrecorded
+  }
 }
 
 // How many minutes a stamp may be off by.
@@ -77,11 +88,11 @@ pub fn Receipt.is_explained(self) -> Bool {
 }
 
 // One that was saved before the receipt disagreed can't be about the disagreement.
-pub fn Receipt.explains_disagreement(self) -> Bool { @is_explained() and @was_disagreeing != false }
+pub fn Receipt.explains_disagreement(self) -> Bool { @timing() is :while_disagreeing | :unrecorded }
 
-// The receipt with any explanation as saved now, when the log gives it this verdict.
-pub fn Receipt.dated(self, verdict: Verdict) -> Receipt {
-  claim result == Receipt { ..self, was_disagreeing: result.was_disagreeing }
+// The receipt as it's saved while the log gives it this verdict.
+pub fn Receipt.with_timing(self, verdict: Verdict) -> Receipt {
+  claim result.without_timing() == @without_timing() and result.timing() != :unrecorded
   claim result.explains_disagreement() == (@is_explained() and verdict is :contradicts(_))
 
   Receipt {
@@ -89,6 +100,9 @@ pub fn Receipt.dated(self, verdict: Verdict) -> Receipt {
     was_disagreeing: if @is_explained() { some(verdict is :contradicts(_)) } else { none },
   }
 }
+
+// The receipt as the driver typed it, which is also how an earlier release saved it.
+pub fn Receipt.without_timing(self) -> Receipt { Receipt { ..copy self, was_disagreeing: none } }
 
 pub fn Receipt.is_settled(self, verdict: Verdict) -> Bool {
   match verdict {

@@ -16,7 +16,7 @@ pub view FileButtons() {
 }
 
 fn download() {
-  Files.download(File([json.encode(logbook.log)], "duty-log-{logbook.account.first_day}.json"))
+  Files.download(File([logbook.file_text()], "duty-log-{logbook.account.first_day}.json"))
 }
 
 // The log goes on the shelf beside the others, so opening a file never replaces anything.
