@@ -8,12 +8,12 @@ import extra/undo
 import widgets/toasts
 import ./rules/duty_log { Account, DutyLog, FirstDay }
 import ./rules/example { example_account }
-import ./rules/neighbors
 import ./rules/old_explanations { with_timings }
 import ./rules/receipts { Receipt, Verdict }
 import ./rules/review { review }
 import ./rules/salvage { Damage, read_shelf, salvage }
 import ./rules/shelf { Change, Shelf }
+import ./rules/warnings { current_warnings }
 import ./rules/week { Span, week_days, week_minutes }
 import ./rules/words { Calendar }
 
@@ -56,8 +56,7 @@ pub live end_so_far = if 0 < @account.end() < week_minutes { some(@account.end()
 pub live remaining = @end_so_far.map(end => Span { from: end, until: week_minutes })
 pub live findings = review(@account)
 pub live inspection = @findings.inspection(@account.limits.inspection)
-pub live missed_clocks = neighbors.missed_clocks(@account, @all_logs)
-pub live follows_unfinished_week = neighbors.follows_unfinished_week(@account, @all_logs)
+pub live clock_warnings = current_warnings(@account, @all_logs)
 pub live damaged = @store.value.damaged
 pub live has_save_failed = @store.has_failed
 pub live can_undo = @history.can_undo()

@@ -1,10 +1,12 @@
 // A driver's account of one week, and its signatures.
+import format { Flat }
 import json { Json }
-import time { Date, TimeOfDay }
+import time { Date }
 import ./firm { Carried, Limits, usual_limits }
 import ./periods { Period, ignores_later_periods, latest_end, says_only, timeline }
 import ./receipts { Leeway, Receipt, is_borne_out }
-import ./week { Status, day_minutes, week_days, week_minutes }
+import ./warnings { ClockWarnings }
+import ./week { Status, week_minutes }
 
 pub type FirstDay = Date where 2000 <= it.year <= 2999, "must be in this millennium"
 
@@ -70,16 +72,6 @@ pub fn Account.is_ready(self) -> Bool {
   @end() == week_minutes and @is_settled()
 }
 
-pub fn Account.is_over(self, today: Date) -> Bool {
-  today.day_number() - @first_day.day_number() >= week_days
-}
-
-// Whether the account runs past this date and time.
-pub fn Account.is_ahead(self, today: Date, time_of_day: TimeOfDay) -> Bool {
-  days = today.day_number() - @first_day.day_number()
-  days * day_minutes + time_of_day.hour * 60 + time_of_day.minute < @end()
-}
-
 // The account without the periods that start at `end` or later, or the receipts from then on.
 fn Account.before(self, end: Int) -> Account {
   Account {
@@ -93,19 +85,13 @@ fn Account.before(self, end: Int) -> Account {
 pub data Signature {
   name: Text,
   signed_at: Moment,
-  // What the week before ended with, if that isn't what was carried in.
-  missed_clocks: Carried? = none,
-  // Whether the week before had been begun, and had no complete log to compare the clocks with.
-  follows_unfinished_week: Bool = false,
+  // Its fields are saved as the signature's own.
+  clock_warnings: Flat<ClockWarnings> = Flat(ClockWarnings {}),
   // Whether the time that's signed for wasn't over yet, by the signer's own clock.
   is_early: Bool = false,
 }
 
 pub Signature is Json { omits_defaults = true }
-
-pub spec fn warns_of_clocks(signature: Signature) -> Bool {
-  signature.missed_clocks is not none or signature.follows_unfinished_week
-}
 
 // A signature on the week so far, which then ended at `until` and had these remarks.
 pub data SignedPart is Json { signature: Signature, until: Int, remarks: Text }
@@ -182,6 +168,9 @@ pub fn DutyLog.has_signature(self) -> Bool {
 pub fn DutyLog.latest_signature(self) -> Signature? {
   if @is_signed() { @signature } else { @parts.last()?.signature }
 }
+
+// The warnings about clocks on the signed sheet, or none for a draft.
+pub fn DutyLog.signed_warnings(self) -> ClockWarnings? { @latest_signature()?.clock_warnings.value }
 
 // The minutes before this one are signed for.
 pub fn DutyLog.signed_until(self) -> Int {

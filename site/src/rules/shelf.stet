@@ -1,15 +1,11 @@
 // All the logs that this browser keeps, and which of them is open.
+import format { Flat }
 import json { Json }
 import time { Date, TimeOfDay }
-import ./duty_log {
-  Account, DutyLog, Signature, is_above_board, keeps_what_was_signed, warns_of_clocks,
-}
-import ./neighbors {
-  are_clocks_in_doubt, follows_unfinished_week, has_complete_week_before, missed_clocks,
-  week_before,
-}
+import ./duty_log { Account, DutyLog, Signature, is_above_board, keeps_what_was_signed }
+import ./neighbors { are_clocks_in_doubt, has_complete_week_before }
 import ./salvage { Damage, Salvage, joined }
-import ./week { week_minutes }
+import ./warnings { ClockWarnings, is_early, warnings_to_sign }
 
 pub data Filed is Json { key id: Int, log: DutyLog, is_example: Bool = false }
 
@@ -42,8 +38,8 @@ spec fn keeps_every_log(before: Shelf, after: Shelf) -> Bool {
 // A warning about clocks leaves the open log's signed sheet only by reopening, or when a complete
 // week before answers it.
 spec fn keeps_warnings(before: Shelf, after: DutyLog) -> Bool {
-  earlier = before.open.log.latest_signature() else return true
-  later = after.latest_signature() else return true
+  earlier = before.open.log.signed_warnings() else return true
+  later = after.signed_warnings() else return true
   has_complete_week_before(before.open.log.account, before.others)
     or ((earlier.missed_clocks is none or later.missed_clocks == earlier.missed_clocks)
       and (not earlier.follows_unfinished_week or later.follows_unfinished_week))
@@ -105,52 +101,26 @@ pub fn Shelf.sign(
       and @open.log.latest_signature() is some(signed)
       and signed.name == name
       and signed.signed_at == signed_at
-      and signed.is_early
-        == if seen.is_ready() {
-          today.day_number() <= seen.first_day.day_number() + 6
-        } else {
-          (today.day_number() - seen.first_day.day_number()) * 86_400_000
-              + time_of_day.ms_since_midnight()
-            < seen.end() * 60_000
-        }
+      and signed.is_early == is_early(seen, today, time_of_day)
+      and signed.clock_warnings.value == warnings_to_sign(old @open.log, old @all())
   } else {
     identical(self, old self)
   }
 
-  // A complete week before decides the warnings by itself. Without one, the sheet keeps what it
-  // had.
-  claim if result and @open.log.latest_signature() is some(signed) {
-    had = (old @open.log).latest_signature()
-    if has_complete_week_before(seen, old @all()) {
-      signed.missed_clocks == missed_clocks(seen, old @all()) and not signed.follows_unfinished_week
-    } else {
-      signed.missed_clocks == had?.missed_clocks
-        and signed.follows_unfinished_week
-          == (had?.follows_unfinished_week == true or follows_unfinished_week(seen, old @all()))
-    }
-  }
-
   // Whatever state the week before is in, clocks that it leaves in doubt aren't signed in silence.
   claim if result and are_clocks_in_doubt(seen, old @all()) {
-    @open.log.latest_signature() is some(signed) and warns_of_clocks(signed)
+    @open.log.signed_warnings() is some(warnings) and warnings != ClockWarnings {}
   }
 
-  logs = @all()
-  unanswered = if week_before(seen, logs) is none { @open.log.latest_signature() } else { none }
+  if @open.log.account != seen { return false }
   signature = Signature {
     name,
     signed_at,
-    missed_clocks: unanswered?.missed_clocks else missed_clocks(seen, logs),
-    follows_unfinished_week: unanswered?.follows_unfinished_week == true
-      or follows_unfinished_week(seen, logs),
-    is_early: if seen.end() == week_minutes {
-      not seen.is_over(today)
-    } else {
-      seen.is_ahead(today, time_of_day)
-    },
+    clock_warnings: Flat(warnings_to_sign(@open.log, @all())),
+    is_early: is_early(seen, today, time_of_day),
   }
 
-  @open.log.account == seen and @open.log.sign(signature)
+  @open.log.sign(signature)
 }
 
 // Reopens the open log, if it has this id.

@@ -16,7 +16,7 @@ pub view LogSheet() {
     <div class="grid"><WeekGrid/></div>
     <Legend/>
     <div class="halves">
-      <section><h4>"Overruns"</h4><ClocksWarnings/><OverrunList/></section>
+      <section><h4>"Overruns"</h4><ClockCautions/><OverrunList/></section>
       <section><ResumeSign/><WeekTotals/></section>
     </div>
     if not logbook.account.remarks.is_blank() {
@@ -70,19 +70,16 @@ view Detail(name: Str, text: Str) {
   </div>
 }
 
-view ClocksWarnings() {
-  (missed, follows_unfinished_week) = match logbook.log.latest_signature() {
-    some(signature) => (signature.missed_clocks, signature.follows_unfinished_week)
-    none => (logbook.missed_clocks, logbook.follows_unfinished_week)
-  }
+view ClockCautions() {
+  live warnings = logbook.log.signed_warnings() else logbook.clock_warnings
 
-  if missed is some(left) {
+  if @warnings.missed_clocks is some(left) {
     times = DutyClock.all.map(clock => "{clock.label} {length_text(left.used(clock))}").join(", ")
     <p class="caution">
       "These clocks don't follow on from the week before, which ended with {times} and {length_text(left.rested)} of rest. The overruns may be incomplete."
     </p>
   }
-  if follows_unfinished_week { <p class="caution">{unfinished_week_warning}</p> }
+  if @warnings.follows_unfinished_week { <p class="caution">{unfinished_week_warning}</p> }
 }
 
 view WeekTotals() {

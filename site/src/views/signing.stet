@@ -7,6 +7,7 @@ import ../navigation
 import ../rules/duty_log { Account, DutyLog }
 import ../rules/neighbors { week_after }
 import ../rules/next_week { next_week }
+import ../rules/warnings { is_early }
 
 pub view SigningPanel() {
   <section class="panel" id="signing" tabindex="-1">
@@ -73,13 +74,14 @@ view SigningForm() {
       </p>
     }
     (today, time_of_day) = @opened_at
-    if @is_so_far and logbook.account.is_ahead(today, time_of_day) {
+    if is_early(logbook.account, today, time_of_day) {
       <p class="alert warning">
-        "The latest period isn't over yet. Check its times before you sign."
+        if @is_so_far {
+          "The latest period isn't over yet. Check its times before you sign."
+        } else {
+          "This week isn't over yet. Check its dates before you sign."
+        }
       </p>
-    }
-    if not @is_so_far and not logbook.account.is_over(today) {
-      <p class="alert warning">"This week isn't over yet. Check its dates before you sign."</p>
     }
     <label>"Your full name" <input value={edit @name} maxlength="80" autocomplete="name"/></label>
     <label>

@@ -9,7 +9,7 @@ import ../rules/week { week_minutes }
 pub view CarriedNotice() {
   fn carry_in(carried: Carried) { logbook.change(account => account.carried = carried) }
 
-  if logbook.missed_clocks is some(carried) {
+  if logbook.clock_warnings.missed_clocks is some(carried) {
     <div class="notice" role="status">
       <p>
         <b>"The clocks don't follow on from last week."</b>
@@ -27,7 +27,7 @@ pub const unfinished_week_warning = "The log of the week before isn't finished, 
 
 // An unfinished week has no closing clocks, so there's nothing to carry in.
 pub view UnfinishedWeekNotice() {
-  if logbook.follows_unfinished_week {
+  if logbook.clock_warnings.follows_unfinished_week {
     <div class="notice" role="status">
       <p><b>{unfinished_week_warning}</b>" Finish that week to find out."</p>
     </div>
