@@ -56,7 +56,7 @@ pub fn is_locked(wanted: Form) -> Bool {
     :period(period) => period.span.from < logbook.log.signed_until()
     :receipt(receipt) => receipt.minute < logbook.log.signed_until()
     :limits | :carried => logbook.log.has_signature()
-    :new_period | :correction(_) | :new_receipt | :details => logbook.log.is_signed()
+    :new_period | :correction(_) | :new_receipt | :details => logbook.log.is_signed_in_full()
     :new_week => false
   }
 }

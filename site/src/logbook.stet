@@ -46,9 +46,8 @@ pub live is_example = @last_read.is_example
 // The log that the page shows and edits.
 pub live log = with_timings(@last_read.log)
 pub live account = @log.account
-
-// The latest signature on the week so far, until the week is finished.
-pub live signed_part = if @log.is_signed() { none } else { copy @log.parts.last() }
+pub live stage = @log.stage()
+pub live signed_part = if @stage is :signed_in_part(latest) { some(latest) } else { none }
 pub live calendar = Calendar { first_day: @account.first_day }
 
 // Where the week so far ends. An empty log has none, and nor has one that reaches the week's end.

@@ -65,8 +65,8 @@ pub fn Account.is_settled(self) -> Bool {
     and @receipts.all(it => it.is_settled(it.check(statuses, @limits.leeway)))
 }
 
-// Whether the week can be finished.
-pub fn Account.is_ready(self) -> Bool {
+// Whether the account is settled, and reaches the end of the week.
+pub fn Account.is_complete(self) -> Bool {
   claim result == is_whole(@periods, @receipts, @limits.leeway)
 
   @end() == week_minutes and @is_settled()
@@ -125,7 +125,7 @@ pub type DutyLog {
   pub readonly signature: Signature? = none,
   pub readonly times_reopened: u32 = 0,
 }
-  claim @signature is none or @account.is_ready()
+  claim @signature is none or @account.is_complete()
   claim if @parts.last() is some(part) { part.fits(@account) }
   claim every i in 1..@parts.size { @parts[i - 1].until < @parts[i].until }
   claim every method { is_above_board(old self, self) }
@@ -156,8 +156,19 @@ pub fn DutyLog.new(take account: Account) -> DutyLog {
   DutyLog { account }
 }
 
-// Whether the whole week is signed.
-pub fn DutyLog.is_signed(self) -> Bool { @signature is not none }
+// How far a log has been signed. One that's signed in part has its latest signature here.
+pub type Stage = draft | signed_in_part(latest: SignedPart) | signed_in_full
+
+pub fn DutyLog.stage(self) -> Stage {
+  claim (result == :draft) == not @has_signature()
+  claim (result == :signed_in_full) == (@signed_until() == week_minutes)
+  claim if result is :signed_in_part(latest) { latest.until == @signed_until() }
+
+  if @is_signed_in_full() { return :signed_in_full }
+  :signed_in_part(@parts.last() else return :draft)
+}
+
+pub fn DutyLog.is_signed_in_full(self) -> Bool { @signature is not none }
 
 pub fn DutyLog.has_signature(self) -> Bool {
   claim result == (@signature is not none or not @parts.is_empty())
@@ -166,7 +177,7 @@ pub fn DutyLog.has_signature(self) -> Bool {
 }
 
 pub fn DutyLog.latest_signature(self) -> Signature? {
-  if @is_signed() { @signature } else { @parts.last()?.signature }
+  if @is_signed_in_full() { @signature } else { @parts.last()?.signature }
 }
 
 // The warnings about clocks on the signed sheet, or none for a draft.
@@ -174,7 +185,7 @@ pub fn DutyLog.signed_warnings(self) -> ClockWarnings? { @latest_signature()?.cl
 
 // The minutes before this one are signed for.
 pub fn DutyLog.signed_until(self) -> Int {
-  if @is_signed() { week_minutes } else { @parts.last()?.until else 0 }
+  if @is_signed_in_full() { week_minutes } else { @parts.last()?.until else 0 }
 }
 
 // Whether the signatures let this account take the place of the log's own.
@@ -182,7 +193,7 @@ pub fn DutyLog.allows(self, revised: Account) -> Bool {
   claim result
     == (@signature is none and if @parts.last() is some(part) { respects(part, @account, revised) })
 
-  if @is_signed() { return false }
+  if @is_signed_in_full() { return false }
   part = @parts.last() else return true
   revised.remarks.starts_with(part.remarks)
     and revised.before(part.until)
@@ -208,7 +219,7 @@ pub fn DutyLog.can_sign(self) -> Bool {
     == (@signature is none
       and is_whole_so_far(@account.periods, @account.receipts, @account.limits.leeway)
       and if @parts.last() is some(part) { latest_end(@account.periods) > part.until })
-  claim if @signature is none and @account.is_ready() { result }
+  claim if @signature is none and @account.is_complete() { result }
 
   @account.end() > @signed_until() and @account.is_settled()
 }
@@ -219,7 +230,7 @@ pub fn DutyLog.sign(edit self, signature: Signature) -> Bool {
   claim identical(@account, old @account) and @times_reopened == old @times_reopened
   claim if not result {
     identical(self, old self)
-  } else if @account.is_ready() {
+  } else if @account.is_complete() {
     identical(self, DutyLog { ..old self, signature })
   } else {
     @signature is none
@@ -295,6 +306,6 @@ pub proof fn signed_receipts_are_settled(log: DutyLog, receipt: Receipt) {
 // No limit, however strict, and no time carried in, however much, makes a log harder to sign.
 pub proof fn overruns_never_block_signing(account: Account, limits: Limits, carried: Carried) {
   require limits.leeway == account.limits.leeway
-  claim Account { ..account, limits, carried }.is_ready() == account.is_ready()
+  claim Account { ..account, limits, carried }.is_complete() == account.is_complete()
   claim Account { ..account, limits, carried }.is_settled() == account.is_settled()
 }

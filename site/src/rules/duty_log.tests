@@ -19,7 +19,7 @@ test "a single minute in a gap or a clash stops the signing" {
 
 test "a week that lacks its last minute is signed in part, and isn't finished" {
   log = signed_log(account([period(:rest, 0, week_minutes - 1)]))
-  expect not log.is_signed() and log.signed_until() == week_minutes - 1
+  expect not log.is_signed_in_full() and log.signed_until() == week_minutes - 1
 }
 
 test "a week of driving without a stop can be signed" {
@@ -42,7 +42,7 @@ test "a signed log can't be changed until it's reopened" {
   log.reopen()
   log.reopen()
   expect log.revise(account([]))
-  expect log.times_reopened == 1 and not log.is_signed()
+  expect log.times_reopened == 1 and not log.is_signed_in_full()
 }
 
 test "each reopening is counted, through corrections, new signatures and saving" {

@@ -14,7 +14,7 @@ fn are_consecutive(earlier: Account, later: Account) -> Bool {
 
 pub spec fn has_complete_week_before(account: Account, logs: [Filed]) -> Bool {
   any filed in logs {
-    are_consecutive(filed.log.account, account) and filed.log.account.is_ready()
+    are_consecutive(filed.log.account, account) and filed.log.account.is_complete()
   }
 }
 
@@ -22,10 +22,10 @@ pub spec fn has_complete_week_before(account: Account, logs: [Filed]) -> Bool {
 // was signed last.
 pub fn week_before(account: Account, logs: [Filed]) -> Account? {
   claim (result is not none) == has_complete_week_before(account, logs)
-  claim if result is some(earlier) { are_consecutive(earlier, account) and earlier.is_ready() }
+  claim if result is some(earlier) { are_consecutive(earlier, account) and earlier.is_complete() }
 
   found = logs.filter(
-    filed => are_consecutive(filed.log.account, account) and filed.log.account.is_ready()
+    filed => are_consecutive(filed.log.account, account) and filed.log.account.is_complete()
   )
   latest = try found.max_by(filed => filed.log.signature?.signed_at else Moment.epoch())
   latest.log.account
@@ -48,7 +48,7 @@ pub fn missed_clocks(account: Account, logs: [Filed]) -> Carried? {
 }
 
 spec fn ended_with(earlier: Account, later: Account, left: Carried) -> Bool {
-  are_consecutive(earlier, later) and earlier.is_ready() and next_week(earlier)?.carried == left
+  are_consecutive(earlier, later) and earlier.is_complete() and next_week(earlier)?.carried == left
 }
 
 // Whether the driver has begun a log of the week before, and has no complete one.

@@ -34,7 +34,7 @@ test "under any leeway, a stamp is listed just when it's further off than that" 
       }
 
       expect find_problems(entered) == listed
-      expect entered.is_ready() == listed.is_empty()
+      expect entered.is_complete() == listed.is_empty()
     }
   }
 }

@@ -127,7 +127,7 @@ pub proof fn inspection_is_planned_at_end(account: Account, length: InspectionLe
 // The harm to the public, with no word of how the clocks work. If a log that can be signed has a
 // spell of driving that's longer than a limit, all of the excess is shown, however little that is.
 pub proof fn long_driving_is_shown(account: Account, spell: Period, clock: DutyClock, minute: Int) {
-  require account.is_ready() and account.periods.has(spell) and spell.status == :driving
+  require account.is_complete() and account.periods.has(spell) and spell.status == :driving
   require spell.span.from + account.limits.rule(clock).limit <= minute < spell.span.until
   claim shows_overrun(review(account).overruns, clock, minute)
 
@@ -334,6 +334,7 @@ pub proof fn inspection_is_only_advice(
 
   claim review(changed).resume == review(account).resume
   claim review(changed).clocks[Int(clock)].closing == review(account).clocks[Int(clock)].closing
-  claim changed.is_settled() == account.is_settled() and changed.is_ready() == account.is_ready()
+  claim changed.is_settled() == account.is_settled()
+    and changed.is_complete() == account.is_complete()
   claim if inspection == 0 { review(changed).inspection(inspection) == :not_due }
 }

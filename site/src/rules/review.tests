@@ -103,7 +103,9 @@ test "a week can be signed after every shift, and no overrun that was signed for
     signed = overruns_before(log.account, shift.span.until)
   }
 
-  expect log.is_signed() and log.parts.size == week.periods.size - 1 and not signed.is_empty()
+  expect log.is_signed_in_full()
+    and log.parts.size == week.periods.size - 1
+    and not signed.is_empty()
 }
 
 fn overruns_before(entered: Account, end: Int) -> List<(DutyClock, Int, Int)> {
@@ -134,5 +136,5 @@ test "there's a problem to show just when the log can't be signed" (
   }
 
   expect find_problems(entered).is_empty() == entered.is_settled()
-  expect entered.is_ready() == (entered.is_settled() and not timeline(entered.periods).has(none))
+  expect entered.is_complete() == (entered.is_settled() and not timeline(entered.periods).has(none))
 }

@@ -6,7 +6,7 @@ const saved = `{"open":{"id":1,"log":{"account":{"first_day":"2027-02-22","detai
 
 test "logs that were saved before are read, and written back the same, with no damage or signed parts" {
   shelf = json.decode<Shelf>(saved)
-  expect shelf.open.log.is_signed() and shelf.open.log.times_reopened == 2
+  expect shelf.open.log.is_signed_in_full() and shelf.open.log.times_reopened == 2
   with_parts = saved.replace(`"remarks":""},`, `"remarks":""},"parts":[],`)
   expect json.encode(shelf) == with_parts.replace(`"last_id":1}`, `"last_id":1,"damaged":[]}`)
 }

@@ -34,7 +34,7 @@ pub view DrawingSurface(day: Int, children: view()) {
 
   fn begin(event: PointerEvent) {
     @awaiting_click = none
-    if event.button != 0 or logbook.log.is_signed() { return }
+    if event.button != 0 or logbook.log.is_signed_in_full() { return }
     minute = minute_at(day, event.x / event.width)
     stroke = Stroke { status: lane_at(event.y / event.height), anchor: minute, tip: minute }
     @press = Press { pointer: event.id, x: event.x, stroke }
@@ -70,7 +70,7 @@ pub view DrawingSurface(day: Int, children: view()) {
   <div
     role="presentation"
     class="surface"
-    class.locked={logbook.log.is_signed()}
+    class.locked={logbook.log.is_signed_in_full()}
     class.zoomed={zoom.is_zoomed_in}
     on.pointerdown={begin(event)}
     on.pointermove={follow(event)}

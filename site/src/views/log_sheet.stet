@@ -39,19 +39,13 @@ view Letterhead() {
       <h3>"Driver's Replacement Duty Log"</h3>
       <p>"{logbook.calendar.week()}, in the home terminal's time as the week began"</p>
     </hgroup>
-    <span
-      class="stamp"
-      class.signed={logbook.log.has_signature()}
-      class.in-part={logbook.signed_part is not none}
-    >
-      if logbook.signed_part is some(part) {
-        "Signed through {logbook.calendar.ending(part.until)}"
-      } else if logbook.log.is_signed() {
-        "Signed"
-      } else {
-        "Draft"
-      }
-    </span>
+    match logbook.stage {
+      :draft => <span class="stamp">"Draft"</span>
+      :signed_in_part(latest) => <span class="stamp signed in-part">
+        "Signed through {logbook.calendar.ending(latest.until)}"
+      </span>
+      :signed_in_full => <span class="stamp signed">"Signed"</span>
+    }
   </header>
   <dl class="details">
     <Detail name="Driver" text={@details.driver}/>

@@ -11,18 +11,13 @@ import ../rules/warnings { is_early }
 
 pub view SigningPanel() {
   <section class="panel" id="signing" tabindex="-1">
-    if logbook.log.is_signed() {
-      <Signed/>
-    } else {
-      if logbook.log.can_sign() {
-        <SigningForm key={logbook.open_id}/>
-      } else if logbook.findings.problems.is_empty() {
-        <SignedSoFar/>
-      } else {
-        <NotReady/>
-      }
-      if logbook.log.has_signature() { <ReopenButton/> }
+    match logbook.stage {
+      :signed_in_full => <SignedInFull/>
+      _ if logbook.log.can_sign() => <SigningForm key={logbook.open_id}/>
+      :signed_in_part(_) if logbook.findings.problems.is_empty() => <SignedSoFar/>
+      :draft | :signed_in_part(_) => <NotReady/>
     }
+    if logbook.stage is :signed_in_part(_) { <ReopenButton/> }
   </section>
 }
 
@@ -100,7 +95,7 @@ view SignedSoFar() {
   </p>
 }
 
-view Signed() {
+view SignedInFull() {
   fn go_on(next: Account) {
     match week_after(logbook.account, logbook.all_logs) {
       some(id) => logbook.switch_to(id)

@@ -17,7 +17,7 @@ pub view WeekTab() {
         <OpenButton form={:new_receipt} icon={icons.plus}>"Add receipt"</OpenButton>
       </header>
       <p class="hint">
-        if logbook.log.is_signed() {
+        if logbook.log.is_signed_in_full() {
           "This week is signed. To change it, reopen it under Log."
         } else {
           "Each day has lanes for rest, driving and other work. Drag along one to draw, or click a period to edit it."

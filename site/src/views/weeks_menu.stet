@@ -25,14 +25,11 @@ pub view WeeksMenu() {
 
 fn describe(filed: Filed) -> Text {
   week = Calendar { first_day: filed.log.account.first_day }.week()
-  state = if filed.is_example {
-    "example"
-  } else if filed.log.is_signed() {
-    "signed"
-  } else if filed.log.has_signature() {
-    "signed in part"
-  } else {
-    "draft"
+  state = match filed.log.stage() {
+    _ if filed.is_example => "example"
+    :draft => "draft"
+    :signed_in_part(_) => "signed in part"
+    :signed_in_full => "signed"
   }
 
   "{week} ({state})"
