@@ -12,12 +12,12 @@ pub data Overrun { clock: DutyClock, span: Span, reset_at: Int? }
 pub data ShortRest { span: Span, length: Int, short_by: Int }
 
 // One clock's week. `used` has what was on it at the start of each minute, and then at the end.
-// `closing` is its reading where the log ends, which may be before the week does.
+// The log may end before the week does.
 pub data ClockWeek {
   key clock: DutyClock,
   rule: Rule,
   used: List<Int>,
-  closing: Reading,
+  at_log_end: Reading,
   resets: List<Int>,
   overruns: List<Overrun>,
   short_rests: List<ShortRest>,
@@ -33,7 +33,7 @@ pub spec fn is_week_of(week: ClockWeek, opening: Reading, statuses: [Status?], e
   week.clock == opening.clock
     and week.rule == opening.rule
     and week.used == readings(opening, statuses).map(reading => reading.used)
-    and week.closing == readings(opening, statuses)[end]
+    and week.at_log_end == readings(opening, statuses)[end]
     and are_resets(week.resets, opening, statuses)
     and (every overrun in week.overruns {
       is_next_reset(overrun.reset_at, overrun.span.from, opening, statuses)
@@ -100,7 +100,7 @@ pub fn run_clock(opening: Reading, statuses: [Status?], end: Int) -> ClockWeek {
     clock: opening.clock,
     rule: opening.rule,
     used,
-    closing: all[end],
+    at_log_end: all[end],
     resets,
     overruns,
     short_rests,

@@ -6,8 +6,8 @@ import ./firm { Carried, max_carried, opening_reading }
 import ./periods { Period, timeline }
 import ./resume { Resume, has_no_shortcut, rest_needed, resumes_at, runs_out_at, stays_on_course }
 import ./review {
-  closing_of, goes_on_from, holds_at_end, is_clear_on_course, opening_of, review, shift_fits_at_end,
-  slowest_clock,
+  at_week_end, goes_on_from, holds_at_end, is_clear_on_course, opening_of, review,
+  shift_fits_at_end, slowest_clock,
 }
 import ./week { Status, week_days, week_minutes }
 
@@ -15,7 +15,7 @@ import ./week { Status, week_days, week_minutes }
 // beyond any limit, and any required rest.
 spec fn carries_on(account: Account, next: Account) -> Bool {
   every clock: DutyClock {
-    (closing, opening) = (closing_of(account, clock), opening_of(next, clock))
+    (closing, opening) = (at_week_end(account, clock), opening_of(next, clock))
     opening.rule == closing.rule
       and opening.used == min(closing.used, max_carried)
       and opening.rested == min(closing.rested, max_carried)
@@ -37,9 +37,9 @@ pub fn next_week(account: Account) -> Account? {
   }
 
   statuses = timeline(account.periods)
-  breaks = closing_reading(account, :breaks, statuses)
-  daily = closing_reading(account, :daily, statuses)
-  weekly = closing_reading(account, :weekly, statuses)
+  breaks = read_at_week_end(account, :breaks, statuses)
+  daily = read_at_week_end(account, :daily, statuses)
+  weekly = read_at_week_end(account, :weekly, statuses)
   carried = Carried {
     breaks: min(breaks.used, max_carried),
     daily: min(daily.used, max_carried),
@@ -51,7 +51,7 @@ pub fn next_week(account: Account) -> Account? {
   Account { first_day, details: account.details, limits: account.limits, carried }
 }
 
-fn closing_reading(account: Account, clock: DutyClock, statuses: [Status?]) -> Reading {
+fn read_at_week_end(account: Account, clock: DutyClock, statuses: [Status?]) -> Reading {
   readings(opening_reading(clock, account.limits, account.carried), statuses)[week_minutes]
 }
 
@@ -163,7 +163,7 @@ proof fn is_carried(
   require follows(account, next)
 
   spec opening = opening_of(next, clock)
-  spec closing = closing_of(account, clock)
+  spec closing = at_week_end(account, clock)
   claim rest_needed(opening) == rest_needed(closing)
   claim week_minutes + runs_out_at(opening, 0, resume_at - week_minutes, inspection)
     >= runs_out_at(closing, week_minutes, resume_at, inspection)

@@ -16,7 +16,7 @@ test "each clock opens the next week just as it closed this one" {
   expect next.carried == Carried { breaks: 345, daily: 525, weekly: 645, rested: 15 }
   expect "{next.first_day}" == "2027-03-01"
   for week in findings.clocks {
-    expect opening_reading(week.clock, next.limits, next.carried) == week.closing
+    expect opening_reading(week.clock, next.limits, next.carried) == week.at_log_end
   }
 }
 

@@ -26,16 +26,16 @@ pub fn outlook(reading: Reading) -> Outlook {
 // After `wait` minutes of rest, the driver may drive for `driving` minutes without stopping.
 pub data Resume { wait: Int, driving: Int }
 
-pub fn resume(closing: [Reading]) -> Resume {
-  require not closing.is_empty()
-  claim every reading in closing { result.wait >= rest_needed(reading) }
-  claim any reading in closing { result.wait == rest_needed(reading) }
-  claim every reading in closing { result.driving <= allowed_after(reading, result.wait) }
-  claim any reading in closing { result.driving == allowed_after(reading, result.wait) }
+pub fn resume(clocks: [Reading]) -> Resume {
+  require not clocks.is_empty()
+  claim every reading in clocks { result.wait >= rest_needed(reading) }
+  claim any reading in clocks { result.wait == rest_needed(reading) }
+  claim every reading in clocks { result.driving <= allowed_after(reading, result.wait) }
+  claim any reading in clocks { result.driving == allowed_after(reading, result.wait) }
   claim result.wait >= 0 and result.driving >= 1
 
-  wait = closing.map(rest_needed).max() else panic("there are no clocks")
-  driving = closing.map(reading => allowed_after(reading, wait)).min()
+  wait = clocks.map(rest_needed).max() else panic("there are no clocks")
+  driving = clocks.map(reading => allowed_after(reading, wait)).min()
   Resume { wait, driving: driving else panic("there are no clocks") }
 }
 
@@ -47,13 +47,13 @@ pub spec fn rests_then_drives(later: [Status?], wait: Int, until: Int) -> Bool {
 }
 
 // A driver who does as the page says overruns no clock.
-pub proof fn resuming_is_safe(closing: [Reading], later: [Status?], which: Int, minute: Int) {
-  require 0 <= which < closing.size and 0 <= minute < later.size
-  require rests_then_drives(later, resume(closing).wait, minute + 1)
-  require minute < resume(closing).wait + resume(closing).driving
-  claim not overrun_minutes(closing[which], later)[minute]
+pub proof fn resuming_is_safe(clocks: [Reading], later: [Status?], which: Int, minute: Int) {
+  require 0 <= which < clocks.size and 0 <= minute < later.size
+  require rests_then_drives(later, resume(clocks).wait, minute + 1)
+  require minute < resume(clocks).wait + resume(clocks).driving
+  claim not overrun_minutes(clocks[which], later)[minute]
 
-  used_later(closing[which], later, resume(closing).wait, minute)
+  used_later(clocks[which], later, resume(clocks).wait, minute)
 }
 
 // Nor is anyone kept waiting for nothing. The wait is what one of the clocks needs, and driving

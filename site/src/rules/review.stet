@@ -29,12 +29,12 @@ pub spec fn opening_of(account: Account, clock: DutyClock) -> Reading {
 }
 
 // How it ends the week, after the account's own periods.
-pub spec fn closing_of(account: Account, clock: DutyClock) -> Reading {
+pub spec fn at_week_end(account: Account, clock: DutyClock) -> Reading {
   readings(opening_of(account, clock), timeline(account.periods))[week_minutes]
 }
 
-// How it stands where the account ends.
-pub spec fn latest_of(account: Account, clock: DutyClock) -> Reading {
+// How it stands where the account ends, which may be sooner.
+pub spec fn at_log_end(account: Account, clock: DutyClock) -> Reading {
   readings(opening_of(account, clock), timeline(account.periods))[account.end()]
 }
 
@@ -58,9 +58,9 @@ pub fn review(account: Account) -> Review {
   claim (result.resume is none) == (logged.has(none) and not account.is_settled())
   claim if result.resume is some(given) {
     given == resume([
-      latest_of(account, :breaks),
-      latest_of(account, :daily),
-      latest_of(account, :weekly),
+      at_log_end(account, :breaks),
+      at_log_end(account, :daily),
+      at_log_end(account, :weekly),
     ])
   }
 
@@ -76,7 +76,7 @@ pub fn review(account: Account) -> Review {
     problems: find_problems(account),
     clocks,
     overruns: gather_overruns(clocks),
-    resume: if is_known { resume(clocks.map(week => week.closing)) } else { none },
+    resume: if is_known { resume(clocks.map(week => week.at_log_end)) } else { none },
   }
 }
 
@@ -94,6 +94,12 @@ fn gather_overruns(clocks: [ClockWeek]) -> List<Overrun> {
   clocks.flat_map(week => week.overruns).sorted_by(overrun => overrun.span.from)
 }
 
+pub fn Review.clock(self, clock: DutyClock) -> read ClockWeek {
+  require @clocks.size == DutyClock.all.size
+
+  @clocks[Int(clock)]
+}
+
 // How many minutes of the week have exactly one status.
 pub fn Review.covered_minutes(self) -> Int { @statuses.count(status => status is not none) }
 
@@ -103,20 +109,25 @@ pub fn Review.day(self, day: Int) -> [Status?] {
 
 // None is due while there's no time to resume.
 pub fn Review.inspection(self, length: InspectionLength) -> Inspection {
-  require @clocks.size == 3
+  require @clocks.size == DutyClock.all.size
   claim never panics
   claim terminates
 
   if @resume is none { return :not_due }
-  plan_inspection(@clocks[0].closing, @clocks[1].closing, @clocks[2].closing, length)
+  plan_inspection(
+    @clock(:breaks).at_log_end,
+    @clock(:daily).at_log_end,
+    @clock(:weekly).at_log_end,
+    length,
+  )
 }
 
 // It's planned from the account's own clocks, as they stand where the log ends.
 pub proof fn inspection_is_planned_at_end(account: Account, length: InspectionLength) {
   spec planned = plan_inspection(
-    latest_of(account, :breaks),
-    latest_of(account, :daily),
-    latest_of(account, :weekly),
+    at_log_end(account, :breaks),
+    at_log_end(account, :daily),
+    at_log_end(account, :weekly),
     length,
   )
 
@@ -127,7 +138,7 @@ pub proof fn inspection_is_planned_at_end(account: Account, length: InspectionLe
 // The harm to the public, with no word of how the clocks work. If a log that can be signed has a
 // spell of driving that's longer than a limit, all of the excess is shown, however little that is.
 pub proof fn long_driving_is_shown(account: Account, spell: Period, clock: DutyClock, minute: Int) {
-  require account.is_complete() and account.periods.has(spell) and spell.status == :driving
+  require account.is_settled() and account.periods.has(spell) and spell.status == :driving
   require spell.span.from + account.limits.rule(clock).limit <= minute < spell.span.until
   claim shows_overrun(review(account).overruns, clock, minute)
 
@@ -251,8 +262,8 @@ pub proof fn resuming_sooner_this_week_is_shown(
 
 // The clock that the driver is waiting for.
 pub spec fn slowest_clock(account: Account, given: Resume) -> DutyClock {
-  if rest_needed(latest_of(account, :breaks)) == given.wait { return :breaks }
-  if rest_needed(latest_of(account, :daily)) == given.wait { :daily } else { :weekly }
+  if rest_needed(at_log_end(account, :breaks)) == given.wait { return :breaks }
+  if rest_needed(at_log_end(account, :daily)) == given.wait { :daily } else { :weekly }
 }
 
 // The time to resume holds for each of the longer account's clocks, where the first account ends.
@@ -273,7 +284,7 @@ pub proof fn holds_at_end(account: Account, longer: Account, given: Resume, cloc
     timeline(longer.periods),
     end,
   )
-  prove reading == latest_of(account, clock)
+  prove reading == at_log_end(account, clock)
 }
 
 // A driver who rests, inspects and drives as the page says has no new overrun, in the inspection or
@@ -316,7 +327,7 @@ pub proof fn shift_fits_at_end(account: Account, longer: Account, shift: Resume,
     timeline(longer.periods),
     end,
   )
-  prove reading == latest_of(account, clock)
+  prove reading == at_log_end(account, clock)
 }
 
 // An inspection is only advice. Setting one changes no overrun, no time to resume and no clock's
@@ -333,7 +344,7 @@ pub proof fn inspection_is_only_advice(
   }
 
   claim review(changed).resume == review(account).resume
-  claim review(changed).clocks[Int(clock)].closing == review(account).clocks[Int(clock)].closing
+  claim review(changed).clock(clock).at_log_end == review(account).clock(clock).at_log_end
   claim changed.is_settled() == account.is_settled()
     and changed.is_complete() == account.is_complete()
   claim if inspection == 0 { review(changed).inspection(inspection) == :not_due }

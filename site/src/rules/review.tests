@@ -26,7 +26,7 @@ test "the example has a problem of each kind, in the order of the week" {
 }
 
 test "the example's short night leaves the daily clock running into Thursday" {
-  daily = review(example()).clocks[1]
+  daily = review(example()).clock(:daily)
   night = span(at(2, 20, 40), at(3, 6, 20))
   expect daily.short_rests == [ShortRest { span: night, length: 580, short_by: 20 }]
   expect daily.overruns == [
@@ -44,7 +44,7 @@ test "overruns on either side of a short rest are listed apart, and wait for the
     period(:rest, 542, week_minutes),
   ]
 
-  breaks = review(account(periods)).clocks[0]
+  breaks = review(account(periods)).clock(:breaks)
   expect breaks.resets == [541, 572]
   expect breaks.overruns == [
     Overrun { clock: :breaks, span: span(480, 481), reset_at: 541 },
@@ -66,14 +66,15 @@ test "a short rest includes the part before the week, and one still going on isn
   ]
 
   found = review(Account { ..account(periods), carried: Carried { daily: 100, rested: 500 } })
-  expect found.clocks[1].short_rests == [ShortRest { span: span(0, 60), length: 560, short_by: 40 }]
+  expect found.clock(:daily).short_rests
+    == [ShortRest { span: span(0, 60), length: 560, short_by: 40 }]
 }
 
 test "a rest that's still going on where the week so far ends isn't short" {
   night = period(:rest, at(0, 19), at(1, 4))
-  expect review(mondays_log([night])).clocks[1].short_rests.is_empty()
+  expect review(mondays_log([night])).clock(:daily).short_rests.is_empty()
   woken = mondays_log([night, period(:work, at(1, 4), at(1, 5))])
-  expect review(woken).clocks[1].short_rests.map(rest => rest.short_by) == [60]
+  expect review(woken).clock(:daily).short_rests.map(rest => rest.short_by) == [60]
 }
 
 test "a week so far has no time to resume while a minute or any receipt is unsettled" {

@@ -90,7 +90,7 @@ fn reason(resume: Resume) -> Text {
     return "That's as soon as {stretch} ends"
   }
 
-  last = logbook.findings.clocks.max_by(week => rest_needed(week.closing))
+  last = logbook.findings.clocks.max_by(week => rest_needed(week.at_log_end))
     else panic("there are no clocks")
   "Unbroken rest until then resets the {last.clock.label.lower_ascii()} clock"
 }
@@ -115,7 +115,7 @@ pub view TimeLeft() {
 }
 
 fn describe_outlook(week: ClockWeek) -> Text {
-  ahead = outlook(week.closing)
+  ahead = outlook(week.at_log_end)
   left = "{length_text(ahead.left)} left"
   wait = ahead.reset_after else return left
   "{left}, resets {after_log(wait)}"
