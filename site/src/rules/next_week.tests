@@ -1,5 +1,6 @@
 import ./helpers { account, at, period, with_inspection }
 import ./model { generated_week_so_far }
+import ./review { review }
 
 test "each clock opens the next week just as it closed this one" {
   this_week = account([

@@ -1,5 +1,5 @@
 import ./clock_week { ShortRest }
-import ./duty_log { Signature }
+import ./duty_log { DutyLog, Signature }
 import ./example { example_account }
 import ./firm { Carried }
 import ./helpers { account, at, mondays_log, period, toll_at }
