@@ -39,60 +39,6 @@ pub fn resume(clocks: [Reading]) -> Resume {
   Resume { wait, driving: driving else panic("there are no clocks") }
 }
 
-// Whether the driver rests for `wait` minutes, and then drives, as far as the moment `until`.
-pub spec fn rests_then_drives(later: [Status?], wait: Int, until: Int) -> Bool {
-  wait >= 0 and 0 <= until <= later.size and every minute in 0..until {
-    later[minute] == if minute < wait { Status.rest } else { Status.driving }
-  }
-}
-
-// A driver who does as the page says overruns no clock.
-pub proof fn resuming_is_safe(clocks: [Reading], later: [Status?], which: Int, minute: Int) {
-  require 0 <= which < clocks.size and 0 <= minute < later.size
-  require rests_then_drives(later, resume(clocks).wait, minute + 1)
-  require minute < resume(clocks).wait + resume(clocks).driving
-  claim not overrun_minutes(clocks[which], later)[minute]
-
-  used_later(clocks[which], later, resume(clocks).wait, minute)
-}
-
-// Nor is anyone kept waiting for nothing. The wait is what one of the clocks needs, and driving
-// any sooner than that overruns that clock at once.
-pub proof fn no_sooner_is_safe(reading: Reading, later: [Status?], wait: Int) {
-  require rests_then_drives(later, wait, wait + 1) and wait < rest_needed(reading)
-  claim overrun_minutes(reading, later)[wait]
-}
-
-// A driver who goes straight on overruns a clock just when its time left has gone.
-pub proof fn time_left_is_exact(reading: Reading, later: [Status?], minute: Int) {
-  require minute >= 0 and rests_then_drives(later, 0, minute + 1)
-  claim outlook(reading).left >= 0
-  claim overrun_minutes(reading, later)[minute] == (minute >= outlook(reading).left)
-
-  used_later(reading, later, 0, minute)
-}
-
-// For one who rests, a clock is empty from the time that's given for its reset, and no sooner.
-pub proof fn reset_is_exact(reading: Reading, later: [Status?], wait: Int) {
-  require rests_then_drives(later, wait, wait)
-  claim (outlook(reading).reset_after is none) == (reading.used == 0)
-  claim (readings(reading, later)[wait].used == 0)
-    == (wait >= (outlook(reading).reset_after else 0))
-}
-
-// What's on a clock at each moment of resting and then driving.
-pub proof fn used_later(reading: Reading, later: [Status?], wait: Int, moment: Int) {
-  require rests_then_drives(later, wait, moment)
-
-  spec is_reset = reading.rested + min(moment, wait) >= reading.rule.reset
-  claim readings(reading, later)[moment].used
-    == max(0, moment - wait) + if is_reset { 0 } else { reading.used }
-
-  decreases moment
-
-  if moment > 0 { used_later(reading, later, wait, moment - 1) }
-}
-
 // Whether the minutes from `from` up to `until` are rest before `resume_at`, then other work for as
 // long as any inspection takes, and driving after that.
 pub spec fn resumes_at(
@@ -138,6 +84,22 @@ pub proof fn stays_on_course(
   }
 }
 
+// So there's no overrun before then, however many weeks off that is.
+pub proof fn is_clear_on_course(
+  opening: Reading,
+  statuses: [Status?],
+  from: Int,
+  resume_at: Int,
+  minute: Int,
+  inspection: Int,
+) {
+  require from <= minute and resumes_at(statuses, from, resume_at, minute + 1, inspection)
+  require minute < runs_out_at(readings(opening, statuses)[from], from, resume_at, inspection)
+  claim not overrun_minutes(opening, statuses)[minute]
+
+  stays_on_course(opening, statuses, from, resume_at, minute, inspection)
+}
+
 // Whatever the driver does, the rest that a clock needs goes down no faster than time passes.
 pub proof fn has_no_shortcut(opening: Reading, statuses: [Status?], from: Int, moment: Int) {
   require 0 <= from <= moment <= statuses.size
@@ -148,4 +110,35 @@ pub proof fn has_no_shortcut(opening: Reading, statuses: [Status?], from: Int, m
   decreases moment - from
 
   if from < moment { has_no_shortcut(opening, statuses, from, moment - 1) }
+}
+
+// So any driving before that much time has passed overruns the clock.
+pub proof fn driving_sooner_overruns(
+  opening: Reading,
+  statuses: [Status?],
+  from: Int,
+  minute: Int,
+) {
+  require 0 <= from <= minute < statuses.size and statuses[minute] == :driving
+  require minute < from + rest_needed(readings(opening, statuses)[from])
+  claim overrun_minutes(opening, statuses)[minute]
+
+  has_no_shortcut(opening, statuses, from, minute)
+}
+
+// A driver who goes straight on overruns a clock just when its time left has gone.
+pub proof fn time_left_is_exact(reading: Reading, later: [Status?], minute: Int) {
+  require minute >= 0 and resumes_at(later, 0, 0, minute + 1, inspection: 0)
+  claim outlook(reading).left >= 0
+  claim overrun_minutes(reading, later)[minute] == (minute >= outlook(reading).left)
+
+  stays_on_course(reading, later, 0, 0, minute, inspection: 0)
+}
+
+// For one who rests, a clock is empty from the time that's given for its reset, and no sooner.
+pub proof fn reset_is_exact(reading: Reading, later: [Status?], wait: Int) {
+  require resumes_at(later, 0, wait, wait, inspection: 0)
+  claim (outlook(reading).reset_after is none) == (reading.used == 0)
+  claim (readings(reading, later)[wait].used == 0)
+    == (wait >= (outlook(reading).reset_after else 0))
 }
