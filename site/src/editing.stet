@@ -22,6 +22,9 @@ pub type Form =
 
 pub var form: Form? = none
 
+// The latest mistake that was found in what's typed.
+pub var mistake: Mistake? = none
+
 // The log that the form was opened on.
 var log_id = 0
 
@@ -61,25 +64,34 @@ pub fn is_locked(wanted: Form) -> Bool {
   }
 }
 
-// Fails if an entry that's typed for this minute would be in the signed part.
-pub fn check_unsigned(minute: Int) {
-  if minute < logbook.log.signed_until() { fail Mistake { message: logbook.locked_message } }
-}
-
 pub fn open(take wanted: Form) {
   if not is_locked(wanted) {
-    (@form, @log_id) = (wanted, logbook.open_id)
+    (@form, @log_id, @mistake) = (wanted, logbook.open_id, none)
   } else if logbook.signed_part is not none {
     toasts.show(logbook.locked_message, kind: :warning)
   }
 }
 
 // A new week can be started whether or not the open one is signed.
-pub fn start_new_week() { @form = :new_week }
+pub fn start_new_week() { (@form, @mistake) = (:new_week, none) }
+
+// Reads and saves a form. If that finds a mistake, the form stays and shows it.
+pub fn submit(read_and_save: fn() fails Mistake) {
+  read_and_save() catch found { @mistake = found }
+}
+
+// For a form that stays open, to take another entry.
+pub fn clear_mistake() { @mistake = none }
 
 // Changes the form's own log, and returns false if that's refused.
-pub fn change(make_change: pure fn(edit Account)) -> Bool {
+fn change(make_change: pure fn(edit Account)) -> Bool {
   @obstacle is none and logbook.change(make_change)
+}
+
+// The same, for an entry that's typed for this minute. It's a mistake if that's in the signed part.
+pub fn change_at(minute: Int, make_change: pure fn(edit Account)) -> Bool {
+  if minute < logbook.log.signed_until() { fail Mistake { message: logbook.locked_message } }
+  change(make_change)
 }
 
 // Makes the form's change and closes it. If that's refused, it stays with what was typed.
@@ -87,9 +99,19 @@ pub fn save(make_change: pure fn(edit Account)) {
   if change(make_change) { close() }
 }
 
-// Saves the settings that differ from `opened`, which is the account that the form began with.
-pub fn save_settings(opened: Account, typed: Account) {
-  save(latest => latest = merge_settings(opened, typed, latest))
+// The same, with the check that `change_at` makes.
+pub fn save_at(minute: Int, make_change: pure fn(edit Account)) {
+  if change_at(minute, make_change) { close() }
+}
+
+// Saves the settings that `read_typed` changes in `opened`, which is the account that the form
+// began with.
+pub fn submit_settings(opened: Account, read_typed: fn(edit Account) fails Mistake) {
+  submit(() => {
+    var typed = copy opened
+    read_typed(edit typed)
+    save(latest => latest = merge_settings(opened, typed, latest))
+  })
 }
 
 pub fn close() { @form = none }

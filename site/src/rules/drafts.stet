@@ -1,10 +1,17 @@
-// Periods and receipts as they're typed into a form, and what's wrong with them.
+// Days, periods and receipts as they're typed into a form, and what's wrong with them.
+import time { Date }
+import ./duty_log { FirstDay }
 import ./periods { Period }
 import ./receipts { Receipt, Source }
 import ./week { Minute, Span, Status, day_minutes, week_days }
 import ./words { end_at, read_time, start_at, time_text }
 
 pub data Mistake { message: Text }
+
+pub fn read_first_day(typed: Date?) -> FirstDay {
+  if typed is some(date) and FirstDay.of(date) is some(day) { return day }
+  fail Mistake { message: "Give the week's first day, in the year 2000 or later." }
+}
 
 pub type Day = Int where 0 <= it < week_days
 

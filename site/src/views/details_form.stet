@@ -3,11 +3,10 @@ import time { Date }
 import ../editing
 import ../logbook
 import ../navigation
-import ../rules/duty_log { Account, Details, DutyLog, FirstDay }
+import ../rules/drafts { read_first_day }
+import ../rules/duty_log { Account, Details, DutyLog }
 import ../rules/firm { usual_limits }
 import ./form_parts { FormDialog }
-
-const bad_day = "Give the week's first day, in the year 2000 or later."
 
 pub view DetailsForm() {
   var opened = logbook.account
@@ -15,19 +14,15 @@ pub view DetailsForm() {
   var details = @opened.details
   var remarks = @opened.remarks
   var was_signed = logbook.log.has_signature()
-  var problem: Text? = none
 
   fn save() {
-    day = as_first_day(@first_day) else {
-      @problem = bad_day
-      return
-    }
-
-    typed = Account { ..@opened, first_day: day, details: @details, remarks: @remarks }
-    editing.save_settings(@opened, typed)
+    editing.submit_settings(@opened, typed => {
+      typed.first_day = read_first_day(@first_day)
+      (typed.details, typed.remarks) = (@details, @remarks)
+    })
   }
 
-  <FormDialog title="Details and remarks" problem={@problem} on.submit={save()}>
+  <FormDialog title="Details and remarks" on.submit={save()}>
     is_locked = @was_signed and logbook.log.has_signature()
     if is_locked {
       <p class="hint">
@@ -55,28 +50,21 @@ pub view NewWeekForm() {
   }
 
   var limits = if logbook.is_example { usual_limits } else { logbook.account.limits }
-  var problem: Text? = none
 
   fn save() {
-    day = as_first_day(@first_day) else {
-      @problem = bad_day
-      return
-    }
-
+    day = read_first_day(@first_day)
     logbook.add(DutyLog(Account { first_day: day, details: @details, limits: @limits }))
     navigation.go_to(:week)
     editing.close()
   }
 
-  <FormDialog title="Start a new week" problem={@problem} on.submit={save()}>
+  <FormDialog title="Start a new week" on.submit={editing.submit(() => save())}>
     <DetailsFields first_day={edit @first_day} details={edit @details}/>
     <p class="hint">
       "The clocks start at zero. If you began the week with time on them, enter that under Clocks."
     </p>
   </FormDialog>
 }
-
-fn as_first_day(day: Date?) -> FirstDay? { FirstDay.of(try day) }
 
 view DetailsFields(edit first_day: Date?, edit details: Details, is_locked: Bool = false) {
   <div class="pair">

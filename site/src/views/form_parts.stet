@@ -8,21 +8,18 @@ import ../rules/week { week_days }
 import ../rules/words { Calendar }
 
 // A stray click outside doesn't close it, since that would lose what has been typed.
-pub view FormDialog(
-  title: Str,
-  problem: Str?,
-  children: view(),
-  on.submit,
-  extra_button: view() = view() {},
-) {
-  // A changed entry's form keeps its buttons, though they change nothing.
+pub view FormDialog(title: Str, children: view(), on.submit, extra_button: view() = view() {}) {
+  // The owner's rule for a changed entry is that Save and Remove can be pressed, and change
+  // nothing. `editing` refuses them under any obstacle, so it's safe to keep them.
   live has_buttons = editing.obstacle is none | some(:entry_changed)
 
   <dialog.AlertDialog role="dialog" aria-label={title} on.close={editing.close()}>
     <form on.submit={on.submit()}>
       <h2>{title}</h2>
       children()
-      if problem is some(message) { <p class="alert danger" role="alert">{message}</p> }
+      if editing.mistake is some(mistake) {
+        <p class="alert danger" role="alert">{mistake.message}</p>
+      }
       if editing.obstacle is some(obstacle) { <ObstacleAlert obstacle={obstacle}/> }
       <footer>
         if @has_buttons { extra_button() }

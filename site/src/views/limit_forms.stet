@@ -3,7 +3,6 @@ import icons
 import ../editing
 import ../logbook
 import ../rules/clocks { DutyClock }
-import ../rules/duty_log { Account }
 import ../rules/limit_drafts { CarriedDraft, LimitsDraft, RuleDraft }
 import ../rules/words { length_text }
 import ./form_parts { FormDialog, LockHint, OpenButton }
@@ -43,18 +42,12 @@ pub view SettingsList() {
 pub view LimitsForm() {
   var opened = logbook.account
   var draft = LimitsDraft.of(@opened.limits)
-  var problem: Text? = none
 
   fn save() {
-    limits = @draft.read() catch mistake {
-      @problem = mistake.message
-      return
-    }
-
-    editing.save_settings(@opened, Account { ..@opened, limits })
+    editing.submit_settings(@opened, typed => typed.limits = @draft.read())
   }
 
-  <FormDialog title="The firm's limits" problem={@problem} on.submit={save()}>
+  <FormDialog title="The firm's limits" on.submit={save()}>
     <p class="hint">"Copy these from your safety office's rules. They're printed on the log."</p>
     <div class="pair">
       <RuleFields clock={:breaks} rule={edit @draft.breaks}/>
@@ -77,18 +70,12 @@ view RuleFields(clock: DutyClock, edit rule: RuleDraft) {
 pub view CarriedForm() {
   var opened = logbook.account
   var draft = CarriedDraft.of(@opened.carried)
-  var problem: Text? = none
 
   fn save() {
-    carried = @draft.read() catch mistake {
-      @problem = mistake.message
-      return
-    }
-
-    editing.save_settings(@opened, Account { ..@opened, carried })
+    editing.submit_settings(@opened, typed => typed.carried = @draft.read())
   }
 
-  <FormDialog title="Time carried in" problem={@problem} on.submit={save()}>
+  <FormDialog title="Time carried in" on.submit={save()}>
     <p class="hint">
       "What was on your clocks on {logbook.calendar.dated_moment(0)}? If you were resting then, that rest goes on counting."
     </p>

@@ -11,23 +11,26 @@ import ./form_parts { DayField, FormDialog, TimeField }
 
 pub view PeriodForm(edited: Period? = none) {
   var draft = edited.map(period => PeriodDraft.of(period)) else PeriodDraft {}
-  var problem: Text? = none
 
+  // Returns the period, unless it was refused.
   fn save() -> Period? {
-    period = read_unsigned(@draft) catch mistake {
-      @problem = mistake.message
-      return none
-    }
-
-    before = copy edited
-    is_saved = editing.change(account => save_entry(edit account.periods, before, period))
+    (before, period) = (copy edited, @draft.read())
+    is_saved = editing.change_at(
+      period.span.from,
+      account => save_entry(edit account.periods, before, period),
+    )
     if is_saved { period } else { none }
+  }
+
+  fn save_and_close() {
+    if save() is not none { editing.close() }
   }
 
   fn save_and_go_on() {
     period = save() else return
     toasts.show("Added: {period.status.label}, {logbook.calendar.span(period.span)}")
-    (@draft, @problem) = (PeriodDraft.after(period), none)
+    @draft = PeriodDraft.after(period)
+    editing.clear_mistake()
     Window.focus("end-time")
   }
 
@@ -37,14 +40,13 @@ pub view PeriodForm(edited: Period? = none) {
 
   <FormDialog
     title={if edited is none { "Add a period" } else { "Edit a period" }}
-    problem={@problem}
-    on.submit={if save() is not none { editing.close() }}
+    on.submit={editing.submit(() => save_and_close())}
   >
     view extra_button() {
       if edited is some(period) {
         <button type="button" class="ghost danger apart" on.click={remove(period)}>"Remove"</button>
       } else {
-        <button type="button" class="apart" on.click={save_and_go_on()}>
+        <button type="button" class="apart" on.click={editing.submit(() => save_and_go_on())}>
           "Save and add the next"
         </button>
       }
@@ -56,27 +58,19 @@ pub view PeriodForm(edited: Period? = none) {
 // Unlike a new period, a correction takes the place of what was there, so it can't cause a clash.
 pub view CorrectionForm(guess: Period) {
   var draft = PeriodDraft.of(guess)
-  var problem: Text? = none
 
   fn save() {
-    correction = read_unsigned(@draft) catch mistake {
-      @problem = mistake.message
-      return
-    }
-
-    editing.save(account => account.periods = overwrite(account.periods, correction))
+    correction = @draft.read()
+    editing.save_at(
+      correction.span.from,
+      account => account.periods = overwrite(account.periods, correction),
+    )
   }
 
-  <FormDialog title="What really happened?" problem={@problem} on.submit={save()}>
+  <FormDialog title="What really happened?" on.submit={editing.submit(() => save())}>
     <p class="hint">"This replaces whatever the log has for that time."</p>
     <PeriodFields draft={edit @draft}/>
   </FormDialog>
-}
-
-fn read_unsigned(draft: PeriodDraft) -> Period {
-  period = draft.read()
-  editing.check_unsigned(period.span.from)
-  period
 }
 
 view PeriodFields(edit draft: PeriodDraft) {

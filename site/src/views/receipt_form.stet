@@ -8,16 +8,10 @@ import ./form_parts { DayField, FormDialog, TimeField }
 
 pub view ReceiptForm(edited: Receipt? = none) {
   var draft = edited.map(receipt => ReceiptDraft.of(receipt)) else ReceiptDraft {}
-  var problem: Text? = none
 
   fn save() {
-    receipt = read_unsigned(@draft) catch mistake {
-      @problem = mistake.message
-      return
-    }
-
-    before = copy edited
-    editing.save(account => save_receipt(edit account, before, receipt))
+    (before, receipt) = (copy edited, @draft.read())
+    editing.save_at(receipt.minute, account => save_receipt(edit account, before, receipt))
   }
 
   fn remove(receipt: Receipt) {
@@ -26,8 +20,7 @@ pub view ReceiptForm(edited: Receipt? = none) {
 
   <FormDialog
     title={if edited is none { "Add a receipt" } else { "Edit a receipt" }}
-    problem={@problem}
-    on.submit={save()}
+    on.submit={editing.submit(() => save())}
   >
     view extra_button() {
       if edited is some(receipt) {
@@ -38,12 +31,6 @@ pub view ReceiptForm(edited: Receipt? = none) {
     }
     <ReceiptFields draft={edit @draft} was_explained={edited?.is_explained() else false}/>
   </FormDialog>
-}
-
-fn read_unsigned(draft: ReceiptDraft) -> Receipt {
-  receipt = draft.read()
-  editing.check_unsigned(receipt.minute)
-  receipt
 }
 
 view ReceiptFields(edit draft: ReceiptDraft, was_explained: Bool) {
