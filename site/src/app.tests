@@ -1,11 +1,10 @@
-import test_tabs { css, open_blank_tab, open_tab }
+import test_tabs { css, open_tab }
+import ./views/steps { open_saved }
 
 with test_tabs
 
 test "saved text that can't be read is reported, and isn't thrown away" {
-  tab = open_blank_tab()
-  tab.store(:local, "duty-logs", "not a log")
-  tab.visit("/")
+  tab = open_saved("not a log")
   expect tab.has_text(css("main > .alert"), "couldn't be read")
   tab.click("Rest, Tue 12:10 – 13:00")
   tab.reload()

@@ -3,7 +3,7 @@
 import test_tabs { BrowserTab, css, open_tab }
 import ../rules/helpers { account, at, period }
 import ../rules/receipts { Receipt }
-import ./steps { open_with, sign }
+import ./steps { delete_week, open_with, sign, start_week }
 
 with test_tabs
 
@@ -25,13 +25,6 @@ fn begin(trial: Trial) -> BrowserTab {
   tab
 }
 
-fn start_another_week(tab: BrowserTab) {
-  tab.click("Weeks")
-  tab.click("Start a new week…")
-  tab.type("First day of the week", "2027-01-04")
-  tab.click("Save")
-}
-
 test "a form keeps its typing and saves nothing, once its log is signed, deleted or put away" {
   set_time_limit(240s)
   trial = each(Trial.all)
@@ -39,8 +32,8 @@ test "a form keeps its typing and saves nothing, once its log is signed, deleted
   second = open_tab("/")
   match each("signed", "deleted", "put away") {
     "signed" => sign(second)
-    "deleted" => for step in ["Weeks", "Delete this week…", "Delete"] { second.click(step) }
-    else => start_another_week(second)
+    "deleted" => delete_week(second, "Delete")
+    else => start_week(second, "2027-01-04")
   }
 
   saved = second.stored(:local, "duty-logs")
@@ -55,7 +48,7 @@ test "a form can go back to its own week, and save there" {
   set_time_limit(240s)
   trial = each(Trial.all)
   first = begin(trial)
-  start_another_week(open_tab("/"))
+  start_week(open_tab("/"), "2027-01-04")
   first.click("Go back to Feb 22 – Feb 28, 2027")
   first.click("Save")
   expect first.count(css("dialog")) == 0

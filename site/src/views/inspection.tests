@@ -2,10 +2,8 @@
 import test_tabs { BrowserTab, css }
 import ../rules/duty_log { Account }
 import ../rules/firm { Carried }
-import ../rules/helpers {
-  account, at, earlier_file, mondays_log, period, restful_week, with_inspection,
-}
-import ./steps { add_period, open_in_office, open_with, reopen, sign, sign_through, start_week }
+import ../rules/helpers { account, at, earlier_file, mondays_log, period, restful_week, with_inspection }
+import ./steps { add_period, download, open_in_office, open_with, reopen, sign, sign_through, start_week }
 
 with test_tabs
 
@@ -73,8 +71,7 @@ test "a log with no inspection in it is signed, which locks the setting and puts
   sign_through(tab, "Tue 07:00")
   expect tab.texts(css(".stamp")) == ["Signed through Tue 07:00"]
 
-  tab.click("Download as a file")
-  expect listed(open_in_office(tab.downloads()[0].text())) == ["Pre-trip inspection: 15m."]
+  expect listed(open_in_office(download(tab))) == ["Pre-trip inspection: 15m."]
 
   tab.click("Clocks")
   expect tab.is_disabled("Firm's limits")

@@ -5,9 +5,7 @@ import test_tabs { BrowserTab }
 import ../rules/duty_log { DutyLog }
 import ../rules/helpers { restful_week, signed_week }
 import ../rules/shelf { Shelf }
-import ./steps {
-  add_period, delete_week, listed_weeks, open_file, open_saved, start_week, switch_to,
-}
+import ./steps { add_period, delete_week, download, listed_weeks, open_file, open_saved, start_week, switch_to }
 
 with test_tabs
 
@@ -46,9 +44,7 @@ fn perform(tab: BrowserTab, action: Action, open_id: Int) -> Int? {
     (:start_same_week, _) => start_week(tab, first_days[open_id])
     (:open_a_file, _) => open_file(tab, json.encode(signed_week("2027-02-15")))
     (:open_own_file, _) => {
-      tab.click("Log")
-      tab.click("Download as a file")
-      open_file(tab, tab.downloads()[0].text())
+      open_file(tab, download(tab))
     }
     (:go_on, 2) => {
       tab.click("Log")

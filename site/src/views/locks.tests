@@ -2,25 +2,18 @@
 import test_tabs { BrowserTab, css, open_tab }
 import ../rules/duty_log { Account }
 import ../rules/helpers { at, mondays_log, signed_log, toll_at }
-import ./steps {
-  add_period, download, open_in_office, open_with, save_unheard, sign_through, totals,
-}
+import ./steps { add_period, download, open_in_office, open_with, save_unheard, sign_through, totals }
 
 with test_tabs
 
 const refusal = "What's signed can't be changed. Reopen the log first, under Log."
 const remarks_field = "Remarks, such as why a clock ran over"
 
-fn sign_monday() -> BrowserTab {
-  tab = open_with(Account { ..mondays_log(receipts: [toll_at(at(0, 7))]), remarks: "No parking." })
-  sign_through(tab, "Mon 19:00")
-  tab
-}
-
 type Since = signing | reloading | opening_its_file
 
-fn signed_monday(since: Since) -> BrowserTab {
-  tab = sign_monday()
+fn signed_monday(since: Since = :signing) -> BrowserTab {
+  tab = open_with(Account { ..mondays_log(receipts: [toll_at(at(0, 7))]), remarks: "No parking." })
+  sign_through(tab, "Mon 19:00")
   if since == :reloading { tab.reload() }
   if since == :opening_its_file { open_in_office(download(tab)) } else { tab }
 }
@@ -34,7 +27,7 @@ fn save_remarks(tab: BrowserTab, remarks: Str) {
 
 test "a period or a toll in the signed part, or other remarks, are refused with word to reopen" {
   set_time_limit(240s)
-  tab = signed_monday(each(Since.all))
+  tab = signed_monday(since: each(Since.all))
   saved = tab.stored(:local, "duty-logs")
   tab.click("Week")
   match each("across the end", "the same again", "toll", "remarks") {
@@ -54,7 +47,7 @@ test "a period or a toll in the signed part, or other remarks, are refused with 
 
 test "the signed entries and the settings can't be edited, and each tab says to reopen" {
   set_time_limit(120s)
-  tab = signed_monday(each(Since.all))
+  tab = signed_monday(since: each(Since.all))
   tab.click("Week")
   tab.click("Toll receipt, Mon 07:00")
   expect tab.is_visible(refusal) and tab.count(css("dialog")) == 0
@@ -74,7 +67,7 @@ test "the signed entries and the settings can't be edited, and each tab says to 
 }
 
 test "remarks can be added to, and what's added can be changed or undone" {
-  tab = sign_monday()
+  tab = signed_monday()
   for remarks in ["No parking. Ice.", "No parking. Snow."] {
     save_remarks(tab, remarks)
     expect tab.texts(css(".remarks")) == [remarks]
@@ -98,7 +91,7 @@ test "later entries are undone and redone, but never back past the signing" {
 }
 
 test "a later period can be removed, but can't be moved into the signed part" {
-  tab = sign_monday()
+  tab = signed_monday()
   tab.click("Entries")
   add_period(tab, "Rest", "Mon, Feb 22", "19", "23")
   tab.click("Edit Rest, Mon 19:00 – 23:00")
@@ -151,7 +144,7 @@ test "but a form for a later period is still saved" {
 }
 
 test "its file has the same stamp and signature" {
-  tab = sign_monday()
+  tab = signed_monday()
   office = open_in_office(download(tab))
   expect office.texts(css(".stamp")) == ["Signed through Mon 19:00"]
   expect office.texts(css(".sheet footer p")) == tab.texts(css(".sheet footer p"))
@@ -159,7 +152,7 @@ test "its file has the same stamp and signature" {
 
 test "that file is refused with its midday rest taken out" {
   lunch = `{"status":"rest","span":{"from":720,"until":780},"note":""},`
-  office = open_in_office(download(sign_monday()).replace(lunch, ""))
+  office = open_in_office(download(signed_monday()).replace(lunch, ""))
   expect office.is_visible("That file isn't a duty log, or it has been damaged.")
   expect office.texts(css(".stamp")) == ["Draft"]
 }

@@ -1,7 +1,7 @@
 import test_tabs { css, open_tab }
 import ../rules/helpers { earlier_file }
 import ../rules/model { generated_week }
-import ./steps { open_in_office, open_with, settle_example, sign }
+import ./steps { open_in_office, open_with, reopen, settle_example, sign }
 
 with test_tabs
 
@@ -9,10 +9,9 @@ fn signed_file() -> Text {
   tab = open_tab("/")
   settle_example(tab)
   sign(tab)
-  tab.click("Download as a file")
-  download = tab.downloads()[0]
-  expect download.name == "duty-log-2027-02-22.json"
-  download.text()
+  file = steps.download(tab)
+  expect tab.downloads()[0].name == "duty-log-2027-02-22.json"
+  file
 }
 
 test "a signed log opens in another browser, with its signature and overruns" {
@@ -32,11 +31,9 @@ test "the office sees the very sheet that was signed, with its limits, time carr
   set_time_limit(120s)
   tab = open_with(generated_week(1))
   sign(tab)
-  tab.click("Reopen to correct")
-  tab.click("Reopen")
+  reopen(tab)
   sign(tab)
-  tab.click("Download as a file")
-  office = open_in_office(tab.downloads()[0].text())
+  office = open_in_office(steps.download(tab))
   expect office.is_visible("Reopened 1 time after signing")
   expect office.texts(css(".sheet")) == tab.texts(css(".sheet"))
 }

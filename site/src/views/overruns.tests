@@ -8,7 +8,7 @@ import ../rules/firm { Carried, Limits, max_carried }
 import ../rules/helpers { account, at, period }
 import ../rules/model { expected, generated_week }
 import ../rules/words { Calendar, length_text }
-import ./steps { open_with, sign }
+import ./steps { open_with, reopen, sign }
 
 with test_tabs
 
@@ -58,8 +58,7 @@ test "the overruns, the time to resume and the reopenings are on paper, and on a
   set_time_limit(120s)
   tab = open_with(just_over())
   sign(tab)
-  tab.click("Reopen to correct")
-  tab.click("Reopen")
+  reopen(tab)
   sign(tab)
   for (width, is_printing) in [(360, false), (720, true)] {
     tab.resize(width, 740)

@@ -1,14 +1,11 @@
 // The office sees only the sheet or its file, so the page's warnings have to be in both.
 import json
-import test_tabs { BrowserTab, css, open_blank_tab, wait }
+import test_tabs { BrowserTab, css, wait }
 import time { Date }
 import ../rules/duty_log { Account, Details, DutyLog }
 import ../rules/helpers { at, period, restful_week }
 import ../rules/shelf { Filed, Shelf }
-import ./steps {
-  add_period, clock_warnings, delete_week, open_in_office, open_saved, open_with, reopen, sign,
-  sign_through, start_week, switch_to,
-}
+import ./steps { add_period, clock_warnings, delete_week, download, open_in_office, open_saved, open_with, reopen, sign, sign_through, start_week, switch_to }
 
 with test_tabs
 
@@ -45,8 +42,7 @@ test "clocks that don't follow on are on the sheet and in its file, even once la
   delete_week(tab, "Delete")
   tab.reload()
   expect clock_warnings(tab) == [seven_hours] and not tab.is_visible(notice)
-  tab.click("Download as a file")
-  expect clock_warnings(open_in_office(tab.downloads()[0].text())) == [seven_hours]
+  expect clock_warnings(open_in_office(download(tab))) == [seven_hours]
 }
 
 test "reopening a log and carrying the clocks in takes the warning off, and shows the overruns" {
@@ -253,18 +249,15 @@ test "it goes by the device's date at the moment of signing, wherever and whenev
     ("Pacific/Kiritimati", "2999-12-31", 0, true),
   )
 
-  tab = open_blank_tab()
-  tab.set_time_zone(zone)
-  tab.store(:local, "duty-logs", json.encode(Shelf(DutyLog(restful_week(first_day)))))
-  tab.visit("/")
+  tab = open_with(restful_week(first_day), time_zone: zone)
   tab.click("Log")
   wait(1m * minutes_later)
   sign(tab)
   expect tab.texts(css(".stamp")) == ["Signed"] and tab.is_visible(early) == is_early
 
-  tab.click("Download as a file")
+  file = download(tab)
   wait(each(0h, 48h))
-  office = open_in_office(tab.downloads()[0].text())
+  office = open_in_office(file)
   expect office.texts(css(".stamp")) == ["Signed"] and office.is_visible(early) == is_early
 }
 

@@ -2,7 +2,7 @@ import test_tabs { css, open_tab }
 import ../rules/duty_log { DutyLog, Signature }
 import ../rules/helpers { account, at, period }
 import ../rules/receipts { Receipt }
-import ./steps { add_period, open_with, save_unheard, settle_example, sign }
+import ./steps { add_period, open_with, reopen, save_unheard, settle_example, sign }
 
 with test_tabs
 
@@ -79,8 +79,7 @@ test "a signed log is locked until it's reopened, and then says that it was" {
   tab.click("Cancel")
   expect tab.texts(css(".stamp")) == ["Signed"]
 
-  tab.click("Reopen to correct")
-  tab.click("Reopen")
+  reopen(tab)
   expect tab.texts(css(".stamp")) == ["Draft"]
   expect tab.is_visible("Reopened 1 time after signing")
 }
@@ -91,8 +90,7 @@ test "the sheet says how often it was reopened, as a draft and once it's signed 
   sign(tab)
   expect not tab.has_text(css(".sheet"), "Reopened")
   for times in ["1 time", "2 times", "3 times"] {
-    tab.click("Reopen to correct")
-    tab.click("Reopen")
+    reopen(tab)
     expect tab.is_visible("Reopened {times} after signing")
     tab.reload()
     sign(tab)

@@ -1,14 +1,9 @@
 // Signing the week so far, signing again, finishing and reopening.
-import json
-import test_tabs { css, open_blank_tab, wait }
-import ../rules/duty_log { Account, DutyLog }
+import test_tabs { css, wait }
+import ../rules/duty_log { Account }
 import ../rules/helpers { account, at, mondays_log, period, restful_week, signed_log, toll_at }
 import ../rules/periods { Period }
-import ../rules/shelf { Shelf }
-import ./steps {
-  add_period, add_short_night, listed_weeks, open_in_office, open_with, reopen, save_unheard, sign,
-  sign_through, switch_to,
-}
+import ./steps { add_period, add_short_night, listed_weeks, open_with, reopen, save_unheard, sign, sign_through, switch_to }
 
 with test_tabs
 
@@ -143,14 +138,7 @@ test "it's ahead of time just if the device's clock was before its end, whenever
   )
 
   periods: List<Period> = [period(:rest, 0, at(0, 5)), period(:driving, at(0, 5), until)]
-  tab = open_blank_tab()
-  tab.set_time_zone(zone)
-  tab.store(:local, "duty-logs", json.encode(Shelf(DutyLog(Account {
-    ..restful_week("2027-03-01"),
-    periods,
-  }))))
-
-  tab.visit("/")
+  tab = open_with(Account { ..restful_week("2027-03-01"), periods }, time_zone: zone)
   tab.click("Log")
   expect tab.count(css("#signing .warning")) == if is_ahead or later > 0s { 1 } else { 0 }
   wait(later)

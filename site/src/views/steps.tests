@@ -4,16 +4,17 @@ import test_tabs { BrowserTab, css, open_blank_tab, open_tab }
 import ../rules/duty_log { Account, DutyLog }
 import ../rules/shelf { Shelf }
 
-pub fn open_saved(text: Str) -> BrowserTab {
+pub fn open_saved(text: Str, time_zone: Str? = none) -> BrowserTab {
   tab = open_blank_tab()
+  if time_zone is some(zone) { tab.set_time_zone(zone) }
   tab.store(:local, "duty-logs", text)
   tab.visit("/")
   tab
 }
 
 // Opens the page in a browser that has saved just this account.
-pub fn open_with(take account: Account) -> BrowserTab {
-  open_saved(json.encode(Shelf(DutyLog(account))))
+pub fn open_with(take account: Account, time_zone: Str? = none) -> BrowserTab {
+  open_saved(json.encode(Shelf(DutyLog(account))), time_zone: time_zone)
 }
 
 // Saves as another tab would, without this one hearing of it. A tab that's frozen misses saves so.
@@ -100,9 +101,10 @@ pub fn listed_weeks(tab: BrowserTab) -> List<Text> {
   weeks
 }
 
-pub fn start_week(tab: BrowserTab, first_day: Str) {
+pub fn start_week(tab: BrowserTab, first_day: Str, driver: Str? = none) {
   tab.click("Weeks")
   tab.click("Start a new week…")
+  if driver is some(name) { tab.type("Driver", name) }
   tab.type("First day of the week", first_day)
   tab.click("Save")
 }

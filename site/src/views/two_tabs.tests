@@ -2,7 +2,7 @@
 import test_tabs { css, open_tab }
 import ../rules/duty_log { DutyLog }
 import ../rules/helpers { account, at, period }
-import ./steps { add_period, open_with, save_unheard, totals }
+import ./steps { add_period, open_with, save_unheard, switch_to, totals }
 
 with test_tabs
 
@@ -124,8 +124,7 @@ test "remarks that are being typed outlast a look at another week in a second ta
   first.click("Details and remarks")
   first.type("Remarks, such as why a clock ran over", "No parking for 40 miles.")
   second = open_tab("/")
-  second.click("Weeks")
-  second.click("Feb 22 – Feb 28, 2027 (example)")
+  switch_to(second, "Feb 22 – Feb 28, 2027 (example)")
   expect first.count(css("dialog")) == 1
   expect first.value("Remarks, such as why a clock ran over") == "No parking for 40 miles."
 }

@@ -1,12 +1,12 @@
 import json
-import test_tabs { BrowserTab, css, open_blank_tab }
+import test_tabs { BrowserTab, css }
 import time { Date }
 import ../rules/duty_log { Account, Details, DutyLog }
 import ../rules/firm { Carried }
-import ../rules/helpers { account, at, period }
+import ../rules/helpers { account, at, period, restful_week }
 import ../rules/shelf { Shelf }
 import ../rules/week { Status }
-import ./steps { add_period, open_with, sign, switch_to }
+import ./steps { add_period, open_saved, open_with, reopen, sign, switch_to }
 
 with test_tabs
 
@@ -21,9 +21,7 @@ test "driving that's added to last week isn't left out of this week's clocks unn
   expect not tab.is_visible(out_of_step)
 
   switch_to(tab, "Feb 22 – Feb 28, 2027 (signed)")
-  tab.click("Log")
-  tab.click("Reopen to correct")
-  tab.click("Reopen")
+  reopen(tab)
   tab.click("Week")
   add_period(tab, "Driving", "Sun, Feb 28", "17", "24")
   tab.click("Driving, Sun 17:00 – 24:00")
@@ -64,10 +62,7 @@ fn this_week(carried: Carried, driver: Str = "ana reyes ", day: Int = 1) -> Acco
 fn open_after(earlier: Account, later: Account) -> BrowserTab {
   var shelf = Shelf(DutyLog(earlier))
   shelf.add(DutyLog(later))
-  tab = open_blank_tab()
-  tab.store(:local, "duty-logs", json.encode(shelf))
-  tab.visit("/")
-  tab
+  open_saved(json.encode(shelf))
 }
 
 test "any time carried in that isn't what last week left is pointed out, and can be put right" {
@@ -114,22 +109,10 @@ test "clocks that don't follow on never stop the signing, and are still pointed 
 
 const time_changes = "Daylight saving time starts or ends during this log."
 
-fn open_in(zone: Str, entered: Account) -> BrowserTab {
-  tab = open_blank_tab()
-  tab.set_time_zone(zone)
-  tab.store(:local, "duty-logs", json.encode(Shelf(DutyLog(entered))))
-  tab.visit("/")
-  tab
-}
-
 // Chicago skips an hour on Sunday, March 14, so by the wall clock this rest is 10h, and really 9h.
 test "a driver is told how to enter the night on which an hour is skipped" {
-  night = account([period(:rest, at(5, 20), at(6, 6))])
-  tab = open_in("America/Chicago", Account {
-    ..night,
-    first_day: Date { year: 2027, month: 3, day: 8 },
-  })
-
+  entered = Account { ..restful_week("2027-03-08"), periods: [period(:rest, at(5, 20), at(6, 6))] }
+  tab = open_with(entered, time_zone: "America/Chicago")
   expect tab.is_visible(time_changes)
 }
 
@@ -149,8 +132,8 @@ test "the notice shows just when the time changes within the week, or before dri
     ("Europe/Berlin", "2027-03-22", Status.rest, true),
   )
 
-  day = Date.parse(first_day) else panic("that's a date")
-  tab = open_in(zone, Account { first_day: day, periods: [period(status, 0, at(7, 0))] })
+  entered = Account { ..restful_week(first_day), periods: [period(status, 0, at(7, 0))] }
+  tab = open_with(entered, time_zone: zone)
   expect tab.is_visible(time_changes) == is_shown
 }
 
@@ -166,5 +149,5 @@ test "it shows too if the time changes during the inspection, or while that's pu
   (length, weekly_limit, is_shown) = each((9, 3600, false), (10, 3600, true), (9, 719, true))
   entered.limits.inspection = length
   entered.limits.weekly.limit = weekly_limit
-  expect open_in("America/Chicago", entered).is_visible(time_changes) == is_shown
+  expect open_with(entered, time_zone: "America/Chicago").is_visible(time_changes) == is_shown
 }

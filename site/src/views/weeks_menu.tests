@@ -3,9 +3,7 @@ import ../rules/clocks { Rule }
 import ../rules/duty_log { Account, Details }
 import ../rules/firm { Limits, usual_limits }
 import ../rules/helpers { account, at, period }
-import ./steps {
-  add_period, delete_week, listed_weeks, open_with, settle_example, sign, switch_to, totals,
-}
+import ./steps { add_period, delete_week, listed_weeks, open_with, settle_example, sign, start_week, switch_to, totals }
 
 with test_tabs
 
@@ -30,11 +28,9 @@ test "each week keeps its own entries, and Undo doesn't reach from one into anot
   tab = open_tab("/")
   start_own_week(tab)
   add_period(tab, "Driving", "Wed, Feb 10", "6", "8")
-  tab.click("Weeks")
-  tab.click("Feb 22 – Feb 28, 2027 (example)")
+  switch_to(tab, "Feb 22 – Feb 28, 2027 (example)")
   expect totals(tab, 0)[1] == "9h 15m" and tab.is_disabled("Undo")
-  tab.click("Weeks")
-  tab.click("Feb 10 – Feb 16, 2027 (draft)")
+  switch_to(tab, "Feb 10 – Feb 16, 2027 (draft)")
   expect totals(tab, 0)[1] == "2h"
 }
 
@@ -102,9 +98,7 @@ test "the next week and a new one both keep the driver's name and the firm's lim
   tab = open_with(Account { ..account([period(:rest, 0, at(7, 0))]), details, limits })
   sign(tab)
   tab.click("Go on to the next week")
-  tab.click("Weeks")
-  tab.click("Start a new week…")
-  tab.click("Save")
+  start_week(tab, "2027-02-22")
   tab.click("Log")
   expect tab.texts(css(".details dd"))[0] == "Ana Reyes"
   expect tab.texts(css(".settings li"))[1]
@@ -112,8 +106,7 @@ test "the next week and a new one both keep the driver's name and the firm's lim
 }
 
 fn go_on_again(tab: BrowserTab) {
-  tab.click("Weeks")
-  tab.click("Feb 22 – Feb 28, 2027 (signed)")
+  switch_to(tab, "Feb 22 – Feb 28, 2027 (signed)")
   tab.click("Log")
   tab.click("Go on to the next week")
 }
@@ -138,15 +131,10 @@ test "going on adds a log just when this driver has none for the next week" {
 
   tab = open_with(account([period(:rest, 0, at(7, 0))]))
   sign(tab)
-  tab.click("Weeks")
-  tab.click("Start a new week…")
-  tab.type("Driver", driver)
-  tab.type("First day of the week", first_day)
-  tab.click("Save")
+  start_week(tab, first_day, driver: driver)
   tab.click("Rest, Mon 00:00 – Sun 24:00")
   if is_signed { sign(tab) }
   go_on_again(tab)
   expect tab.texts(css(".heading h2")) == ["Mar 1 – Mar 7, 2027"]
-  tab.click("Weeks")
-  expect tab.count(css("[role=menuitemradio]")) == logs
+  expect listed_weeks(tab).size == logs
 }
