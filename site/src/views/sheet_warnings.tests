@@ -1,11 +1,15 @@
 // The office sees only the sheet or its file, so the page's warnings have to be in both.
 import json
-import test_tabs { BrowserTab, css, wait }
+import test_tabs { BrowserTab, css }
 import time { Date }
 import ../rules/duty_log { Account, Details, DutyLog }
 import ../rules/helpers { at, period, restful_week }
 import ../rules/shelf { Filed, Shelf }
-import ./steps { add_period, clock_warnings, delete_week, download, open_in_office, open_saved, open_with, reopen, sign, sign_through, start_week, switch_to }
+import ./signing_early { signed_early }
+import ./steps {
+  add_period, clock_warnings, delete_week, download, open_in_office, open_saved, open_with, reopen,
+  sign, sign_through, start_week, switch_to,
+}
 
 with test_tabs
 
@@ -210,70 +214,7 @@ test "a later signature goes by a complete week before, and without one keeps th
   expect clock_warnings(tab) == [warning_after(hours else 1)] and tab.count(css(".signature")) == 3
 }
 
-const early = "Signed before the week was over."
-
-// The warnings that stand by the sheet's signature.
-fn signature_warnings(tab: BrowserTab) -> List<Text> {
-  tab.click("Log")
-  tab.texts(css(".sheet footer .caution"))
-}
-
-test "a week that's signed on its first morning says so, and still does once it's over" {
-  set_time_limit(120s)
-  tab = open_with(restful_week("2027-03-01"))
-  expect signature_warnings(tab).is_empty()
-  sign(tab)
-  expect tab.texts(css(".stamp")) == ["Signed"] and signature_warnings(tab) == [early]
-  wait(8 * 24h)
-  tab.reload()
-  expect signature_warnings(tab) == [early]
-}
-
-test "a week that ends today is signed early, and one that ended yesterday isn't" {
-  (first_day, is_early) = each(("2027-02-23", true), ("2027-02-22", false))
-  tab = open_with(restful_week(first_day))
-  sign(tab)
-  expect tab.texts(css(".stamp")) == ["Signed"] and tab.is_visible(early) == is_early
-}
-
-test "it goes by the device's date at the moment of signing, wherever and whenever it's read" {
-  set_time_limit(240s)
-
-  // The form opens at 23:00, on February 28 in Honolulu and on March 1 in Kiritimati.
-  (zone, first_day, minutes_later, is_early) = each(
-    ("Pacific/Honolulu", "2027-02-21", 0, false),
-    ("Pacific/Honolulu", "2027-02-22", 59, true),
-    ("Pacific/Honolulu", "2027-02-22", 60, false),
-    ("Pacific/Kiritimati", "2027-02-23", 59, true),
-    ("Pacific/Kiritimati", "2027-02-23", 60, false),
-    ("Pacific/Kiritimati", "2999-12-31", 0, true),
-  )
-
-  tab = open_with(restful_week(first_day), time_zone: zone)
-  tab.click("Log")
-  wait(1m * minutes_later)
-  sign(tab)
-  expect tab.texts(css(".stamp")) == ["Signed"] and tab.is_visible(early) == is_early
-
-  file = download(tab)
-  wait(each(0h, 48h))
-  office = open_in_office(file)
-  expect office.texts(css(".stamp")) == ["Signed"] and office.is_visible(early) == is_early
-}
-
-test "reopening takes the line off, and signing again once the week is over leaves it off" {
-  set_time_limit(120s)
-  tab = open_with(restful_week("2027-02-23"))
-  sign(tab)
-  expect signature_warnings(tab) == [early]
-  reopen(tab)
-  expect signature_warnings(tab).is_empty()
-  wait(24h)
-  sign(tab)
-  expect tab.texts(css(".stamp")) == ["Signed"] and signature_warnings(tab).is_empty()
-}
-
-test "both warnings are on paper, and neither stops the signing of a week with overruns" {
+test "the lines about clocks and about signing early are on paper, and don't stop a signing" {
   set_time_limit(120s)
   tab = open_with(Account { ..restful_week("2027-02-22"), periods: last_week(1).periods })
   start_week(tab, "2027-03-01")
@@ -281,10 +222,10 @@ test "both warnings are on paper, and neither stops the signing of a week with o
   sign(tab)
   tab.set_printing(true)
   expect tab.texts(css(".stamp")) == ["Signed"] and tab.count(css(".sheet .overruns li")) == 3
-  expect tab.is_visible(warning_after(1)) and tab.is_visible(early)
+  expect tab.is_visible(warning_after(1)) and tab.is_visible(signed_early)
 }
 
-test "a log that was signed before sheets had warnings gets neither" {
+test "a log that was signed before sheets had warnings gets none" {
   saved = json.fill(
     `{"open": {"id": 0, "log": {"account": ?, "signature": {"name": "Ann", "signed_at": ?}}}}`,
     restful_week("2027-02-15"),

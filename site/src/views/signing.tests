@@ -141,14 +141,3 @@ test "a tab that hasn't heard of a signature neither edits the log nor signs ove
   expect tab.texts(css(".signature")) == ["Ana Reyes"]
   expect tab.texts(css(".sheet .periods li")) == ["Mon 00:00 – Sun 24:00 Rest"]
 }
-
-test "a week that isn't over gets a warning" {
-  tab = open_with(account([period(:rest, 0, at(7, 0))]))
-  warning = "This week isn't over yet. Check its dates before you sign."
-  tab.click("Log")
-  expect not tab.is_visible(warning)
-  tab.click("Details and remarks")
-  tab.type("First day of the week", "2027-02-23")
-  tab.click("Save")
-  expect tab.is_visible(warning)
-}

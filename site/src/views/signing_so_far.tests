@@ -1,9 +1,10 @@
 // Signing the week so far, signing again, finishing and reopening.
 import test_tabs { css, wait }
-import ../rules/duty_log { Account }
-import ../rules/helpers { account, at, mondays_log, period, restful_week, signed_log, toll_at }
-import ../rules/periods { Period }
-import ./steps { add_period, add_short_night, listed_weeks, open_with, reopen, save_unheard, sign, sign_through, switch_to }
+import ../rules/helpers { account, at, mondays_log, signed_log, toll_at }
+import ./steps {
+  add_period, add_short_night, listed_weeks, open_with, reopen, save_unheard, sign, sign_through,
+  switch_to,
+}
 
 with test_tabs
 
@@ -122,73 +123,11 @@ test "a signature in part is withdrawn only with a yes, even while there's more 
   expect tab.texts(css(".stamp")) == ["Draft"] and tab.is_visible("Reopened 1 time after signing")
 }
 
-test "it's ahead of time just if the device's clock was before its end, whenever it's read" {
-  set_time_limit(240s)
-
-  // It's 09:00 on March 1 in UTC, 03:00 in Chicago, 14:30 in Kolkata and February 28 in Honolulu.
-  (zone, until, end, later, is_ahead) = each(
-    ("UTC", at(0, 9), "Mon 09:00", 0s, false),
-    ("UTC", at(0, 9, 1), "Mon 09:01", 0s, true),
-    ("UTC", at(0, 9, 1), "Mon 09:01", 59s, true),
-    ("UTC", at(0, 9, 1), "Mon 09:01", 60s, false),
-    ("UTC", at(1, 6), "Tue 06:00", 0s, true),
-    ("America/Chicago", at(0, 9), "Mon 09:00", 0s, true),
-    ("Asia/Kolkata", at(0, 14, 30), "Mon 14:30", 0s, false),
-    ("Pacific/Honolulu", at(0, 9), "Mon 09:00", 0s, true),
-  )
-
-  periods: List<Period> = [period(:rest, 0, at(0, 5)), period(:driving, at(0, 5), until)]
-  tab = open_with(Account { ..restful_week("2027-03-01"), periods }, time_zone: zone)
-  tab.click("Log")
-  expect tab.count(css("#signing .warning")) == if is_ahead or later > 0s { 1 } else { 0 }
-  wait(later)
-  sign_through(tab, end)
-  warnings: List<Text> = if is_ahead { ["Signed ahead of time."] } else { [] }
-  expect tab.texts(css(".sheet .caution")) == warnings
-
-  wait(8 * 24h)
-  tab.reload()
-  tab.click("Log")
-  expect tab.texts(css(".stamp")) == ["Signed through {end}"]
-  expect tab.texts(css(".sheet .caution")) == warnings
-}
-
 test "two tabs that sign the same part leave one signature" {
   tab = open_with(mondays_log())
   save_unheard(tab, signed_log(mondays_log()))
   sign_through(tab, "Mon 19:00")
   expect tab.texts(css(".signature")) == ["Ana Reyes"]
-}
-
-test "each signature gets the line that its form warned of" {
-  set_time_limit(120s)
-  tab = open_with(Account { ..restful_week("2027-03-01"), periods: [period(:rest, 0, at(0, 8))] })
-  tab.click("Log")
-  expect tab.texts(css("#signing h3, #signing .warning")) == ["Ready to sign so far"]
-  sign_through(tab, "Mon 08:00")
-
-  tab.click("Week")
-  add_period(tab, "Driving", "Mon, Mar 1", "8", "10")
-  tab.click("Log")
-  expect tab.texts(css("#signing h3, #signing .warning")) == [
-    "Ready to sign so far",
-    "The latest period isn't over yet. Check its times before you sign.",
-  ]
-  sign_through(tab, "Mon 10:00")
-
-  tab.click("Week")
-  tab.click("Rest, Mon 10:00 – Sun 24:00")
-  tab.click("Log")
-  expect tab.texts(css("#signing h3, #signing .warning"))
-    == ["Ready to sign", "This week isn't over yet. Check its dates before you sign."]
-  sign(tab)
-  expect tab.texts(css(".signatures .signature, .signatures .caution")) == [
-    "Dana Kowalski",
-    "Dana Kowalski",
-    "Signed ahead of time.",
-    "Dana Kowalski",
-    "Signed before the week was over.",
-  ]
 }
 
 test "the page says whether a log is signed in part or finished, and what reopening withdraws" {
