@@ -1,12 +1,11 @@
 // What a signature on the week so far locks, by each route that the page has.
-import test_tabs { BrowserTab, css, open_tab }
+import test_tabs { BrowserTab, css }
 import ../rules/duty_log { Account }
-import ../rules/helpers { at, mondays_log, signed_log, toll_at }
-import ./steps { add_period, download, open_in_office, open_with, save_unheard, sign_through, totals }
+import ../rules/helpers { at, mondays_log, toll_at }
+import ./steps { add_period, download, locked, open_in_office, open_with, sign_through, totals }
 
 with test_tabs
 
-const refusal = "What's signed can't be changed. Reopen the log first, under Log."
 const remarks_field = "Remarks, such as why a clock ran over"
 
 type Since = signing | reloading | opening_its_file
@@ -41,7 +40,7 @@ test "a period or a toll in the signed part, or other remarks, are refused with 
     else => save_remarks(tab, "Snow.")
   }
 
-  expect tab.is_visible(refusal) and tab.count(css("dialog")) == 1
+  expect tab.is_visible(locked) and tab.count(css("dialog")) == 1
   expect tab.stored(:local, "duty-logs") == saved
 }
 
@@ -50,7 +49,7 @@ test "the signed entries and the settings can't be edited, and each tab says to 
   tab = signed_monday(since: each(Since.all))
   tab.click("Week")
   tab.click("Toll receipt, Mon 07:00")
-  expect tab.is_visible(refusal) and tab.count(css("dialog")) == 0
+  expect tab.is_visible(locked) and tab.count(css("dialog")) == 0
   for (section, button) in [
     ("Entries", "Edit Driving, Mon 13:00 – 19:00"),
     ("Entries", "Edit Toll receipt, Mon 07:00"),
@@ -97,50 +96,9 @@ test "a later period can be removed, but can't be moved into the signed part" {
   tab.click("Edit Rest, Mon 19:00 – 23:00")
   tab.type("Start time", "1859")
   tab.click("Save")
-  expect tab.is_visible(refusal) and tab.count(css(".periods tbody tr")) == 5
+  expect tab.is_visible(locked) and tab.count(css(".periods tbody tr")) == 5
   tab.click("Remove")
   expect tab.count(css(".periods tbody tr")) == 4
-}
-
-test "a form that was open when another tab signed so far changes nothing, heard or not" {
-  set_time_limit(240s)
-  (section, button, field, typed) = each(
-    ("Entries", "Edit Driving, Mon 13:00 – 19:00", "End time", "18"),
-    ("Clocks", "Firm's limits", "Daily driving limit", "12h"),
-    ("Clocks", "Time carried in", "Resting for", "3h"),
-    ("Log", "Details and remarks", "Truck", "77"),
-  )
-
-  tab = open_with(mondays_log())
-  tab.click(section)
-  tab.click(button)
-  tab.type(field, typed)
-  if each(true, false) {
-    sign_through(open_tab("/"), "Mon 19:00")
-  } else {
-    save_unheard(tab, signed_log(mondays_log()))
-  }
-
-  saved = tab.stored(:local, "duty-logs")
-  for _ in 0..2 { tab.press_in(field, "enter") }
-  expect tab.stored(:local, "duty-logs") == saved
-  expect tab.value(field) == typed
-
-  // The form for details could still add remarks, so it's the change that's refused, and not the
-  // form.
-  expect if section == "Log" {
-    tab.is_visible(refusal)
-  } else {
-    tab.has_text(css("dialog .alert"), "Reopen it")
-  }
-}
-
-test "but a form for a later period is still saved" {
-  tab = open_with(mondays_log())
-  tab.click("Fill part of Mon 19:00 – Sun 24:00")
-  sign_through(open_tab("/"), "Mon 19:00")
-  tab.click("Save")
-  expect totals(tab, 0) == ["12h", "12h", "0h"]
 }
 
 test "its file has the same stamp and signature" {

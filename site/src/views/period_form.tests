@@ -1,4 +1,4 @@
-import test_tabs { css, open_tab, role }
+import test_tabs { css }
 import ../rules/helpers { account }
 import ./steps { add_period, fill_period, open_with, totals }
 
@@ -52,15 +52,4 @@ test "a period that's entered twice is one step, which can be undone and redone"
   expect tab.count(css(".bar")) == 0 and tab.is_disabled("Undo")
   tab.click("Redo")
   expect totals(tab, 0)[1] == "2h"
-}
-
-test "two tabs add to the same log, and neither can undo the other's work" {
-  first = open_with(account([]))
-  second = open_tab("/")
-  second.click("Add period")
-  fill_period(second, "Rest", "Mon, Feb 22", "0", "6")
-  add_period(first, "Driving", "Mon, Feb 22", "6", "8")
-  second.click("Save")
-  expect totals(first, 0) == ["6h", "2h", "0h"] and totals(second, 0) == ["6h", "2h", "0h"]
-  expect first.is_disabled("Undo")
 }

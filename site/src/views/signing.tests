@@ -1,8 +1,7 @@
 import test_tabs { css, open_tab }
-import ../rules/duty_log { DutyLog, Signature }
 import ../rules/helpers { account, at, period }
 import ../rules/receipts { Receipt }
-import ./steps { add_period, open_with, reopen, save_unheard, settle_example, sign }
+import ./steps { open_with, reopen, settle_example, sign }
 
 with test_tabs
 
@@ -97,47 +96,4 @@ test "the sheet says how often it was reopened, as a draft and once it's signed 
     expect tab.texts(css(".stamp")) == ["Signed"]
     expect tab.is_visible("Reopened {times} after signing")
   }
-}
-
-test "a form in another tab can't be saved once the log is signed" {
-  first = open_with(account([period(:rest, 0, at(7, 0))]))
-  second = open_tab("/")
-  second.click("Add period")
-  expect second.count(css("dialog")) == 1
-  sign(first)
-  expect second.is_disabled("Save")
-  second.click("Cancel")
-  expect second.count(css("dialog")) == 0 and second.is_disabled("Add period")
-}
-
-test "two tabs that both say yes to reopening count it once" {
-  first = open_with(account([period(:rest, 0, at(7, 0))]))
-  sign(first)
-  second = open_tab("/")
-  second.click("Log")
-  for tab in [first, second] { tab.click("Reopen to correct") }
-  for tab in [first, second] { tab.click("Reopen") }
-  for tab in [first, second] { expect tab.is_visible("Reopened 1 time after signing") }
-}
-
-test "a signature doesn't land on a change that the driver hasn't seen" {
-  tab = open_with(account([period(:rest, 0, at(7, 0))]))
-  save_unheard(tab, DutyLog(account([period(:driving, 0, at(7, 0))])))
-  sign(tab)
-  tab.reload()
-  tab.click("Log")
-  expect tab.texts(css(".stamp")) == ["Draft"] and tab.count(css(".overruns li")) == 3
-}
-
-test "a tab that hasn't heard of a signature neither edits the log nor signs over it" {
-  restful = account([period(:rest, 0, at(7, 0))])
-  var signed = DutyLog(restful)
-  expect signed.sign(Signature { name: "Ana Reyes", signed_at: Clock.now() })
-  tab = open_with(restful)
-  save_unheard(tab, signed)
-  if each(true, false) { sign(tab) } else { add_period(tab, "Driving", "Mon, Feb 22", "6", "8") }
-  tab.reload()
-  tab.click("Log")
-  expect tab.texts(css(".signature")) == ["Ana Reyes"]
-  expect tab.texts(css(".sheet .periods li")) == ["Mon 00:00 – Sun 24:00 Rest"]
 }

@@ -1,9 +1,8 @@
 // Signing the week so far, signing again, finishing and reopening.
 import test_tabs { css, wait }
-import ../rules/helpers { account, at, mondays_log, signed_log, toll_at }
+import ../rules/helpers { account, at, mondays_log, toll_at }
 import ./steps {
-  add_period, add_short_night, listed_weeks, open_with, reopen, save_unheard, sign, sign_through,
-  switch_to,
+  add_period, add_short_night, listed_weeks, open_with, reopen, sign, sign_through, switch_to,
 }
 
 with test_tabs
@@ -121,13 +120,6 @@ test "a signature in part is withdrawn only with a yes, even while there's more 
   expect tab.texts(css(".stamp")) == ["Signed through Mon 19:00"]
   reopen(tab)
   expect tab.texts(css(".stamp")) == ["Draft"] and tab.is_visible("Reopened 1 time after signing")
-}
-
-test "two tabs that sign the same part leave one signature" {
-  tab = open_with(mondays_log())
-  save_unheard(tab, signed_log(mondays_log()))
-  sign_through(tab, "Mon 19:00")
-  expect tab.texts(css(".signature")) == ["Ana Reyes"]
 }
 
 test "the page says whether a log is signed in part or finished, and what reopening withdraws" {

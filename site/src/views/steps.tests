@@ -4,6 +4,8 @@ import test_tabs { BrowserTab, css, open_blank_tab, open_tab }
 import ../rules/duty_log { Account, DutyLog }
 import ../rules/shelf { Shelf }
 
+pub const locked = "What's signed can't be changed. Reopen the log first, under Log."
+
 pub fn open_saved(text: Str, time_zone: Str? = none) -> BrowserTab {
   tab = open_blank_tab()
   if time_zone is some(zone) { tab.set_time_zone(zone) }

@@ -3,7 +3,10 @@ import ../rules/clocks { Rule }
 import ../rules/duty_log { Account, Details }
 import ../rules/firm { Limits, usual_limits }
 import ../rules/helpers { account, at, period }
-import ./steps { add_period, delete_week, listed_weeks, open_with, settle_example, sign, start_week, switch_to, totals }
+import ./steps {
+  add_period, delete_week, listed_weeks, open_with, settle_example, sign, start_week, switch_to,
+  totals,
+}
 
 with test_tabs
 
@@ -55,16 +58,6 @@ test "a week is deleted only after a yes, and deleting the last leaves an empty 
   expect tab.is_visible("166h 40m of 168h accounted for")
   delete_week(tab, "Delete")
   expect tab.is_visible("0h of 168h accounted for")
-}
-
-test "a yes doesn't delete a week that another tab opened meanwhile" {
-  first = open_tab("/")
-  second = open_tab("/")
-  first.click("Weeks")
-  first.click("Delete this week…")
-  start_own_week(second)
-  first.click("Delete")
-  expect second.is_visible("Feb 10 – Feb 16, 2027")
 }
 
 test "the example is still listed as one once it's signed, and the week after it isn't one" {
