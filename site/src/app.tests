@@ -1,7 +1,32 @@
 import test_tabs { css, open_tab }
-import ./views/steps { open_saved }
+import ./views/steps { add_period, open_saved, sign_through }
 
 with test_tabs
+
+test "the example in README.md goes as it says" {
+  set_time_limit(120s)
+  tab = open_tab("/")
+  tab.click("Start my own week")
+  tab.type("Driver", "Ann")
+  tab.type("First day of the week", "2027-01-04")
+  tab.click("Save")
+  add_period(tab, "Rest", "Mon, Jan 4", "00:00", "06:00")
+  add_period(tab, "Driving", "Mon, Jan 4", "06:00", "12:00")
+  add_period(tab, "Driving", "Mon, Jan 4", "13:00", "19:00")
+  tab.click("Add receipt")
+  tab.type("Time stamped", "14:10")
+  tab.click("Save")
+  expect tab.texts(css(".problems h4")) == ["Mon 12:00 – 13:00"]
+  tab.click("Rest, Mon 12:00 – 13:00")
+
+  sign_through(tab, "Mon 19:00", name: "Ann")
+  expect tab.texts(css(".stamp")) == ["Signed through Mon 19:00"]
+  expect tab.texts(css(".sheet .receipts li")) == ["Mon 14:10 Toll. Agrees with the log."]
+  expect tab.texts(css(".sheet .overruns b, .sheet .overruns span"))
+    == ["Daily driving clock, 1h over", "Mon 18:00 – 19:00, past the 11h limit. Not reset yet."]
+  expect tab.texts(css(".sheet .sign strong")) == ["Tue, Jan 5 at 05:00"]
+  expect tab.has_text(css(".sheet .sign"), "for up to 8h.")
+}
 
 test "saved text that can't be read is reported, and isn't thrown away" {
   tab = open_saved("not a log")
