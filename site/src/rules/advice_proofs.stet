@@ -1,10 +1,10 @@
 // Proofs that the time to resume and the advice on an inspection are right, this week and next.
 import ./clock_week { shows_overrun }
-import ./clocks { DutyClock, ignores_what_follows, overrun_minutes, readings }
+import ./clocks { DutyClock, ignores_what_follows, readings }
 import ./duty_log { Account }
 import ./firm { InspectionLength, Limits }
 import ./inspection { plan_inspection }
-import ./next_week { carries_on, next_week }
+import ./next_week { next_week }
 import ./periods { timeline }
 import ./resume {
   Resume, driving_sooner_overruns, has_no_shortcut, is_clear_on_course, rest_needed, resumes_at,
@@ -179,8 +179,6 @@ proof fn stands_as_at_log_end(account: Account, longer: Account, clock: DutyCloc
   claim readings(opening_of(longer, clock), timeline(longer.periods))[account.end()]
     == readings(opening_of(account, clock), timeline(account.periods))[account.end()]
 
-  prove opening_of(account, clock) == opening_of(longer, clock)
-
   ignores_what_follows(
     opening_of(account, clock),
     timeline(account.periods),
@@ -222,7 +220,6 @@ proof fn shows_none_on_course(
   claim not shows_overrun(review(account).overruns, clock, minute)
 
   is_clear_on_course(opening, logged, from, resume_at, minute, inspection)
-  prove not overrun_minutes(opening, logged)[minute]
 }
 
 // The clock that the driver is waiting for.
@@ -251,6 +248,4 @@ proof fn is_carried(
   claim rest_needed(opening) == rest_needed(closing)
   claim week_minutes + runs_out_at(opening, 0, resume_at - week_minutes, inspection)
     >= runs_out_at(closing, week_minutes, resume_at, inspection)
-
-  prove carries_on(account, next)
 }

@@ -8,7 +8,7 @@ import ./week { Status, week_days, week_minutes }
 
 // Whether each clock opens `next` as it closed `account`. Time beyond what can be carried is far
 // beyond any limit, and any required rest.
-pub spec fn carries_on(account: Account, next: Account) -> Bool {
+spec fn carries_on(account: Account, next: Account) -> Bool {
   every clock: DutyClock {
     (closing, opening) = (at_week_end(account, clock), opening_of(next, clock))
     opening.rule == closing.rule

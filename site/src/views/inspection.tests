@@ -2,8 +2,12 @@
 import test_tabs { BrowserTab, css }
 import ../rules/duty_log { Account }
 import ../rules/firm { Carried }
-import ../rules/helpers { account, at, earlier_file, mondays_log, period, restful_week, with_inspection }
-import ./steps { add_period, download, open_in_office, open_with, reopen, sign, sign_through, start_week }
+import ../rules/helpers {
+  account, at, earlier_file, mondays_log, period, restful_week, with_inspection,
+}
+import ./steps {
+  add_period, download, open_in_office, open_with, reopen, sign, sign_through, start_week,
+}
 
 with test_tabs
 

@@ -5,7 +5,9 @@ import test_tabs { BrowserTab }
 import ../rules/duty_log { DutyLog }
 import ../rules/helpers { restful_week, signed_week }
 import ../rules/shelf { Shelf }
-import ./steps { add_period, delete_week, download, listed_weeks, open_file, open_saved, start_week, switch_to }
+import ./steps {
+  add_period, delete_week, download, listed_weeks, open_file, open_saved, start_week, switch_to,
+}
 
 with test_tabs
 
@@ -43,9 +45,7 @@ fn perform(tab: BrowserTab, action: Action, open_id: Int) -> Int? {
     (:start_from_menu, _) => start_week(tab, "2027-02-15")
     (:start_same_week, _) => start_week(tab, first_days[open_id])
     (:open_a_file, _) => open_file(tab, json.encode(signed_week("2027-02-15")))
-    (:open_own_file, _) => {
-      open_file(tab, download(tab))
-    }
+    (:open_own_file, _) => { open_file(tab, download(tab)) }
     (:go_on, 2) => {
       tab.click("Log")
       tab.click("Go on to the next week")
