@@ -23,6 +23,10 @@ pub data Receipt is Json {
 pub type Timing = unexplained | before_disagreeing | while_disagreeing | unrecorded
 
 pub fn Receipt.timing(self) -> Timing {
+  // The rule for a settled log relies on these two.
+  claim (result == :unexplained) == @explanation.is_blank()
+  claim (result == :before_disagreeing) == (@is_explained() and @was_disagreeing == false)
+
   if not @is_explained() { return :unexplained }
   match @was_disagreeing {
     some(false) => :before_disagreeing
@@ -92,7 +96,8 @@ pub fn Receipt.explains_disagreement(self) -> Bool { @timing() is :while_disagre
 
 // The receipt as it's saved while the log gives it this verdict.
 pub fn Receipt.with_timing(self, verdict: Verdict) -> Receipt {
-  claim result.without_timing() == @without_timing() and result.timing() != :unrecorded
+  claim result == Receipt { ..self, was_disagreeing: result.was_disagreeing }
+  claim result.timing() != :unrecorded
   claim result.explains_disagreement() == (@is_explained() and verdict is :contradicts(_))
 
   Receipt {
@@ -102,7 +107,12 @@ pub fn Receipt.with_timing(self, verdict: Verdict) -> Receipt {
 }
 
 // The receipt as the driver typed it, which is also how an earlier release saved it.
-pub fn Receipt.without_timing(self) -> Receipt { Receipt { ..copy self, was_disagreeing: none } }
+pub fn Receipt.without_timing(self) -> Receipt {
+  claim Receipt { ..result, was_disagreeing: @was_disagreeing } == self
+  claim result.was_disagreeing is none
+
+  Receipt { ..copy self, was_disagreeing: none }
+}
 
 pub fn Receipt.is_settled(self, verdict: Verdict) -> Bool {
   match verdict {

@@ -38,8 +38,8 @@ spec fn keeps_every_log(before: Shelf, after: Shelf) -> Bool {
 // A warning about clocks leaves the open log's signed sheet only by reopening, or when a complete
 // week before answers it.
 spec fn keeps_warnings(before: Shelf, after: DutyLog) -> Bool {
-  earlier = before.open.log.signed_warnings() else return true
-  later = after.signed_warnings() else return true
+  earlier = before.open.log.latest_signature()?.clock_warnings.value else return true
+  later = after.latest_signature()?.clock_warnings.value else return true
   has_complete_week_before(before.open.log.account, before.others)
     or ((earlier.missed_clocks is none or later.missed_clocks == earlier.missed_clocks)
       and (not earlier.follows_unfinished_week or later.follows_unfinished_week))
@@ -109,7 +109,7 @@ pub fn Shelf.sign(
 
   // Whatever state the week before is in, clocks that it leaves in doubt aren't signed in silence.
   claim if result and are_clocks_in_doubt(seen, old @all()) {
-    @open.log.signed_warnings() is some(warnings) and warnings != ClockWarnings {}
+    @open.log.latest_signature() is some(signed) and signed.clock_warnings.value != ClockWarnings {}
   }
 
   if @open.log.account != seen { return false }

@@ -28,7 +28,7 @@ pub fn current_warnings(account: Account, logs: [Filed]) -> ClockWarnings {
 // The warnings for a log's next signature. Only a complete week before can answer those that it has
 // been signed with, so without one they're kept.
 pub fn warnings_to_sign(log: DutyLog, logs: [Filed]) -> ClockWarnings {
-  spec had = log.signed_warnings()
+  spec had = log.latest_signature()?.clock_warnings.value
   claim if has_complete_week_before(log.account, logs) {
     result.missed_clocks == missed_clocks(log.account, logs) and not result.follows_unfinished_week
   } else {
